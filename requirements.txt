@@ -1,0 +1,1 @@
+# The glue only uses Python's standard library.

@@ -1,0 +1,40 @@
+// Has Python's gettext module evaluate a plural rule. evaluator.py answers the port.
+
+// What a rule gave for each of some consecutive counts. The indexes haven't been checked against
+// the number of forms.
+pub data Answers {
+  indexes: List<Int?> = [],     // An index is none where the rule failed.
+  first_failure: Text? = none,  // Python's reason for the first of those.
+}
+
+pub port Gettext {
+  // Evaluates the rule for each count in start..end.
+  evaluate(rule: Str, start: Int, end: Int) readonly within 2m -> Answers
+}
+
+// The last count of a search, which always begins at 0. The limit keeps a search within seconds.
+pub type SearchLimit = Int where 0 <= it <= 10_000_000
+
+// Batches keep Python's lists small, and let the slowest rule answer within the time limit.
+const batch_size = 100_000
+
+// Returns the rule's answer for each count from 0 to `limit`, so that a count is also a position.
+pub fn answers_up_to(rule: Str, limit: SearchLimit) -> Answers {
+  claim if succeeds { result.indexes.size == limit + 1 }
+
+  var answers = Answers {}
+  while answers.indexes.size <= limit {
+    invariant answers.indexes.size <= limit + 1
+
+    start = answers.indexes.size
+    end = min(start + batch_size, limit + 1)
+    :ok(batch) = Gettext.evaluate(rule, start, end) else fail NoAnswer {}
+
+    // A batch of the wrong size would pair every later answer with the wrong count.
+    if batch.indexes.size != end - start { fail NoAnswer {} }
+    answers.indexes.extend(batch.indexes)
+    if answers.first_failure is none { answers.first_failure = batch.first_failure }
+  }
+
+  answers
+}
