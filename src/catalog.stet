@@ -1,0 +1,109 @@
+// Takes the plural rule and the plural messages from a PO file.
+import ./po
+import ./survey { FormCount }
+
+pub data Catalog { language: Text?, declared_rule: Rule?, messages: List<Message> }
+pub data Rule { form_count: FormCount, expression: Text }
+
+pub data Message {
+  line: Int,
+  is_fuzzy: Bool = false,
+  context: Text? = none,
+  singular: Text,
+  plural: Text,
+  translations: Map<Int, Text>,
+}
+
+pub data InvalidCatalog { line: Int, reason: Text }
+
+pub fn parse(text: Str) -> Catalog {
+  entries = po.parse(text) catch e { fail InvalidCatalog { line: e.line, reason: e.message } }
+  var catalog = Catalog { language: none, declared_rule: none, messages: [] }, has_header = false
+  for entry in entries {
+    line = entry.line
+    match entry.body {
+      :plural(plural, translations) => catalog.messages.push(Message {
+        line,
+        is_fuzzy: entry.is_fuzzy,
+        context: entry.context,
+        singular: entry.id,
+        plural,
+        translations,
+      })
+      :single(header) if entry.id.is_empty() and entry.context is none => {
+        if has_header {
+          fail InvalidCatalog { line, reason: "the catalog has a second header" }
+        }
+
+        has_header = true
+        catalog.language = header_field(header, "Language")
+        if header_field(header, "Plural-Forms") is some(field) {
+          catalog.declared_rule = parse_rule(field, line)
+        }
+      }
+      :single(_) => {}
+    }
+  }
+
+  catalog
+}
+
+// If a field is repeated, the last one counts, as it does in Python's gettext.
+fn header_field(header: Str, name: Str) -> Text? {
+  for _, line in reverse header.lines() {
+    (key, some(value)) = line.cut(':') else continue
+    if key.trim().equals_no_case_ascii(name) and not value.is_blank() { return value.trim() }
+  }
+
+  none
+}
+
+// This is as strict as gettext, which takes no space before either `=`.
+fn parse_rule(field: Str, line: Int) -> Rule {
+  parts = field.split(';').map(part => part.trim())
+  malformed = InvalidCatalog { line, reason: "Plural-Forms has to be \"nplurals=N; plural=RULE;\"" }
+  [first, second, ..] = parts else fail malformed
+  number = first.strip_prefix("nplurals=") else fail malformed
+  expression = second.strip_prefix("plural=") else fail malformed
+
+  if number.trim().parse_digits(10) is some(count) and FormCount.of(count) is some(form_count) {
+    return Rule { form_count, expression: expression.trim() }
+  }
+
+  fail InvalidCatalog { line, reason: "nplurals has to be a number from 1 to {survey.max_forms}" }
+}
+
+// gettext uses English's rule for a catalog that declares none.
+pub fn Catalog.rule(self) -> Rule {
+  @declared_rule else Rule { form_count: 2, expression: "n != 1" }
+}
+
+spec fn Message.has_text(self, form: Int) -> Bool {
+  @translations.get(form) is some(text) and not text.is_blank()
+}
+
+// Returns none if the form is absent or blank.
+pub fn Message.translation(self, form: Int) -> Str? {
+  claim (result is not none) == @has_text(form)
+
+  text = try @translations.get(form)
+  if text.is_blank() { none } else { text }
+}
+
+pub fn Message.missing_forms(self, form_count: FormCount) -> List<Int> {
+  claim every form: Int {
+    result.has(form) == (0 <= form < form_count and not @has_text(form))
+  }
+
+  var missing = List<Int>()
+  for form in 0..form_count {
+    if @translation(form) is none { missing.push(form) }
+  }
+
+  missing
+}
+
+// Returns the forms that the message has, and the header doesn't declare.
+pub fn Message.undeclared_forms(self, form_count: FormCount) -> List<Int> {
+  @translations.keys().filter(form => form >= form_count).sorted()
+}

@@ -1,0 +1,62 @@
+fn with_header(header: Str) -> Text { "msgid \"\"\nmsgstr \"{header}\"\n" }
+
+test "the header gives the language and the rule, and only plural messages are kept" {
+  catalog = parse("""
+    msgid ""
+    msgstr "Language-Team: Czech\\nLanguage: cs\\n"
+    "plural-forms: nplurals=3; plural=n==1 ? 0 : "
+    "n<5 ? 1 : 2;\\n"
+
+    msgid "Open"
+    msgstr "Otevřít"
+
+    msgid "file"
+    msgid_plural "files"
+    msgstr[0] "soubor"
+    """)
+
+  expect catalog.language == "cs"
+  expect catalog.rule() == Rule { form_count: 3, expression: "n==1 ? 0 : n<5 ? 1 : 2" }
+  expect catalog.messages == [
+    Message {
+      line: 9,
+      singular: "file",
+      plural: "files",
+      translations: Map.of_pairs([(0, "soubor")]),
+    },
+  ]
+}
+
+test "the rule may end in any of the ways that real catalogs do" {
+  ending = each("", ";", ";;", `;\\n`)
+  expect parse(with_header("Plural-Forms: nplurals=1; plural=0{ending}")).declared_rule
+    == Rule { form_count: 1, expression: "0" }
+}
+
+test "a catalog with no rule gets gettext's default" {
+  catalog = parse(each("", with_header("Language: pl")))
+  expect catalog.declared_rule is none
+  expect catalog.rule() == Rule { form_count: 2, expression: "n != 1" }
+}
+
+test "a rule that isn't declared properly is refused" {
+  field = each(
+    "nplurals=2",
+    "plural=0; nplurals=1",
+    "nplurals=2; plural = n != 1",
+    "nplurals=INTEGER; plural=EXPRESSION;",
+    "nplurals=0; plural=0",
+    "nplurals=101; plural=0",
+  )
+
+  expect parse(with_header("Plural-Forms: {field}")) fails InvalidCatalog { line: 1, .. }
+}
+
+expect parse(with_header("") + with_header("")) fails InvalidCatalog { line: 3, .. }
+
+test "forms are missing if they're absent or blank, and undeclared if they're past the last" {
+  translations = Map<Int, Text>.of_pairs([(5, "e"), (0, "a"), (1, ""), (3, " "), (4, "d")])
+  message = Message { line: 1, singular: "file", plural: "files", translations }
+  expect message.missing_forms(4) == [1, 2, 3]
+  expect message.undeclared_forms(4) == [4, 5]
+}
