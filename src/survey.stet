@@ -83,3 +83,17 @@ pub fn Survey.smallest_count(self, form: Form) -> Size? {
 
   @forms.find_where(chosen => chosen == form)
 }
+
+// Returns the declared forms that no searched count chooses.
+pub fn Survey.unseen_forms(self) -> List<Int> {
+  claim every form: Int {
+    result.has(form) == (0 <= form < @form_count and every chosen in @forms { chosen != form })
+  }
+
+  var unseen = List<Int>()
+  for form in 0..@form_count {
+    if @smallest_count(form) is none { unseen.push(form) }
+  }
+
+  unseen
+}

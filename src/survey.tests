@@ -29,5 +29,5 @@ test "the smallest count is reported, whichever way it breaks the rule" {
 test "a form is found at the last count, and not beyond it" {
   survey = surveyed("n == 200 ? 1 : n == 201 ? 2 : 0", 3)
   expect survey.smallest_count(0) == 0 and survey.smallest_count(1) == 200
-  expect survey.smallest_count(2) is none
+  expect survey.smallest_count(2) is none and survey.unseen_forms() == [2]
 }

@@ -1,0 +1,70 @@
+// Lays out the proofreading sheet.
+import unicode
+import ./catalog { Catalog, Message }
+import ./problems
+import ./survey { Survey }
+
+pub data Sheet { text: Text, has_problems: Bool }
+
+pub fn write(catalog: Catalog, survey: Survey) -> Sheet {
+  var sections: List<Text> = [heading(catalog, survey)]
+  for message in catalog.messages { sections.push(message_section(message, survey)) }
+  if catalog.messages.is_empty() { sections.push("The catalog has no plural messages.\n") }
+
+  found = problems.find(catalog, survey)
+  sections.push(problem_section(found))
+  Sheet { text: sections.join("\n"), has_problems: not found.is_empty() }
+}
+
+fn heading(catalog: Catalog, survey: Survey) -> Text {
+  rule = catalog.rule()
+  var rows = List<List<Text>>()
+  if catalog.language is some(language) { rows.push(["Language", visible(language)]) }
+  rows.push(["Rule", "nplurals={rule.form_count}; plural={visible(rule.expression)};"])
+  rows.push(["Searched", "every count from 0 to {survey.last_count().with_commas()}"])
+  unicode.format_table(rows, [])
+}
+
+fn message_section(message: Message, survey: Survey) -> Text {
+  var rows = List<List<Text>>()
+  for form in 0..survey.form_count {
+    count = survey.smallest_count(form).map(smallest => "{smallest}") else "-"
+    rows.push(["  form {form}", count, visible(message.translation(form) else "(missing)")])
+  }
+
+  "{message_title(message)}\n{unicode.format_table(rows, [:left, :right])}"
+}
+
+fn message_title(message: Message) -> Text {
+  var title = "Line {message.line}: \"{message.singular}\" / \"{message.plural}\""
+  if message.context is some(context) { title += " (context: {context})" }
+  if message.is_fuzzy { title += " (fuzzy)" }
+  visible(title)
+}
+
+fn problem_section(found: [Text]) -> Text {
+  if found.is_empty() { return "No problems found.\n" }
+  lines = found.map(problem => "  - {visible(problem)}\n")
+  "{found.size.with_noun("problem")}\n{lines.join("")}"
+}
+
+// Keeps a catalog's text on one line, and stops it from controlling the terminal.
+fn visible(text: Str) -> Text {
+  var shown = ""
+  for char in text.chars {
+    match char {
+      '\n' => shown.add(`\n`)
+      '\t' => shown.add(`\t`)
+      '\r' => shown.add(`\r`)
+
+      // These invisible direction marks are common in Arabic and Hebrew, and only clutter a sheet.
+      '\u{200e}' | '\u{200f}' | '\u{61c}' => {}
+      _ if char.is_unsafe_to_print() => shown.add(`\u` + Int(char).hex(4))
+      else => shown.push_char(char)
+    }
+  }
+
+  shown
+}
+
+expect visible("a\n\tż\u{200f}\x1b[2J\u{202e}") == `a\n\tż\u001b[2J\u202e`
