@@ -23,6 +23,7 @@ test "a sound catalog gets a sheet, and exits with 0" with scenarios {
         stdout: """
           Rule      nplurals=2; plural=n != 1;
           Searched  every count from 0 to 1,000
+          Pattern   no change from 2 on
 
           Line 4: "%d file" / "%d files"
             form 0  1  %d Datei

@@ -1,13 +1,14 @@
 // Lays out the proofreading sheet.
 import unicode
 import ./catalog { Catalog, Message }
+import ./cycle { Cycle }
 import ./problems
 import ./survey { Survey }
 
 pub data Sheet { text: Text, has_problems: Bool }
 
 pub fn write(catalog: Catalog, survey: Survey) -> Sheet {
-  var sections: List<Text> = [heading(catalog, survey)]
+  var sections: List<Text> = [heading(catalog, survey, cycle.find(survey.forms))]
   for message in catalog.messages { sections.push(message_section(message, survey)) }
   if catalog.messages.is_empty() { sections.push("The catalog has no plural messages.\n") }
 
@@ -16,13 +17,20 @@ pub fn write(catalog: Catalog, survey: Survey) -> Sheet {
   Sheet { text: sections.join("\n"), has_problems: not found.is_empty() }
 }
 
-fn heading(catalog: Catalog, survey: Survey) -> Text {
+fn heading(catalog: Catalog, survey: Survey, found: Cycle?) -> Text {
   rule = catalog.rule()
   var rows = List<List<Text>>()
   if catalog.language is some(language) { rows.push(["Language", visible(language)]) }
   rows.push(["Rule", "nplurals={rule.form_count}; plural={visible(rule.expression)};"])
   rows.push(["Searched", "every count from 0 to {survey.last_count().with_commas()}"])
+  rows.push(["Pattern", cycle_summary(found)])
   unicode.format_table(rows, [])
+}
+
+fn cycle_summary(found: Cycle?) -> Text {
+  Cycle { start, period } = found else return "none found"
+  if period == 1 { return "no change from {start.with_commas()} on" }
+  "repeats every {period.with_commas()} counts from {start.with_commas()} on"
 }
 
 fn message_section(message: Message, survey: Survey) -> Text {
