@@ -48,3 +48,8 @@ fn likeliest_period(forms: [Form?]) -> Size? {
 
   best
 }
+
+// Returns the first count in the cycle that leaves this remainder when divided by the period.
+pub fn Cycle.first_count(self, remainder: Int) -> Int {
+  @start + (remainder - @start).floor_mod(@period)
+}
