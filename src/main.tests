@@ -25,6 +25,11 @@ test "a sound catalog gets a sheet, and exits with 0" with scenarios {
           Searched  every count from 0 to 1,000
           Pattern   no change from 2 on
 
+          Among the counts searched
+            form 0  chosen for  1
+            form 1  chosen for  every count
+                       but not  1
+
           Line 4: "%d file" / "%d files"
             form 0  1  %d Datei
             form 1  0  %d Dateien

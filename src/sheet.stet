@@ -2,13 +2,19 @@
 import unicode
 import ./catalog { Catalog, Message }
 import ./cycle { Cycle }
+import ./description
+import ./pattern { Pattern }
 import ./problems
 import ./survey { Survey }
 
 pub data Sheet { text: Text, has_problems: Bool }
 
 pub fn write(catalog: Catalog, survey: Survey) -> Sheet {
-  var sections: List<Text> = [heading(catalog, survey, cycle.find(survey.forms))]
+  pattern = Pattern.of(survey.forms)
+  var sections: List<Text> = [
+    heading(catalog, survey, pattern.cycle),
+    form_section(survey, pattern),
+  ]
   for message in catalog.messages { sections.push(message_section(message, survey)) }
   if catalog.messages.is_empty() { sections.push("The catalog has no plural messages.\n") }
 
@@ -31,6 +37,22 @@ fn cycle_summary(found: Cycle?) -> Text {
   Cycle { start, period } = found else return "none found"
   if period == 1 { return "no change from {start.with_commas()} on" }
   "repeats every {period.with_commas()} counts from {start.with_commas()} on"
+}
+
+fn form_section(survey: Survey, pattern: Pattern) -> Text {
+  var rows = List<List<Text>>()
+  for form in 0..survey.form_count {
+    lines = description.lines(pattern.clauses(form))
+    if lines.is_empty() { rows.push(["  form {form}", "chosen for", "none of them"]) }
+    for at, line in lines { rows.push([form_label(form, at), line.0, line.1]) }
+  }
+
+  "Among the counts searched\n{unicode.format_table(rows, [:left, :right])}"
+}
+
+// Only the first of a form's rows is labeled.
+fn form_label(form: Int, row: Int) -> Text {
+  if row == 0 { "  form {form}" } else { "" }
 }
 
 fn message_section(message: Message, survey: Survey) -> Text {
