@@ -27,12 +27,15 @@ test "a sound catalog gets a sheet, and exits with 0" with scenarios {
 
           Among the counts searched
             form 0  chosen for  1
+                       such as  1
             form 1  chosen for  every count
                        but not  1
+                       such as  0, 2
 
           Line 4: "%d file" / "%d files"
             form 0  1  %d Datei
             form 1  0  %d Dateien
+                    2  %d Dateien
 
           No problems found.
 

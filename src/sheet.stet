@@ -3,19 +3,23 @@ import unicode
 import ./catalog { Catalog, Message }
 import ./cycle { Cycle }
 import ./description
+import ./examples
 import ./pattern { Pattern }
 import ./problems
 import ./survey { Survey }
+
+const missing = "(missing)"
 
 pub data Sheet { text: Text, has_problems: Bool }
 
 pub fn write(catalog: Catalog, survey: Survey) -> Sheet {
   pattern = Pattern.of(survey.forms)
+  counts_by_form = examples.pick(survey, pattern)
   var sections: List<Text> = [
     heading(catalog, survey, pattern.cycle),
-    form_section(survey, pattern),
+    form_section(pattern, counts_by_form),
   ]
-  for message in catalog.messages { sections.push(message_section(message, survey)) }
+  for message in catalog.messages { sections.push(message_section(message, counts_by_form)) }
   if catalog.messages.is_empty() { sections.push("The catalog has no plural messages.\n") }
 
   found = problems.find(catalog, survey)
@@ -39,27 +43,41 @@ fn cycle_summary(found: Cycle?) -> Text {
   "repeats every {period.with_commas()} counts from {start.with_commas()} on"
 }
 
-fn form_section(survey: Survey, pattern: Pattern) -> Text {
+fn form_section(pattern: Pattern, counts_by_form: [List<Int>]) -> Text {
   var rows = List<List<Text>>()
-  for form in 0..survey.form_count {
-    lines = description.lines(pattern.clauses(form))
-    if lines.is_empty() { rows.push(["  form {form}", "chosen for", "none of them"]) }
-    for at, line in lines { rows.push([form_label(form, at), line.0, line.1]) }
+  for form, counts in counts_by_form {
+    if counts.is_empty() {
+      rows.push([form_label(form), "chosen for", "none of them"])
+      continue
+    }
+
+    for at, line in description.lines(pattern.clauses(form)) {
+      rows.push([form_label(form, at), line.0, line.1])
+    }
+
+    rows.push(["", "such as", counts.map(count => "{count}").join(", ")])
   }
 
   "Among the counts searched\n{unicode.format_table(rows, [:left, :right])}"
 }
 
 // Only the first of a form's rows is labeled.
-fn form_label(form: Int, row: Int) -> Text {
+fn form_label(form: Int, row: Int = 0) -> Text {
   if row == 0 { "  form {form}" } else { "" }
 }
 
-fn message_section(message: Message, survey: Survey) -> Text {
+fn message_section(message: Message, counts_by_form: [List<Int>]) -> Text {
   var rows = List<List<Text>>()
-  for form in 0..survey.form_count {
-    count = survey.smallest_count(form).map(smallest => "{smallest}") else "-"
-    rows.push(["  form {form}", count, visible(message.translation(form) else "(missing)")])
+  for form, counts in counts_by_form {
+    translation = message.translation(form)
+    if counts.is_empty() {
+      rows.push([form_label(form), "-", visible(translation else missing)])
+    }
+
+    for at, count in counts {
+      rows.push([form_label(form, at), "{count}", visible(translation else missing)])
+      if translation is none { break }
+    }
   }
 
   "{message_title(message)}\n{unicode.format_table(rows, [:left, :right])}"
