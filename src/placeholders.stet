@@ -1,0 +1,143 @@
+// Splits a message into its literal text and its placeholders.
+import scan { Scanner }
+
+// As in "%d" or "%(count)s", as in "{count}" or "%{count}", and as in KDE's "%1".
+pub type Syntax = printf | braces | numbered
+
+pub type Piece = literal(Text) | placeholder(Placeholder)
+pub data Placeholder { spelling: Text, argument: Argument, kind: Kind }
+
+// Positions start at 0, however the syntax writes them.
+pub type Argument = position(Int) | name(Text)
+
+// Hexadecimal numbers, floats and the like are `other`, since a count isn't printed that way.
+pub type Kind = integer | anything | other
+
+const digits = ascii_set("0123456789")
+const name_letters = ascii_set_where(c => c is 'a'..='z' | 'A'..='Z' | '0'..='9' | '_')
+const sizes = ascii_set("hlLqjzt")
+
+// The space flag is left out, or "100% done" would have a placeholder.
+const flags = ascii_set("-+#0'I")
+
+// No two literals are adjacent, and their escapes, such as "%%", have been undone.
+pub fn split(message: Str, syntax: Syntax) -> List<Piece> {
+  var pieces = List<Piece>(), literal = "", reader = Reader { scanner: scan.new(message) }
+  while not reader.scanner.is_at_end() {
+    if reader.escape(syntax) is some(char) {
+      literal.push_char(char)
+    } else if reader.placeholder(syntax) is some(found) {
+      if not literal.is_empty() { pieces.push(:literal(replace(edit literal, ""))) }
+      pieces.push(:placeholder(found))
+    } else if reader.scanner.next() is some(char) {
+      literal.push_char(char)
+    }
+  }
+
+  if not literal.is_empty() { pieces.push(:literal(literal)) }
+  pieces
+}
+
+// `next_position` is the argument that a placeholder gets if it doesn't name one.
+type Reader { scanner: Scanner, next_position: Int = 0 }
+
+fn Reader.escape(edit self, syntax: Syntax) -> Char? {
+  match syntax {
+    :printf if @scanner.eat("%%") => '%'
+    :braces if @scanner.eat(`{{`) => '{'
+    :braces if @scanner.eat(`}}`) => '}'
+    else => none
+  }
+}
+
+// Consumes nothing unless a whole placeholder comes next.
+fn Reader.placeholder(edit self, syntax: Syntax) -> Placeholder? {
+  var ahead = copy self
+  (argument, kind) = try match syntax {
+    :printf => ahead.printf()
+    :braces => ahead.braces()
+    :numbered => ahead.numbered()
+  }
+
+  spelling: Text = ahead.scanner.text_since(@scanner.offset())
+  self = ahead
+  Placeholder { spelling, argument, kind }
+}
+
+fn Reader.printf(edit self) -> (Argument, Kind)? {
+  if not @scanner.eat("%") { return none }
+  var named = @dollar_position()
+  if @scanner.eat("(") {
+    named = :name(@scanner.eat_while(name_letters))
+    if not @scanner.eat(")") { return none }
+  }
+
+  @scanner.skip_while(flags)
+  @skip_width()
+  if @scanner.eat(".") { @skip_width() }
+  @scanner.skip_while(sizes)
+
+  // gettext writes a macro such as PRIu64 as "%<PRIu64>".
+  is_macro = @scanner.eat("<PRI")
+  kind: Kind = match try @scanner.next() {
+    'd' | 'i' | 'u' => :integer
+    's' | '@' => :anything
+    'a' | 'c' | 'e' | 'E' | 'f' | 'g' | 'G' | 'o' | 'p' | 'r' | 'x' | 'X' => :other
+    else => return none
+  }
+
+  if is_macro {
+    @scanner.skip_while(name_letters)
+    if not @scanner.eat(">") { return none }
+  }
+
+  (named else @take_position(), kind)
+}
+
+// Reads the "2$" of "%2$d", if that comes next.
+fn Reader.dollar_position(edit self) -> Argument? {
+  var ahead = copy @scanner
+  number = try ahead.eat_while(digits).to_int()
+  if not ahead.eat("$") { return none }
+  @scanner = ahead
+  :position(number - 1)
+}
+
+// A width of "*" is an argument too.
+fn Reader.skip_width(edit self) {
+  if not @scanner.eat("*") {
+    @scanner.skip_while(digits)
+  } else if @dollar_position() is none {
+    _ = @take_position()
+  }
+}
+
+const format_ends = ascii_set(`{}`)
+
+fn Reader.braces(edit self) -> (Argument, Kind)? {
+  _ = @scanner.eat("%")
+  if not @scanner.eat(`{`) { return none }
+  name = @scanner.eat_while(name_letters)
+  format = if @scanner.eat(":") { @scanner.eat_until_one_of(format_ends) } else { "" }
+  if not @scanner.eat(`}`) { return none }
+
+  kind: Kind = match format.bytes.last() {
+    some('d' | 'n' | ',') => :integer
+    some('b' | 'c' | 'e' | 'f' | 'g' | 'o' | 'x' | 'X' | '%') => :other
+    else => :anything
+  }
+
+  if name.is_empty() { return (@take_position(), kind) }
+  if name.to_int() is some(number) { (:position(number), kind) } else { (:name(name), kind) }
+}
+
+fn Reader.numbered(edit self) -> (Argument, Kind)? {
+  if not @scanner.eat("%") { return none }
+  number = try @scanner.eat_while(digits).to_int()
+  (:position(number - 1), :anything)
+}
+
+fn Reader.take_position(edit self) -> Argument {
+  @next_position += 1
+  :position(@next_position - 1)
+}

@@ -1,0 +1,56 @@
+// Shows each placeholder as <argument kind>.
+fn outline(message: Str, syntax: Syntax) -> Text {
+  split(message, syntax)
+    .map(piece => match piece {
+      :literal(text) => text
+      :placeholder(Placeholder { argument: :position(at), kind, .. }) => "<{at} {kind.name}>"
+      :placeholder(Placeholder { argument: :name(name), kind, .. }) => "<{name} {kind.name}>"
+    })
+    .join("")
+}
+
+test "printf's integers are known in all their spellings" {
+  spelling = each("%d", "%i", "%lu", "%'lld", "%-5zu", "%02d", "%1$d", "%<PRIuMAX>", "%Id")
+  expect outline("a {spelling} b", :printf) == "a <0 integer> b"
+}
+
+test "printf's arguments are counted, numbered or named" {
+  expect outline("%s %.1f %x", :printf) == "<0 anything> <1 other> <2 other>"
+  expect outline("%*.*s %d", :printf) == "<2 anything> <3 integer>"
+  expect outline("%2$d %1$*3$s", :printf) == "<1 integer> <0 anything>"
+  expect outline("%(count)d", :printf) == "<count integer>"
+}
+
+test "a percent sign needn't begin a placeholder" {
+  expect outline("100% done, %%d, %(a, %m %d%", :printf) == "100% done, %d, %(a, %m <0 integer>%"
+}
+
+test "braces are counted, numbered or named" {
+  expect outline(`{} {:,} {0:.1f}`, :braces) == "<0 anything> <1 integer> <0 other>"
+  expect outline(`{n} %{count} {{n}} { x }`, :braces) == `<n anything> <count anything> {n} { x }`
+}
+
+expect outline("%2 of %1, 5%", :numbered) == "<1 anything> of <0 anything>, 5%"
+
+table Fragment | text: Str {
+  percent      | "%"
+  letter       | "d"
+  digit        | "1"
+  dollar       | "$"
+  star         | "*"
+  open         | `{`
+  close        | `}`
+  name         | "(n)"
+  accent       | "ż"
+}
+
+test "nothing but an escape is lost" (fragments: List<Fragment>, syntax: Syntax) {
+  message = fragments.map(fragment => fragment.text).join("")
+  if ["%%", `{{`, `}}`].any(escape => message.contains(escape)) { return }
+  spelled = split(message, syntax).map(piece => match piece {
+    :literal(text) => text
+    :placeholder(found) => found.spelling
+  })
+
+  expect spelled.join("") == message
+}
