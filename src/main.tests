@@ -33,14 +33,70 @@ test "a sound catalog gets a sheet, and exits with 0" with scenarios {
                        such as  0, 2
 
           Line 4: "%d file" / "%d files"
-            form 0  1  %d Datei
-            form 1  0  %d Dateien
-                    2  %d Dateien
+            form 0  1  1 Datei
+            form 1  0  0 Dateien
+                    2  2 Dateien
 
           No problems found.
 
           """,
       }
+  })
+}
+
+test "a missing form keeps its count, and an unseen form its text" with scenarios {
+  with_tool(() => {
+    sheet = check(catalog_with("nplurals=4; plural=n != 1", ["", "%d b", "%d c"])).stdout
+    expect sheet.contains("""
+      Line 4: "%d file" / "%d files"
+        form 0  1  (missing)
+        form 1  0  0 b
+                2  2 b
+        form 2  -  %d c
+        form 3  -  (missing)
+      """)
+  })
+}
+
+test "a message's context and fuzziness are shown, and its line breaks are escaped" with scenarios {
+  with_tool(() => {
+    sheet = check("""
+      #, fuzzy
+      msgctxt "trash"
+      msgid "file"
+      msgid_plural "files"
+      msgstr[0] "Datei\\n"
+      """).stdout
+
+    expect sheet.contains("""
+      Line 2: "file" / "files" (context: trash) (fuzzy)
+        form 0  1  Datei\\n
+      """)
+  })
+}
+
+type NearbyIndex = Int where -1 <= it <= 3
+type Indexes = List<NearbyIndex?> where 1 <= it.size <= 40
+
+// Reads the printed sheet, which no proof covers, and compares it with a rule that's a plain list.
+test "the sheet is true of any rule" (indexes: Indexes) with scenarios {
+  var rule = ""
+  for count, index in indexes {
+    rule += "n=={count} ? {index.map(number => "1+{number + 1}-2") else "1/0"} : "
+  }
+
+  with_tool(() => {
+    write_file("in.po", catalog_with("nplurals=3; plural={rule}0", ["@0 %d", "@1 %d", "@2 %d"]))
+    sheet = run_command("--up-to {indexes.size - 1} in.po").stdout
+    for form in 0..3 {
+      shown = sheet.lines().filter_map(line => line.cut_text("@{form} ").1?.to_int())
+      expect shown.all(count => indexes[count] == form)
+      expect shown.first() == indexes.find_where(index => index == form)
+      expect sheet.contains("from 0 to {indexes.size - 1} chose form {form}.") == shown.is_empty()
+    }
+
+    smallest = indexes.find_where(index => index is not some(0..=2))
+    expect sheet.cut_text("breaks the rule is ").1?.cut(':').0.to_int() == smallest
   })
 }
 

@@ -6,9 +6,8 @@ import ./description
 import ./examples
 import ./pattern { Pattern }
 import ./problems
+import ./sentences
 import ./survey { Survey }
-
-const missing = "(missing)"
 
 pub data Sheet { text: Text, has_problems: Bool }
 
@@ -67,16 +66,23 @@ fn form_label(form: Int, row: Int = 0) -> Text {
 }
 
 fn message_section(message: Message, counts_by_form: [List<Int>]) -> Text {
+  slot = sentences.count_slot(message.singular, message.plural)
   var rows = List<List<Text>>()
   for form, counts in counts_by_form {
-    translation = message.translation(form)
-    if counts.is_empty() {
-      rows.push([form_label(form), "-", visible(translation else missing)])
+    translation = message.translation(form) else {
+      rows.push([form_label(form), counts.first().map(count => "{count}") else "-", "(missing)"])
+      continue
     }
 
+    if counts.is_empty() { rows.push([form_label(form), "-", visible(translation)]) }
     for at, count in counts {
-      rows.push([form_label(form, at), "{count}", visible(translation else missing)])
-      if translation is none { break }
+      sentence: Text = if slot is some(found) {
+        found.fill(translation, count)
+      } else {
+        translation
+      }
+
+      rows.push([form_label(form, at), "{count}", visible(sentence)])
     }
   }
 

@@ -1,0 +1,68 @@
+// Fills a count into a translation. A catalog doesn't say which of a message's placeholders takes
+// the count, so that's worked out from the original.
+import ./placeholders { Placeholder, Syntax }
+
+pub data CountSlot { syntax: Syntax, placeholder: Placeholder }
+
+const count_names: [Str] = ["n", "num", "number", "count", "counter", "total"]
+
+// Prefers a number that comes before a plural word, as the second does in "%d of %d files". Then
+// any number will do, and then anything before a plural word. The first wins a tie.
+pub fn count_slot(singular: Str, plural: Str) -> CountSlot? {
+  var best: CountSlot? = none, best_score = 0
+  for syntax in Syntax.all {
+    pieces = placeholders.split(plural, syntax)
+    for at, piece in pieces {
+      :placeholder(placeholder) = piece else continue
+      if placeholder.kind == :other { continue }
+
+      var score = if is_number(placeholder) { 2 } else { 0 }
+      if pieces.get(at + 1) is some(:literal(after)) and starts_plural(after, singular) {
+        score += 1
+      }
+
+      if score > best_score {
+        best = CountSlot { syntax, placeholder }
+        best_score = score
+      }
+    }
+  }
+
+  best
+}
+
+fn is_number(placeholder: Placeholder) -> Bool {
+  placeholder.kind == :integer
+    or (placeholder.argument is :name(name)
+      and name.lower_ascii().split('_').any(word => count_names.has(word)))
+}
+
+// Whether one of the next two words isn't in the singular, as in " new files".
+fn starts_plural(after: Str, singular: Str) -> Bool {
+  after.starts_with(" ")
+    and after.words().list().first_items(2).any(word => not singular.words().has(word))
+}
+
+// The other placeholders stay as they're written.
+pub fn CountSlot.fill(self, translation: Str, count: Int) -> Text {
+  var sentence = ""
+  for piece in placeholders.split(translation, @syntax) {
+    match piece {
+      :literal(text) => sentence.add(text)
+      :placeholder(found) if @is_filled_by(found) => sentence.add_int(count)
+      :placeholder(found) => sentence.add(found.spelling)
+    }
+  }
+
+  sentence
+}
+
+// If a translation drops or moves printf's "%d", a "%s" takes its position, but isn't the count.
+fn CountSlot.is_filled_by(self, found: Placeholder) -> Bool {
+  if found.argument != @placeholder.argument { return false }
+  if @syntax == :printf and found.argument is :position(_) {
+    return found.kind == @placeholder.kind
+  }
+
+  found.kind != :other
+}

@@ -1,0 +1,31 @@
+fn with_12(singular: Str, plural: Str, translation: Str) -> Text {
+  slot = count_slot(singular, plural) else return "no slot"
+  slot.fill(translation, 12)
+}
+
+test "the count is filled in, whatever the syntax" {
+  slot = each("%d", "%s", "%<PRIu64>", "%(count)s", `{n}`, `{}`, `{files}`, `%{count}`, "%1")
+  expect with_12(each("One file", "{slot} file"), "{slot} files", "{slot} plików") == "12 plików"
+}
+
+test "other placeholders are left alone" {
+  expect with_12("%s has %d file", "%s has %d files", "%2$d plików w %1$s") == "12 plików w %1$s"
+  expect with_12(`{who} is here`, `{who} are here: {num_users}`, `{who}: {num_users}`)
+    == `{who}: 12`
+}
+
+test "of several numbers, the count is the one before the plural word" {
+  expect with_12("%d of %d file", "%d of %d files", "%d z %d plików") == "%d z 12 plików"
+  expect with_12("%d error on line %d", "%d errors on line %d", "%d, %d") == "12, %d"
+}
+
+test "a translation may leave the count out, or use it twice" {
+  expect with_12("%d file in %s", "%d files in %s", "Plik w %s") == "Plik w %s"
+  expect with_12("%(n)d file", "%(n)d files", "%(n)s, %(n)d, 5%%") == "12, 12, 5%"
+}
+
+test "a message needn't show its count" {
+  expect with_12("file", "files", "pliki") == "no slot"
+  expect with_12("role %s", "roles %s", "role %s") == "no slot"
+  expect with_12("%.1f hour", "%.1f hours", "%.1f godz.") == "no slot"
+}
