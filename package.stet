@@ -5,3 +5,4 @@ limits src/main.stet
   may read args
 
 foreign src/evaluator sandboxed
+foreign src/charsets sandboxed

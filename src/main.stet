@@ -4,7 +4,8 @@
 import cli
 import io
 import system
-import ./catalog
+import ./catalog { Catalog }
+import ./charsets { Codecs }
 import ./evaluator { SearchLimit }
 import ./sheet
 import ./survey { Survey }
@@ -20,13 +21,26 @@ Options is cli.Cli { catalog as "CATALOG", up_to as "--up-to N" }
 // Why there's no sheet, or only part of one.
 type Failure { message: Text }
 
-// Returns whether the sheet lists any problems.
-fn run(options: Options) -> Bool {
-  text = io.read_text(options.catalog.path()) catch e { fail Failure { message: e.unquoted() } }
-  parsed = catalog.parse(text) catch e {
-    fail Failure { message: "{options.catalog.text()}:{e.line}: {e.reason}" }
+fn read_catalog(file: cli.File) -> Catalog {
+  contents = io.read(file.path()) catch e { fail Failure { message: e.unquoted() } }
+  charset = charsets.declared(contents)
+  text = Codecs.decode(contents, charset) catch e {
+    reason = match e {
+      :unknown_charset => "there's no charset named {charset}"
+      :invalid_bytes => "it isn't a PO file in {charset}"
+    }
+
+    fail Failure { message: "{file.text()}: {reason}" }
   }
 
+  catalog.parse(text) catch e {
+    fail Failure { message: "{file.text()}:{e.line}: {e.reason}" }
+  }
+}
+
+// Returns whether the sheet lists any problems.
+fn run(options: Options) -> Bool {
+  parsed = read_catalog(options.catalog)
   rule = parsed.rule()
   answers = evaluator.answers_up_to(rule.expression, options.up_to) catch _ {
     fail Failure { message: "Python didn't finish evaluating the rule" }

@@ -162,3 +162,20 @@ test "without a sheet, the exit code is 2" with scenarios {
     expect run_command("--up-to 10000001 in.po").exit_code == 2
   })
 }
+
+test "a catalog is read in the charset that it declares" with scenarios {
+  with_tool(() => {
+    latin = concat([
+      `msgid "" msgstr "Content-Type: text/plain; charset=ISO-8859-2\n"`,
+      `msgid "%d file" msgid_plural "%d files" msgstr[1] "%d plik`,
+      [0xf3],
+      `w"`,
+    ])
+
+    expect check(latin).stdout.contains("0 plików")
+    expect check(latin.replace("ISO-8859-2", "UTF-8"))
+      == CommandResult { exit_code: 2, stderr: "plurals: in.po: it isn't a PO file in UTF-8\n" }
+    expect check(latin.replace("ISO-8859-2", "runes"))
+      == CommandResult { exit_code: 2, stderr: "plurals: in.po: there's no charset named runes\n" }
+  })
+}

@@ -1,0 +1,24 @@
+// Decodes a catalog by the charset that its header declares, as gettext will when a program runs.
+// charsets.py answers the port.
+
+pub type Undecodable = unknown_charset | invalid_bytes
+
+pub port Codecs {
+  decode(contents: [u8], charset: Str) readonly -> Text fails Undecodable
+}
+
+const name_letters = ascii_set_where(c => c is 'a'..='z' | 'A'..='Z' | '0'..='9' | '_' | '-' | '.')
+
+// This can't use the PO parser, since in Shift JIS or Big5 half of a character may look like a
+// backslash. A template's "CHARSET" is a blank that hasn't been filled in.
+pub fn declared(contents: [u8]) -> Text {
+  for line in contents.split('\n') {
+    if line.trim_start().starts_with("#") or not line.contains("Content-Type:") { continue }
+    (_, some(rest)) = line.cut_bytes("charset=") else break
+    name = rest[..rest.skip(0, name_letters)].utf8_lossy()
+    if name.is_empty() or name == "CHARSET" { break }
+    return name
+  }
+
+  "UTF-8"
+}

@@ -1,0 +1,23 @@
+expect declared(`"Content-Type: text/plain; charset=ISO-8859-2\n"`) == "ISO-8859-2"
+
+test "a catalog that declares no charset is UTF-8" {
+  expect declared(
+    each(
+      "",
+      `"Content-Type: text/plain; charset=CHARSET\n"`,
+      `"Content-Type: text/plain\n"`,
+      "# Content-Type: text/plain; charset=KOI8-R",
+    )
+  ) == "UTF-8"
+}
+
+test "Python decodes older charsets" {
+  expect Codecs.decode([0xf3, 0xbf], "iso-8859-2") == "óż"
+  expect Codecs.decode([0x95, 0x5c], "Shift_JIS") == "表"
+}
+
+test "an unknown charset and invalid bytes are told apart" {
+  expect Codecs.decode("a", each("runes", "base64")) fails :unknown_charset
+  expect Codecs.decode([0xff], "UTF-8") fails :invalid_bytes
+  expect Codecs.decode("+2AA-", "UTF-7") fails :invalid_bytes
+}
