@@ -5,6 +5,8 @@ import ./placeholders { Placeholder, Syntax }
 pub data CountSlot { syntax: Syntax, placeholder: Placeholder }
 
 const count_names: [Str] = ["n", "num", "number", "count", "counter", "total"]
+const irregular_plurals: [Str] = ["people", "children"]
+const punctuation = ascii_set_where(c => not c.is_letter())
 
 // Prefers a number that comes before a plural word, as the second does in "%d of %d files". Then
 // any number will do, and then anything before a plural word. The first wins a tie.
@@ -37,10 +39,14 @@ fn is_number(placeholder: Placeholder) -> Bool {
       and name.lower_ascii().split('_').any(word => count_names.has(word)))
 }
 
-// Whether one of the next two words isn't in the singular, as in " new files".
+// Whether an English plural that isn't in the singular comes within three words, as in " new
+// files".
+// A verb won't do: in "roles %s do not exist", the placeholder is a list of names.
 fn starts_plural(after: Str, singular: Str) -> Bool {
-  after.starts_with(" ")
-    and after.words().list().first_items(2).any(word => not singular.words().has(word))
+  after.starts_with(" ") and after.words().list().first_items(3).any(word => {
+    bare = word.trim_chars(punctuation)
+    not singular.words().has(word) and (bare.ends_with("s") or irregular_plurals.has(bare))
+  })
 }
 
 // The other placeholders stay as they're written.

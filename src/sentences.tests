@@ -8,6 +8,11 @@ test "the count is filled in, whatever the syntax" {
   expect with_12(each("One file", "{slot} file"), "{slot} files", "{slot} plików") == "12 plików"
 }
 
+test "a placeholder for text takes the count if a plural noun follows it" {
+  expect with_12("%s: %s new file.", "%s: %s new files.", "%s: %s") == "%s: 12"
+  expect with_12("One person", "%s people", "%s osób") == "12 osób"
+}
+
 test "other placeholders are left alone" {
   expect with_12("%s has %d file", "%s has %d files", "%2$d plików w %1$s") == "12 plików w %1$s"
   expect with_12(`{who} is here`, `{who} are here: {num_users}`, `{who}: {num_users}`)
@@ -27,5 +32,6 @@ test "a translation may leave the count out, or use it twice" {
 test "a message needn't show its count" {
   expect with_12("file", "files", "pliki") == "no slot"
   expect with_12("role %s", "roles %s", "role %s") == "no slot"
+  expect with_12("role %s does not exist", "roles %s do not exist", "role %s") == "no slot"
   expect with_12("%.1f hour", "%.1f hours", "%.1f godz.") == "no slot"
 }
