@@ -12,7 +12,7 @@ pub port Gettext {
   evaluate(rule: Str, start: Int, end: Int) readonly within 2m -> Answers
 }
 
-// The last count of a search, which always begins at 0. The limit keeps a search within seconds.
+// The last count of a search, which always begins at 0. At the limit, a real rule takes seconds.
 pub type SearchLimit = Int where 0 <= it <= 10_000_000
 
 // Batches keep Python's lists small, and let the slowest rule answer within the time limit.

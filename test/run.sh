@@ -1,17 +1,14 @@
 #!/bin/sh
-# Runs the built program, $PROGRAM, with the Python that ships beside it.
+# Runs the built program, $PROGRAM, on each sample catalog, and compares the whole sheet.
 set -eu
+project=$(dirname "$0")/..
 
-cat > de.po <<'END'
-msgid ""
-msgstr "Plural-Forms: nplurals=2; plural=n != 1;\n"
+expect_sheet() {
+  code=0
+  "$PROGRAM" "$project/samples/$1.po" > sheet || code=$?
+  diff "$project/test/sheets/$1.txt" sheet
+  [ "$code" = "$2" ] || { echo "$1: expected exit code $2, but got $code"; exit 1; }
+}
 
-msgid "%d file"
-msgid_plural "%d files"
-msgstr[0] "%d Datei"
-msgstr[1] "%d Dateien"
-END
-
-"$PROGRAM" de.po > sheet
-grep -qF 'every count from 0 to 3,000,000' sheet
-grep -qF 'No problems found.' sheet
+for language in ar fr pl ru; do expect_sheet "$language" 0; done
+expect_sheet broken 1
