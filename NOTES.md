@@ -11,3 +11,16 @@
 4. A form is only said not to have turned up if no searched count chose it, and I'm told which counts were searched.
 5. If a message lacks one of the declared forms, I'm warned.
 6. What the sheet says about a pattern is true of every count that was searched.
+
+## Other rules
+- The catalog is one PO file. Only its plural messages are shown. Fuzzy ones are shown and marked, and obsolete ones (`#~`) are left out.
+- It's decoded by the charset in its Content-Type, or as UTF-8 if it declares none. Bytes that are written as escapes, such as `\303\263`, have to be UTF-8 in any charset.
+- A syntax error, a second header, or a Plural-Forms that isn't `nplurals=N; plural=RULE` with N from 1 to 100, means that there's no sheet.
+- A catalog with no Plural-Forms gets gettext's default, `n != 1`, and a warning.
+- A rule that Python can't compile breaks at every count, so it's reported at 0. A negative index breaks a rule too, and a result beyond 64 bits counts as a failure.
+- The search goes on past a count that breaks the rule, so the forms that other counts choose are still shown.
+- A translation that's only whitespace is missing. An untranslated message is missing every form.
+- A pattern is only reported if it's seen twice in full, and covers the upper half of the search. Otherwise each form's runs are listed. A line lists 12 runs, and counts the rest.
+- The examples are 0, 1 and 2, the edges of each exception, and the edges of each run. A run with the same form and length as an earlier one is skipped, unless it's that form's second. A form shows its smallest 24 examples at most.
+- A count is filled in as plain digits, whatever the placeholder's width or grouping. Other placeholders stay as they're written.
+- Line breaks, control characters and direction overrides are shown as escapes, such as `\n`. The invisible left-to-right and right-to-left marks are left out.
