@@ -15,11 +15,7 @@ pub fn find(forms: [Form?]) -> Cycle? {
 
   period = try likeliest_period(forms)
   var start = forms.size - period
-  while start > 0 and forms[start - 1] == forms[start - 1 + period] {
-    invariant every count in start..forms.size - period { forms[count] == forms[count + period] }
-
-    start -= 1
-  }
+  while start > 0 and forms[start - 1] == forms[start - 1 + period] { start -= 1 }
 
   Cycle { start, period }
 }

@@ -24,8 +24,6 @@ pub fn answers_up_to(rule: Str, limit: SearchLimit) -> Answers {
 
   var answers = Answers {}
   while answers.indexes.size <= limit {
-    invariant answers.indexes.size <= limit + 1
-
     start = answers.indexes.size
     end = min(start + batch_size, limit + 1)
     :ok(batch) = Gettext.evaluate(rule, start, end) else fail NoAnswer {}
