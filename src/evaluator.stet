@@ -22,8 +22,39 @@ const batch_size = 100_000
 pub fn answers_up_to(rule: Str, limit: SearchLimit) -> Answers {
   claim if succeeds { result.indexes.size == limit + 1 }
 
+  // Python is only asked about this rule, and only about the counts in the search.
+  claim before Gettext.evaluate(asked, start, end) {
+    asked == rule and 0 <= start < end <= limit + 1
+  }
+
+  // Each count's index is the one that Python gave for that count.
+  claim if succeeds {
+    every count, index in result.indexes {
+      any Gettext.evaluate(_, start, end) returned :ok(batch) {
+        start <= count < end and batch.indexes.get(count - start) == some(index)
+      }
+    }
+  }
+
+  // The reason that's kept is one that Python gave, and no earlier batch had one.
+  claim if succeeds {
+    every Gettext.evaluate(_, start, _) returned answer {
+      if answer is :ok(batch) and batch.first_failure is not none {
+        result.first_failure is not none
+          and any Gettext.evaluate(_, from, _) returned :ok(kept) {
+            from <= start and kept.first_failure == result.first_failure
+          }
+      }
+    }
+  }
+
   var answers = Answers {}
   while answers.indexes.size <= limit {
+    invariant answers.first_failure is none
+      or any Gettext.evaluate(_, from, _) returned :ok(kept) {
+        from <= answers.indexes.size and kept.first_failure == answers.first_failure
+      }
+
     start = answers.indexes.size
     end = min(start + batch_size, limit + 1)
     :ok(batch) = Gettext.evaluate(rule, start, end) else fail NoAnswer {}

@@ -24,7 +24,14 @@ test "the first failure is kept when a later batch has another" {
   expect answers.first_failure == "integer division or modulo by zero"
 }
 
+test "the first failure is kept when the same batch has another" {
+  expect answers_up_to("n == 1 ? 9223372036854775808 : n == 2 ? 1 / 0 : 0", 3)
+    == Answers { indexes: [0, none, none, 0], first_failure: "its result doesn't fit in 64 bits" }
+}
+
 test "a result beyond 64 bits is a failure" {
+  expect answers_up_to("0 - 9223372036854775808 - n", 1).indexes == [Int.min_value(), none]
+
   answers = answers_up_to("9223372036854775807 + n", 1)
   expect answers.indexes == [Int.max_value(), none]
   expect answers.first_failure == "its result doesn't fit in 64 bits"
@@ -36,7 +43,14 @@ test "a rule that gettext refuses fails for every count" {
   expect answers.indexes == [none, none] and answers.first_failure is not none
 }
 
-test "a late or short batch stops the search" {
-  Gettext.evaluate.answer_next(each(:timed_out, :ok(Answers { indexes: [0] })))
+test "a rule that gettext parses and can't compile has a reason of its own" {
+  expect answers_up_to("n == !1", 0).first_failure == "Python's gettext can't compile it"
+}
+
+test "a late, short or long batch stops the search" {
+  Gettext.evaluate.answer_next(
+    each(:timed_out, :ok(Answers { indexes: [0] }), :ok(Answers { indexes: [0, 0, 0] }))
+  )
+
   expect answers_up_to("0", 1) fails NoAnswer {}
 }

@@ -19,6 +19,9 @@ pub type Survey {
     if chosen is some(form) { form < @form_count }
   }
 
+  // There's a breakage if any count breaks the rule, and it's at the smallest that does.
+  claim @breakage.map(breakage => breakage.count) == @forms.find_where(chosen => chosen is none)
+
 // The smallest count that breaks a rule, and what the rule did there.
 pub data Breakage { count: Size, fault: Fault }
 pub type Fault = failed(reason: Text?) | no_such_form(index: Int)
@@ -40,6 +43,7 @@ pub fn Survey.of(answers: Answers, form_count: FormCount) -> Survey {
   }
 
   claim result.breakage == first_breakage(answers, form_count)
+  claim result.broken_total() == answers.indexes.count(index => not names_a_form(index, form_count))
 
   Survey {
     form_count,
@@ -61,6 +65,14 @@ fn first_breakage(answers: Answers, form_count: FormCount) -> Breakage? {
     breakage.count < answers.indexes.size
       and not names_a_form(answers.indexes[breakage.count], form_count)
       and every count in 0..breakage.count { names_a_form(answers.indexes[count], form_count) }
+  }
+
+  // The fault is what the rule did at that count.
+  claim if result is some(breakage) {
+    match breakage.fault {
+      :no_such_form(index) => answers.indexes[breakage.count] == index
+      :failed(reason) => answers.indexes[breakage.count] is none and reason == answers.first_failure
+    }
   }
 
   count = try answers.indexes.find_where(index => checked_form(index, form_count) is none)
