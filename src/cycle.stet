@@ -3,6 +3,13 @@ import ./survey { Form }
 
 pub data Cycle { start: Size, period: Size } where period > 0
 
+// Whether each count from `start` on chooses as the one a period later does.
+pub spec fn repeats_from(forms: [Form?], start: Int, period: Int) -> Bool {
+  0 <= start
+    and 0 < period
+    and every count in start..forms.size - period { forms[count] == forms[count + period] }
+}
+
 // Returns none unless a cycle is seen twice in full, and covers the upper half of the search.
 pub fn find(forms: [Form?]) -> Cycle? {
   // From its start, the cycle holds for every count that was searched.
@@ -11,6 +18,13 @@ pub fn find(forms: [Form?]) -> Cycle? {
       and every count in cycle.start..forms.size - cycle.period {
         forms[count] == forms[count + cycle.period]
       }
+  }
+
+  // It was seen twice in full, it covers the upper half of the search, and it starts no earlier.
+  claim if result is some(cycle) {
+    cycle.start + 2 * cycle.period <= forms.size
+      and 2 * cycle.start <= forms.size
+      and (cycle.start == 0 or forms[cycle.start - 1] != forms[cycle.start - 1 + cycle.period])
   }
 
   period = try likeliest_period(forms)
@@ -26,12 +40,28 @@ pub fn find(forms: [Form?]) -> Cycle? {
 // size of the longest proper prefix of the last n forms that's also their suffix, so their shortest
 // period is n - borders[n].
 fn likeliest_period(forms: [Form?]) -> Size? {
+  claim if result is some(period) {
+    any start in 0..forms.size {
+      repeats_from(forms, start, period)
+        and start + 2 * period <= forms.size
+        and 2 * start <= forms.size
+    }
+  }
+
   last = forms.size - 1
   var borders = List.filled(forms.size + 1, 0), best: Size? = none, best_border = 0
   for length in 2..=forms.size {
+    invariant forms.is_empty() or every n in 1..length { is_border(forms, n, borders[n]) }
+
     added = forms[forms.size - length]
     var border = borders[length - 1]
-    while border > 0 and forms[last - border] != added { border = borders[border] }
+    while border > 0 and forms[last - border] != added {
+      invariant is_border(forms, length - 1, border)
+
+      proof border_of_border(forms, length - 1, border, borders[border])
+      border = borders[border]
+    }
+
     if forms[last - border] == added { border += 1 }
     borders[length] = border
 
@@ -43,6 +73,16 @@ fn likeliest_period(forms: [Form?]) -> Size? {
   }
 
   best
+}
+
+// Whether the last `length` forms begin with the same `border` forms that they end with.
+spec fn is_border(forms: [Form?], length: Int, border: Int) -> Bool {
+  0 <= border < length <= forms.size and repeats_from(forms, forms.size - length, length - border)
+}
+
+proof fn border_of_border(forms: [Form?], length: Int, outer: Int, inner: Int) {
+  require is_border(forms, length, outer), is_border(forms, outer, inner)
+  claim is_border(forms, length, inner)
 }
 
 // Returns the first count in the cycle that leaves this remainder when divided by the period.
