@@ -1,38 +1,106 @@
 // Restates a rule's choices the way a grammar book would: by last digit, then the exceptions by
 // longer endings, such as the teens, and then the exceptional counts themselves.
+part proofs/pattern
+
 import ./cycle { Cycle }
 import ./survey { Form }
 
 // Each layer overrides those before it. Beneath the first, no count chooses any form.
-pub data Pattern { cycle: Cycle?, layers: List<Layer> }
+pub type Pattern { pub readonly cycle: Cycle?, pub readonly layers: List<Layer> }
+  claim @layers.size > 0
+  claim every layer in @layers { layer.is_well_formed() }
 
 // A layer's runs are of remainders after dividing by its modulus, or of counts if it has none.
 pub data Layer { modulus: Int?, overrides: List<Override> }
 pub data Override { run: Run, from: Form?, to: Form? }
 pub data Run { first: Int, last: Int }
 
+// What a run has to hold in order to cover this count.
+pub spec fn place(count: Int, modulus: Int?) -> Int {
+  if modulus is some(divisor) and divisor > 0 { count % divisor } else { count }
+}
+
+pub spec fn Run.holds(self, number: Int) -> Bool { @first <= number <= @last }
+
+pub spec fn Run.fits(self, modulus: Int?) -> Bool {
+  0 <= @first <= @last and (modulus is none or modulus is some(divisor) and @last < divisor)
+}
+
+pub spec fn Layer.is_well_formed(self) -> Bool {
+  (@modulus else 1) > 0 and every change in @overrides { change.run.fits(@modulus) }
+}
+
+// Whether the layers take this count to this form. Each override on the way has to start from the
+// form that the layers beneath it gave, and change it.
+pub spec fn leads_to(layers: [Layer], count: Int, form: Form?) -> Bool {
+  decreases layers.size
+
+  top = layers.last() else return form is none
+  at = place(count, top.modulus)
+  beneath = layers[..layers.size - 1]
+  if every change in top.overrides { not change.run.holds(at) } {
+    return leads_to(beneath, count, form)
+  }
+
+  every change in top.overrides {
+    if change.run.holds(at) {
+      change.to == form and change.from != form and leads_to(beneath, count, change.from)
+    }
+  }
+}
+
 pub fn Pattern.of(forms: [Form?]) -> Pattern {
+  claim result.cycle == cycle.find(forms)
+  claim every count, chosen in forms { leads_to(result.layers, count, chosen) }
+
   found = cycle.find(forms)
   var layers = List<Layer>(), usual: List<Form?> = [none]
   if found is some(repeating) {
     one_period = List.filled_by(repeating.period, at => forms[repeating.first_count(at)])
-    for modulus in moduli(repeating.period) {
+    steps = moduli(repeating.period)
+    for step, modulus in steps {
+      invariant usual.size == if step == 0 { 1 } else { steps[step - 1] }
+      invariant every layer in layers { layer.is_well_formed() }
+      invariant repeats(layers, usual)
+
       finer = List.filled_by(modulus, remainder => commonest(one_period, remainder, modulus))
+      spec beneath = layers
       layers.push(Layer { modulus, overrides: differences(usual, finer) })
+      proof finer_layer(beneath, layers[layers.size - 1], usual, finer)
       usual = finer
     }
   }
 
+  spec beneath = layers
   layers.push(Layer { modulus: none, overrides: differences(usual, forms) })
+  prove every count, chosen in forms { leads_to(layers, count, chosen) } by {
+    one_more_layer(beneath, layers[layers.size - 1], usual, forms, count)
+  }
+
   Pattern { cycle: found, layers }
 }
 
 // Returns what the last digit says about a place in the period, then the last two digits, and so
 // on, ending with the period itself. Each divides the next.
 fn moduli(period: Int) -> List<Int> {
+  require period > 0
+  claim every modulus in result { modulus > 0 }
+  claim every at in 1..result.size { result[at] % result[at - 1] == 0 }
+
   var found = List<Int>(), power = 10
   while power < period {
+    invariant power > 0
+    invariant every modulus in found {
+      modulus > 0 and period % modulus == 0 and power % modulus == 0
+    }
+
+    invariant every at in 1..found.size { found[at] % found[at - 1] == 0 }
+
     found.push_unique(period.gcd(power))
+    prove every modulus in found { power * 10 % modulus == 0 } by {
+      divides_multiple(power, modulus)
+    }
+
     power *= 10
   }
 
@@ -54,10 +122,31 @@ fn commonest(one_period: [Form?], remainder: Int, modulus: Int) -> Form? {
   leader
 }
 
+// Whether the overrides hold just the places below `end` where the two differ, and say how.
+spec fn are_differences(overrides: [Override], usual: [Form?], actual: [Form?], end: Int) -> Bool {
+  usual.size > 0
+    and end <= actual.size
+    and every change in overrides {
+      0 <= change.run.first <= change.run.last < end
+        and change.from != change.to
+        and every at in change.run.first..=change.run.last {
+          change.from == usual[at % usual.size] and change.to == actual[at]
+        }
+    }
+    and every at in 0..end {
+      usual[at % usual.size] == actual[at] or any change in overrides { change.run.holds(at) }
+    }
+}
+
 // Returns where `actual` differs from `usual`, which repeats for as long as it's needed.
 fn differences(usual: [Form?], actual: [Form?]) -> List<Override> {
+  require usual.size > 0
+  claim are_differences(result, usual, actual, actual.size)
+
   var overrides = List<Override>()
   for at, to in actual {
+    invariant are_differences(overrides, usual, actual, at)
+
     from = usual[at % usual.size]
     if from == to { continue }
     if edit overrides.last() is some(latest)
@@ -76,25 +165,101 @@ fn differences(usual: [Form?], actual: [Form?]) -> List<Override> {
 // One line of a form's description. A later clause overrides an earlier one.
 pub data Clause { is_chosen: Bool, modulus: Int?, runs: List<Run> }
 
+pub spec fn Clause.is_well_formed(self) -> Bool {
+  (@modulus else 1) > 0 and @runs.size > 0 and every run in @runs { run.fits(@modulus) }
+}
+
+// Reads the clauses as a translator would: the last one that mentions a count decides.
+pub spec fn say_chosen(clauses: [Clause], count: Int) -> Bool {
+  decreases clauses.size
+
+  clause = clauses.last() else return false
+  if any run in clause.runs { run.holds(place(count, clause.modulus)) } { return clause.is_chosen }
+  say_chosen(clauses[..clauses.size - 1], count)
+}
+
 // Returns no clauses if no count chooses the form.
 pub fn Pattern.clauses(self, form: Form) -> List<Clause> {
+  claim every clause in result { clause.is_well_formed() }
+  claim agree(result, @layers, form)
+
   var clauses = List<Clause>()
-  for layer in @layers {
-    for is_chosen in [true, false] {
-      runs = layer.joined_runs(change => (if is_chosen { change.to } else { change.from }) == form)
-      if not runs.is_empty() {
-        clauses.push(Clause { is_chosen, modulus: layer.modulus, runs })
-      }
+  for at, layer in @layers {
+    invariant every clause in clauses { clause.is_well_formed() }
+    invariant agree(clauses, @layers[..at], form)
+
+    gained = layer.joined_runs(form, is_chosen: true)
+    lost = layer.joined_runs(form, is_chosen: false)
+    spec before = clauses
+    if not gained.is_empty() {
+      clauses.push(Clause { is_chosen: true, modulus: layer.modulus, runs: gained })
     }
+
+    spec between = clauses
+    if not lost.is_empty() {
+      clauses.push(Clause { is_chosen: false, modulus: layer.modulus, runs: lost })
+    }
+
+    prove every count: Size {
+      say_chosen(between, count)
+        == (layer.moves(place(count, layer.modulus), form, true) or say_chosen(before, count))
+    }
+
+    prove every count: Size {
+      say_chosen(clauses, count)
+        == (not layer.moves(place(count, layer.modulus), form, false)
+          and say_chosen(between, count))
+    }
+
+    proof still_agree(before, clauses, @layers[..at + 1], form)
   }
 
   clauses
 }
 
-fn Layer.joined_runs(self, is_wanted: fn(Override) -> Bool) -> List<Run> {
+// A form's clauses cover the counts that choose it, and no others.
+pub proof fn clauses_are_true(forms: [Form?], form: Form) {
+  claim every count, chosen in forms {
+    say_chosen(Pattern.of(forms).clauses(form), count) == (chosen == form)
+  }
+}
+
+// Whether the clauses say that a count chooses the form exactly when the layers take it there.
+pub spec fn agree(clauses: [Clause], layers: [Layer], form: Form) -> Bool {
+  every count: Size {
+    every chosen: Form? {
+      if leads_to(layers, count, chosen) { say_chosen(clauses, count) == (chosen == form) }
+    }
+  }
+}
+
+// Returns the form that gains the run, or else the one that loses it.
+fn Override.side(self, is_chosen: Bool) -> Form? {
+  if is_chosen { @to } else { @from }
+}
+
+spec fn Layer.moves(self, at: Int, form: Form, is_chosen: Bool) -> Bool {
+  any change in @overrides { change.run.holds(at) and change.side(is_chosen) == form }
+}
+
+// Returns the runs that the layer moves to the form, or else those that it moves away from it.
+fn Layer.joined_runs(self, form: Form, is_chosen: Bool) -> List<Run> {
+  proved require @is_well_formed()
+  claim every run in result { run.fits(@modulus) }
+  claim every at: Int {
+    (any run in result { run.holds(at) }) == @moves(at, form, is_chosen)
+  }
+
   var runs = List<Run>()
-  for change in @overrides {
-    if not is_wanted(change) { continue }
+  for done, change in @overrides {
+    invariant every run in runs { run.fits(@modulus) }
+    invariant every at: Int {
+      (any run in runs { run.holds(at) }) == any earlier in @overrides[..done] {
+        earlier.run.holds(at) and earlier.side(is_chosen) == form
+      }
+    }
+
+    if change.side(is_chosen) != form { continue }
     if edit runs.last() is some(latest) and latest.last + 1 == change.run.first {
       latest.last = change.run.last
     } else {
