@@ -1,0 +1,81 @@
+// These tests read the printed sheet back, and compare it with a rule that's a plain list.
+import ./evaluator { Answers }
+import ./reader
+
+const no_messages = Catalog {
+  language: none,
+  declared_rule: catalog.Rule { form_count: 3, expression: "0" },
+  messages: [],
+}
+
+fn sheet_for(indexes: [Int?]) -> Text { write(no_messages, Survey.of(Answers { indexes }, 3)).text }
+
+// Returns how many of its answers the sheet left in runs that it doesn't list.
+fn expect_true_pattern(indexes: [Int?]) -> Int {
+  sheet = sheet_for(indexes)
+  var unlisted = 0
+  for form in 0..3 {
+    lines = reader.description(sheet, form)
+    for count, index in indexes {
+      match reader.says_chosen(lines, count) {
+        some(is_chosen) => expect is_chosen == (index == form)
+        none => unlisted += 1
+      }
+    }
+  }
+
+  if reader.cycle(sheet) is some((start, period)) {
+    forms = indexes.map(index => if index is some(0..=2) { index } else { none })
+    expect forms[start..forms.size - period] == forms[start + period..]
+  }
+
+  unlisted
+}
+
+test "the printed pattern is true of every short rule" {
+  for size in 1..=6 {
+    for digits in 0..3.pow(size) {
+      // Its indexes are 1, 2 and 3, of which the last breaks the rule.
+      expect expect_true_pattern(List.filled_by(size, at => digits / 3.pow(at) % 3 + 1)) == 0
+    }
+  }
+}
+
+// Three periods of a rule that goes by last digit, apart from its marks.
+fn periodic(opening: [Int?], period: Int, marks: [(Int, Int?)]) -> List<Int?> {
+  var one_period = List<Int?>.filled_by(period, at => at % 10 / 4)
+  for (at, index) in marks { one_period[at % period] = index }
+  var indexes = one_period.repeat(3)
+  for count, index in opening.first_items(period) { indexes[count] = index }
+  indexes
+}
+
+test "the printed pattern is true, and whole, for each way of wording a period" {
+  period = each(1, 7, 10, 20, 30, 100, 200, 1000)
+  indexes = periodic([2, none, 0], period, [(5, 0), (11, 2), (12, 2), (113, 3), (999, 1)])
+  expect reader.cycle(sheet_for(indexes)).map(((_, found)) => found) == period
+  expect expect_true_pattern(indexes) == 0
+}
+
+type NearbyIndex = Int where -1 <= it <= 3
+type Period = Int where 1 <= it <= 210
+
+test "the printed pattern is true of any rule" (
+  opening: List<NearbyIndex?>,
+  period: Period,
+  marks: List<(u8, NearbyIndex?)>,
+  repeats: Bool,
+) {
+  indexes = periodic(
+    opening.map(index => index.map(it => Int(it))),
+    period,
+    marks.map(((at, index)) => (Int(at), index.map(it => Int(it)))),
+  )
+
+  _ = expect_true_pattern(if repeats { indexes } else { indexes[..period] })
+}
+
+test "a line with too many runs is true of those that it lists" {
+  indexes = List<Int?>.filled_by(300, count => count * count / 307 % 3)
+  expect expect_true_pattern(indexes) > 0
+}
