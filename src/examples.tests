@@ -32,6 +32,19 @@ test "an irregular rule's examples are limited" {
   expect examples[1] == List.filled_by(24, at => at * 7)
 }
 
+// The claims take the exceptions from the pattern, so this checks that the pattern finds them.
+test "an exception to the last digit is shown, wherever it is and whether or not it repeats" {
+  odd = each(0..100)
+  form = (odd % 10 / 4 + each(1, 2)) % 3
+  comes_back_after = each(100, 1000)
+  indexes =
+    List<Int?>.filled_by(400, n => if n % comes_back_after == odd { form } else { n % 10 / 4 })
+
+  shown = picked(Survey.of(Answers { indexes }, 3))[form]
+  expect shown.has(odd)
+  if comes_back_after == 100 { expect shown.has(odd + 100) }
+}
+
 type NearbyIndex = Int where -1 <= it <= 3
 
 test "examples rise, and zero is one unless it breaks the rule" (indexes: List<NearbyIndex?>) {

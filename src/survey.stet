@@ -91,7 +91,11 @@ pub fn Survey.broken_total(self) -> Int { @forms.count(form => form is none) }
 // Returns none if no searched count chooses the form.
 pub fn Survey.smallest_count(self, form: Form) -> Size? {
   claim (result is none) == every chosen in @forms { chosen != form }
-  claim if result is some(count) { count < @forms.size and @forms[count] == form }
+  claim if result is some(count) {
+    count < @forms.size
+      and @forms[count] == form
+      and every smaller in 0..count { @forms[smaller] != form }
+  }
 
   @forms.find_where(chosen => chosen == form)
 }
