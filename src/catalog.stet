@@ -78,13 +78,14 @@ pub fn Catalog.rule(self) -> Rule {
   @declared_rule else Rule { form_count: 2, expression: "n != 1" }
 }
 
-spec fn Message.has_text(self, form: Int) -> Bool {
+pub spec fn Message.has_text(self, form: Int) -> Bool {
   @translations.get(form) is some(text) and not text.is_blank()
 }
 
 // Returns none if the form is absent or blank.
 pub fn Message.translation(self, form: Int) -> Str? {
   claim (result is not none) == @has_text(form)
+  claim if result is some(text) { @translations.get(form) == text }
 
   text = try @translations.get(form)
   if text.is_blank() { none } else { text }
@@ -105,5 +106,9 @@ pub fn Message.missing_forms(self, form_count: FormCount) -> List<Int> {
 
 // Returns the forms that the message has, and the header doesn't declare.
 pub fn Message.undeclared_forms(self, form_count: FormCount) -> List<Int> {
+  claim every form: Int {
+    result.has(form) == (form >= form_count and @translations.has(form))
+  }
+
   @translations.keys().filter(form => form >= form_count).sorted()
 }

@@ -1,32 +1,140 @@
 // Finds what's wrong with a catalog, and words it for the translator.
-import ./catalog { Catalog }
+import ./catalog { Catalog, Message }
 import ./survey { Breakage, Survey }
 
-// Returns a sentence or two for each problem, with the rule's problems first.
-pub fn find(catalog: Catalog, survey: Survey) -> List<Text> {
-  var problems = List<Text>()
-  if catalog.declared_rule is none {
-    problems.push("The header has no Plural-Forms, so gettext uses English's rule.")
+pub type Problem =
+  | no_rule
+  | broken_rule(Breakage)
+  | unseen_form(Int)
+  | missing_forms(line: Int, forms: List<Int>)
+  | undeclared_forms(line: Int, forms: List<Int>)
+
+// Whether there's nothing to warn of.
+pub spec fn is_sound(catalog: Catalog, survey: Survey) -> Bool {
+  catalog.declared_rule is not none
+    and every chosen in survey.forms { chosen is not none }
+    and every form in 0..survey.form_count { not is_unseen(form, survey) }
+    and every message in catalog.messages {
+      every form in 0..survey.form_count { message.has_text(form) }
+        and every form, _ in message.translations { form < survey.form_count }
+    }
+}
+
+pub spec fn is_unseen(form: Int, survey: Survey) -> Bool {
+  0 <= form < survey.form_count and every chosen in survey.forms { chosen != form }
+}
+
+// Whether the catalog really has this problem.
+pub spec fn Problem.is_real(self, catalog: Catalog, survey: Survey) -> Bool {
+  match self {
+    :no_rule => catalog.declared_rule is none
+    :broken_rule(breakage) => survey.breakage == breakage
+    :unseen_form(form) => is_unseen(form, survey)
+    :missing_forms(line, forms) => forms.size > 0 and any message in catalog.messages {
+      message.line == line
+        and every form in forms { 0 <= form < survey.form_count and not message.has_text(form) }
+    }
+    :undeclared_forms(line, forms) => forms.size > 0 and any message in catalog.messages {
+      message.line == line
+        and every form in forms { form >= survey.form_count and message.translations.has(form) }
+    }
+  }
+}
+
+// Whether the list names each form that the message lacks, and each that it shouldn't have.
+pub spec fn warn_of(problems: [Problem], message: Message, form_count: Int) -> Bool {
+  every form in 0..form_count {
+    message.has_text(form) or any problem in problems {
+      problem is :missing_forms(line, forms) and line == message.line and forms.has(form)
+    }
+  }
+    and every form, _ in message.translations {
+      form < form_count or any problem in problems {
+        problem is :undeclared_forms(line, forms) and line == message.line and forms.has(form)
+      }
+    }
+}
+
+// Returns the rule's problems first.
+pub fn find(catalog: Catalog, survey: Survey) -> List<Problem> {
+  // Nothing is left out.
+  claim if catalog.declared_rule is none { result.has(:no_rule) }
+  claim if survey.breakage is some(breakage) { result.has(:broken_rule(breakage)) }
+  claim every form: Int {
+    if is_unseen(form, survey) { result.has(:unseen_form(form)) }
   }
 
-  if survey.breakage is some(breakage) { problems.push(broken_rule(breakage, survey)) }
-  for form in survey.unseen_forms() { problems.push(unseen_form(form, survey)) }
-  for message in catalog.messages {
+  claim every message in catalog.messages { warn_of(result, message, survey.form_count) }
+
+  // Nothing is made up.
+  claim every problem in result { problem.is_real(catalog, survey) }
+  claim result.is_empty() == is_sound(catalog, survey)
+
+  var problems = List<Problem>()
+  if catalog.declared_rule is none { problems.push(:no_rule) }
+  if survey.breakage is some(breakage) { problems.push(:broken_rule(breakage)) }
+  for form in survey.unseen_forms() { problems.push(:unseen_form(form)) }
+  for at, message in catalog.messages {
+    invariant every done in catalog.messages[..at] { warn_of(problems, done, survey.form_count) }
+    invariant every problem in problems { problem.is_real(catalog, survey) }
+
     missing = message.missing_forms(survey.form_count)
-    if not missing.is_empty() {
-      problems.push("The message on line {message.line} is missing {named_forms(missing)}.")
-    }
+    if not missing.is_empty() { problems.push(:missing_forms(message.line, missing)) }
 
     undeclared = message.undeclared_forms(survey.form_count)
-    if not undeclared.is_empty() {
-      problems.push(
-        "The message on line {message.line} has {named_forms(undeclared)}, "
-          + "but {declared_forms(survey)}."
-      )
-    }
+    if not undeclared.is_empty() { problems.push(:undeclared_forms(message.line, undeclared)) }
   }
 
   problems
+}
+
+// Returns a sentence or two.
+pub fn Problem.text(self, survey: Survey) -> Text {
+  claim match self {
+    :no_rule => result.starts_with("The header has no Plural-Forms")
+    :broken_rule(breakage) => reports_breakage(result, breakage, survey)
+    :unseen_form(form) => reports_unseen(result, form, survey)
+    :missing_forms(line, forms) => result
+      == "The message on line " + signed_decimal(line) + " is missing " + spelled_forms(forms) + "."
+    :undeclared_forms(line, forms) => result.starts_with(
+      "The message on line " + signed_decimal(line) + " has " + spelled_forms(forms) + ", but "
+    )
+  }
+
+  match self {
+    :no_rule => "The header has no Plural-Forms, so gettext uses English's rule."
+    :broken_rule(breakage) => broken_rule(breakage, survey)
+    :unseen_form(form) => unseen_form(form, survey)
+    :missing_forms(line, forms) => "The message on line {line} is missing {named_forms(forms)}."
+    :undeclared_forms(line, forms) =>
+      "The message on line {line} has {named_forms(forms)}, but {declared_forms(survey)}."
+  }
+}
+
+// Whether the text gives the count, what the rule did there, and how many counts break the rule.
+pub spec fn reports_breakage(text: [u8], breakage: Breakage, survey: Survey) -> Bool {
+  fault = match breakage.fault {
+    :no_such_form(index) => "it gives form " + signed_decimal(index) + ", "
+    :failed(some(reason)) => "it fails (" + reason.bytes + ")"
+    :failed(none) => "it fails. "
+  }
+
+  total = survey.forms.count(chosen => chosen is none)
+  text.starts_with(
+    "The smallest count that breaks the rule is " + signed_decimal(breakage.count) + ": " + fault
+  ) and text.ends_with("It breaks for " + decimal_with_commas(total) + " of the counts searched.")
+}
+
+// Whether the text gives the form and the range searched, and warns against deleting the form.
+pub spec fn reports_unseen(text: [u8], form: Int, survey: Survey) -> Bool {
+  range = "from 0 to " + decimal_with_commas(survey.forms.size - 1)
+  text.starts_with("No count " + range + " chose form " + signed_decimal(form) + ". ")
+    and text.ends_with("so this is no reason to delete it.")
+}
+
+pub spec fn spelled_forms(forms: [Int]) -> [u8] {
+  noun = if forms.size == 1 { "form " } else { "forms " }
+  noun + forms.map(form => signed_decimal(form)).join(", ")
 }
 
 fn broken_rule(breakage: Breakage, survey: Survey) -> Text {

@@ -21,7 +21,7 @@ pub fn write(catalog: Catalog, survey: Survey) -> Sheet {
   for message in catalog.messages { sections.push(message_section(message, counts_by_form)) }
   if catalog.messages.is_empty() { sections.push("The catalog has no plural messages.\n") }
 
-  found = problems.find(catalog, survey)
+  found = problems.find(catalog, survey).map(problem => problem.text(survey))
   sections.push(problem_section(found))
   Sheet { text: sections.join("\n"), has_problems: not found.is_empty() }
 }
