@@ -7,6 +7,7 @@ import system
 import ./catalog { Catalog }
 import ./charsets { Codecs }
 import ./evaluator { SearchLimit }
+import ./problems
 import ./sheet
 import ./survey { Survey }
 
@@ -40,6 +41,21 @@ fn read_catalog(file: cli.File) -> Catalog {
 
 // Returns whether the sheet lists any problems.
 fn run(options: Options) -> Bool {
+  // All that's printed is the sheet for this catalog, its own rule and the search that was asked
+  // for.
+  claim if succeeds {
+    any read_catalog(file) returned parsed {
+      identical(file, options.catalog)
+        and any evaluator.answers_up_to(rule, limit) returned answers {
+          surveyed = Survey.of(answers, parsed.rule().form_count)
+          rule == parsed.rule().expression
+            and limit == options.up_to
+            and io.printed() == sheet.write(parsed, surveyed).text.bytes
+            and result == not problems.is_sound(parsed, surveyed)
+        }
+    }
+  }
+
   parsed = read_catalog(options.catalog)
   rule = parsed.rule()
   answers = evaluator.answers_up_to(rule.expression, options.up_to) catch _ {
@@ -52,6 +68,14 @@ fn run(options: Options) -> Bool {
 }
 
 fn main() -> u8 {
+  claim if run returned true { result == 1 }
+  claim if run returned false { result == 0 }
+  claim if run failed _ { result == 2 }
+  claim after cli.read<Options>(_, _, _, _, _) returned _ { run called }
+  claim before run(given) {
+    any cli.read<Options>(_, _, _, _, _) returned asked { identical(asked, given) }
+  }
+
   options = cli.read<Options>("plurals") catch e { return cli.report(e) }
   has_problems = run(options) catch failure {
     return io.report(2, "plurals: {system.unquoted_line(failure.message)}")

@@ -163,6 +163,16 @@ test "without a sheet, the exit code is 2" with scenarios {
   })
 }
 
+test "a search that doesn't finish prints no sheet" with scenarios {
+  with_tool(() => {
+    evaluator.Gettext.evaluate.answer_next(:timed_out)
+    expect check(catalog_with("nplurals=1; plural=0", ["a"])) == CommandResult {
+      exit_code: 2,
+      stderr: "plurals: Python didn't finish evaluating the rule\n",
+    }
+  })
+}
+
 test "a catalog is read in the charset that it declares" with scenarios {
   with_tool(() => {
     latin = concat([

@@ -12,6 +12,8 @@ import ./survey { Survey }
 pub data Sheet { text: Text, has_problems: Bool }
 
 pub fn write(catalog: Catalog, survey: Survey) -> Sheet {
+  claim result.has_problems == not problems.is_sound(catalog, survey)
+
   pattern = Pattern.of(survey.forms)
   counts_by_form = examples.pick(survey, pattern)
   var sections: List<Text> = [
