@@ -1,41 +1,49 @@
-// Lays out the proofreading sheet.
-import unicode
+// Decides what the proofreading sheet says.
 import ./catalog { Catalog, Message }
 import ./cycle { Cycle }
 import ./description
 import ./examples
+import ./layout { Contents, Row, Section }
 import ./pattern { Pattern }
 import ./problems
-import ./sentences
-import ./survey { Survey }
+import ./sentences { CountSlot }
+import ./survey { Form, Survey }
 
 pub data Sheet { text: Text, has_problems: Bool }
 
 pub fn write(catalog: Catalog, survey: Survey) -> Sheet {
   claim result.has_problems == not problems.is_sound(catalog, survey)
+  claim result.text == contents(catalog, survey).text()
+
+  found = contents(catalog, survey)
+  Sheet { text: found.text(), has_problems: not found.problems.is_empty() }
+}
+
+fn contents(catalog: Catalog, survey: Survey) -> Contents {
+  // The problems that are listed are those that were found.
+  claim result.problems.size == problems.find(catalog, survey).size
+  claim every at, problem in problems.find(catalog, survey) {
+    result.problems[at] == visible(problem.text(survey))
+  }
 
   pattern = Pattern.of(survey.forms)
   counts_by_form = examples.pick(survey, pattern)
-  var sections: List<Text> = [
-    heading(catalog, survey, pattern.cycle),
-    form_section(pattern, counts_by_form),
-  ]
-  for message in catalog.messages { sections.push(message_section(message, counts_by_form)) }
-  if catalog.messages.is_empty() { sections.push("The catalog has no plural messages.\n") }
-
-  found = problems.find(catalog, survey).map(problem => problem.text(survey))
-  sections.push(problem_section(found))
-  Sheet { text: sections.join("\n"), has_problems: not found.is_empty() }
+  Contents {
+    heading: heading(catalog, survey, pattern.cycle),
+    description: form_section(pattern, counts_by_form),
+    messages: catalog.messages.map(message => message_section(message, counts_by_form)),
+    problems: problems.find(catalog, survey).map(problem => visible(problem.text(survey))),
+  }
 }
 
-fn heading(catalog: Catalog, survey: Survey, found: Cycle?) -> Text {
+fn heading(catalog: Catalog, survey: Survey, found: Cycle?) -> List<List<Text>> {
   rule = catalog.rule()
   var rows = List<List<Text>>()
   if catalog.language is some(language) { rows.push(["Language", visible(language)]) }
   rows.push(["Rule", "nplurals={rule.form_count}; plural={visible(rule.expression)};"])
   rows.push(["Searched", "every count from 0 to {survey.last_count().with_commas()}"])
   rows.push(["Pattern", cycle_summary(found)])
-  unicode.format_table(rows, [])
+  rows
 }
 
 fn cycle_summary(found: Cycle?) -> Text {
@@ -44,51 +52,40 @@ fn cycle_summary(found: Cycle?) -> Text {
   "repeats every {period.with_commas()} counts from {start.with_commas()} on"
 }
 
-fn form_section(pattern: Pattern, counts_by_form: [List<Int>]) -> Text {
-  var rows = List<List<Text>>()
-  for form, counts in counts_by_form {
-    if counts.is_empty() {
-      rows.push([form_label(form), "chosen for", "none of them"])
-      continue
-    }
-
-    for at, line in description.lines(pattern.clauses(form)) {
-      rows.push([form_label(form, at), line.0, line.1])
-    }
-
-    rows.push(["", "such as", counts.map(count => "{count}").join(", ")])
-  }
-
-  "Among the counts searched\n{unicode.format_table(rows, [:left, :right])}"
+fn form_section(pattern: Pattern, counts_by_form: [List<Int>]) -> Section {
+  var rows_by_form = List<List<Row>>()
+  for form, counts in counts_by_form { rows_by_form.push(description_rows(pattern, form, counts)) }
+  Section { title: "Among the counts searched", rows_by_form }
 }
 
-// Only the first of a form's rows is labeled.
-fn form_label(form: Int, row: Int = 0) -> Text {
-  if row == 0 { "  form {form}" } else { "" }
+fn description_rows(pattern: Pattern, form: Form, counts: [Int]) -> List<Row> {
+  if counts.is_empty() { return [Row { lead: "chosen for", text: "none of them" }] }
+
+  var rows = description.lines(pattern.clauses(form)).map(((lead, text)) => Row { lead, text })
+  rows.push(Row { lead: "such as", text: counts.map(count => "{count}").join(", ") })
+  rows
 }
 
-fn message_section(message: Message, counts_by_form: [List<Int>]) -> Text {
+fn message_section(message: Message, counts_by_form: [List<Int>]) -> Section {
   slot = sentences.count_slot(message.singular, message.plural)
-  var rows = List<List<Text>>()
+  var rows_by_form = List<List<Row>>()
   for form, counts in counts_by_form {
-    translation = message.translation(form) else {
-      rows.push([form_label(form), counts.first().map(count => "{count}") else "-", "(missing)"])
-      continue
-    }
-
-    if counts.is_empty() { rows.push([form_label(form), "-", visible(translation)]) }
-    for at, count in counts {
-      sentence: Text = if slot is some(found) {
-        found.fill(translation, count)
-      } else {
-        translation
-      }
-
-      rows.push([form_label(form, at), "{count}", visible(sentence)])
-    }
+    rows_by_form.push(sentence_rows(message.translation(form), slot, counts))
   }
 
-  "{message_title(message)}\n{unicode.format_table(rows, [:left, :right])}"
+  Section { title: message_title(message), rows_by_form }
+}
+
+fn sentence_rows(translation: Str?, slot: CountSlot?, counts: [Int]) -> List<Row> {
+  text = translation
+    else return [Row { lead: counts.first().map(count => "{count}") else "-", text: "(missing)" }]
+
+  if counts.is_empty() { return [Row { lead: "-", text: visible(text) }] }
+  counts.map(count => Row { lead: "{count}", text: visible(sentence(text, slot, count)) })
+}
+
+fn sentence(translation: Str, slot: CountSlot?, count: Int) -> Text {
+  if slot is some(found) { found.fill(translation, count) } else { translation }
 }
 
 fn message_title(message: Message) -> Text {
@@ -96,12 +93,6 @@ fn message_title(message: Message) -> Text {
   if message.context is some(context) { title += " (context: {context})" }
   if message.is_fuzzy { title += " (fuzzy)" }
   visible(title)
-}
-
-fn problem_section(found: [Text]) -> Text {
-  if found.is_empty() { return "No problems found.\n" }
-  lines = found.map(problem => "  - {visible(problem)}\n")
-  "{found.size.with_noun("problem")}\n{lines.join("")}"
 }
 
 // Keeps a catalog's text on one line, and stops it from controlling the terminal.
