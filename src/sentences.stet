@@ -51,6 +51,15 @@ fn starts_plural(after: Str, singular: Str) -> Bool {
 
 // The other placeholders stay as they're written.
 pub fn CountSlot.fill(self, translation: Str, count: Int) -> Text {
+  claim result == placeholders.split(translation, @syntax).flat_map(piece => match piece {
+    :literal(text) => text.bytes
+    :placeholder(found) => if @is_filled_by(found) {
+      signed_decimal(count)
+    } else {
+      found.spelling.bytes
+    }
+  })
+
   var sentence = ""
   for piece in placeholders.split(translation, @syntax) {
     match piece {

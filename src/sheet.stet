@@ -19,12 +19,58 @@ pub fn write(catalog: Catalog, survey: Survey) -> Sheet {
   Sheet { text: found.text(), has_problems: not found.problems.is_empty() }
 }
 
+spec fn shows_message(section: Section, message: Message, counts_by_form: [List<Int>]) -> Bool {
+  section.title == message_title(message)
+    and section.rows_by_form.size == counts_by_form.size
+    and every form, counts in counts_by_form {
+      shows_form(section.rows_by_form[form], message, form, counts)
+    }
+}
+
+// A form that's missing, or that has no examples, gets a single row.
+spec fn shows_form(rows: [Row], message: Message, form: Int, counts: [Int]) -> Bool {
+  rows.size == (if message.has_text(form) { max(counts.size, 1) } else { 1 })
+    and every at, row in rows {
+      count = counts.get(at)
+      slot = sentences.count_slot(message.singular, message.plural)
+      row.lead.bytes == (if count is some(number) { signed_decimal(number) } else { "-" })
+        and if message.has_text(form) and message.translations.get(form) is some(translation) {
+          row.text == sentence(translation, slot, count)
+        } else {
+          row.text == "(missing)"
+        }
+    }
+}
+
+spec fn has_true_counts(section: Section, survey: Survey) -> Bool {
+  section.rows_by_form.size == survey.form_count and every form, rows in section.rows_by_form {
+    rows.size > 0 and every row in rows {
+      if problems.is_unseen(form, survey) {
+        row.lead == "-"
+      } else {
+        any count, chosen in survey.forms {
+          chosen == form and row.lead.bytes == signed_decimal(count)
+        }
+      }
+    }
+  }
+}
+
 fn contents(catalog: Catalog, survey: Survey) -> Contents {
   // The problems that are listed are those that were found.
   claim result.problems.size == problems.find(catalog, survey).size
   claim every at, problem in problems.find(catalog, survey) {
     result.problems[at] == visible(problem.text(survey))
   }
+
+  // Each message has a section, which has each form's translation at that form's examples.
+  claim result.messages.size == catalog.messages.size
+  claim every at, message in catalog.messages {
+    shows_message(result.messages[at], message, examples.pick(survey, Pattern.of(survey.forms)))
+  }
+
+  // No form is left out of a section, and none is beside a count that doesn't choose it.
+  claim every section in result.messages { has_true_counts(section, survey) }
 
   pattern = Pattern.of(survey.forms)
   counts_by_form = examples.pick(survey, pattern)
@@ -67,6 +113,8 @@ fn description_rows(pattern: Pattern, form: Form, counts: [Int]) -> List<Row> {
 }
 
 fn message_section(message: Message, counts_by_form: [List<Int>]) -> Section {
+  claim shows_message(result, message, counts_by_form)
+
   slot = sentences.count_slot(message.singular, message.plural)
   var rows_by_form = List<List<Row>>()
   for form, counts in counts_by_form {
@@ -80,12 +128,21 @@ fn sentence_rows(translation: Str?, slot: CountSlot?, counts: [Int]) -> List<Row
   text = translation
     else return [Row { lead: counts.first().map(count => "{count}") else "-", text: "(missing)" }]
 
-  if counts.is_empty() { return [Row { lead: "-", text: visible(text) }] }
-  counts.map(count => Row { lead: "{count}", text: visible(sentence(text, slot, count)) })
+  if counts.is_empty() { return [Row { lead: "-", text: sentence(text, slot, none) }] }
+  counts.map(count => Row { lead: "{count}", text: sentence(text, slot, count) })
 }
 
-fn sentence(translation: Str, slot: CountSlot?, count: Int) -> Text {
-  if slot is some(found) { found.fill(translation, count) } else { translation }
+// With no count, or nowhere to put it, the translation is shown as it's written.
+fn sentence(translation: Str, slot: CountSlot?, count: Int?) -> Text {
+  claim if slot is some(found) and count is some(number) {
+    result == visible(found.fill(translation, number))
+  } else {
+    result == visible(translation)
+  }
+
+  found = slot else return visible(translation)
+  number = count else return visible(translation)
+  visible(found.fill(translation, number))
 }
 
 fn message_title(message: Message) -> Text {
@@ -95,10 +152,18 @@ fn message_title(message: Message) -> Text {
   visible(title)
 }
 
+spec fn is_safe(text: Str) -> Bool {
+  every char in text.chars { not char.is_unsafe_to_print() }
+}
+
 // Keeps a catalog's text on one line, and stops it from controlling the terminal.
 fn visible(text: Str) -> Text {
+  claim if is_safe(text) { result == text }
+
   var shown = ""
   for char in text.chars {
+    invariant if is_safe(text) { shown.bytes + _rest.bytes == text.bytes and is_safe(_rest) }
+
     match char {
       '\n' => shown.add(`\n`)
       '\t' => shown.add(`\t`)
