@@ -4,7 +4,7 @@ import ./cycle { Cycle }
 import ./description
 import ./examples
 import ./layout { Contents, Row, Section }
-import ./pattern { Pattern }
+import ./pattern { Clause, Pattern }
 import ./problems
 import ./sentences { CountSlot }
 import ./survey { Form, Survey }
@@ -17,6 +17,44 @@ pub fn write(catalog: Catalog, survey: Survey) -> Sheet {
 
   found = contents(catalog, survey)
   Sheet { text: found.text(), has_problems: not found.problems.is_empty() }
+}
+
+spec fn gives_range(rows: [List<Text>], survey: Survey) -> Bool {
+  any row in rows {
+    row is [name, value]
+      and name == "Searched"
+      and value.bytes == "every count from 0 to " + decimal_with_commas(survey.forms.size - 1)
+  }
+}
+
+spec fn gives_cycle(rows: [List<Text>], found: Cycle?) -> Bool {
+  any row in rows {
+    row is [name, value]
+      and name == "Pattern"
+      and value.bytes == match found {
+        none => "none found"
+        some(Cycle { start, period: 1 }) => "no change from " + decimal_with_commas(start) + " on"
+        some(Cycle { start, period }) => "repeats every "
+          + decimal_with_commas(period)
+          + " counts from "
+          + decimal_with_commas(start)
+          + " on"
+      }
+  }
+}
+
+spec fn says_unchosen(rows: [Row]) -> Bool {
+  rows is [row] and row.lead == "chosen for" and row.text == "none of them"
+}
+
+// There's a row for each clause, in order, and then one that lists the examples.
+spec fn describes(rows: [Row], clauses: [Clause], counts: [Int]) -> Bool {
+  rows.size == clauses.size + 1
+    and every at, clause in clauses {
+      description.words(rows[at].lead.bytes, rows[at].text.bytes, clause)
+    }
+    and rows[clauses.size].lead == "such as"
+    and rows[clauses.size].text.bytes == counts.map(count => signed_decimal(count)).join(", ")
 }
 
 spec fn shows_message(section: Section, message: Message, counts_by_form: [List<Int>]) -> Bool {
@@ -63,6 +101,21 @@ fn contents(catalog: Catalog, survey: Survey) -> Contents {
     result.problems[at] == visible(problem.text(survey))
   }
 
+  // The heading gives the range that was searched, and the cycle that was found.
+  claim gives_range(result.heading, survey)
+    and gives_cycle(result.heading, cycle.find(survey.forms))
+
+  // Each form is described by its own clauses, which pattern.clauses_are_true says are true.
+  claim result.description.rows_by_form.size == survey.form_count
+  claim every form, counts in examples.pick(survey, Pattern.of(survey.forms)) {
+    rows = result.description.rows_by_form[form]
+    if problems.is_unseen(form, survey) {
+      says_unchosen(rows)
+    } else {
+      describes(rows, Pattern.of(survey.forms).clauses(form), counts)
+    }
+  }
+
   // Each message has a section, which has each form's translation at that form's examples.
   claim result.messages.size == catalog.messages.size
   claim every at, message in catalog.messages {
@@ -83,6 +136,8 @@ fn contents(catalog: Catalog, survey: Survey) -> Contents {
 }
 
 fn heading(catalog: Catalog, survey: Survey, found: Cycle?) -> List<List<Text>> {
+  claim gives_range(result, survey) and gives_cycle(result, found)
+
   rule = catalog.rule()
   var rows = List<List<Text>>()
   if catalog.language is some(language) { rows.push(["Language", visible(language)]) }
@@ -105,6 +160,12 @@ fn form_section(pattern: Pattern, counts_by_form: [List<Int>]) -> Section {
 }
 
 fn description_rows(pattern: Pattern, form: Form, counts: [Int]) -> List<Row> {
+  claim if counts.is_empty() {
+    says_unchosen(result)
+  } else {
+    describes(result, pattern.clauses(form), counts)
+  }
+
   if counts.is_empty() { return [Row { lead: "chosen for", text: "none of them" }] }
 
   var rows = description.lines(pattern.clauses(form)).map(((lead, text)) => Row { lead, text })
