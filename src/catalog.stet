@@ -75,6 +75,8 @@ fn parse_rule(field: Str, line: Int) -> Rule {
 
 // gettext uses English's rule for a catalog that declares none.
 pub fn Catalog.rule(self) -> Rule {
+  claim if @declared_rule is some(declared) { result == declared }
+
   @declared_rule else Rule { form_count: 2, expression: "n != 1" }
 }
 

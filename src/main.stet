@@ -68,6 +68,8 @@ fn run(options: Options) -> Bool {
 }
 
 fn main() -> u8 {
+  // Once the arguments are read, the exit code says what became of the sheet that they ask for.
+  claim cli.read<Options> called
   claim if run returned true { result == 1 }
   claim if run returned false { result == 0 }
   claim if run failed _ { result == 2 }

@@ -1,5 +1,6 @@
 // These tests run the real main, and the real Python, on a simulated machine.
 import server/scenarios { CommandResult, run_command, write_file }
+import ./reader
 
 fn with_tool(scene: fn()) { scenarios.run(main, autostart: false, scene) }
 
@@ -78,15 +79,20 @@ test "a message's context and fuzziness are shown, and its line breaks are escap
 type NearbyIndex = Int where -1 <= it <= 3
 type Indexes = List<NearbyIndex?> where 1 <= it.size <= 40
 
-// Reads the printed sheet, which no proof covers, and compares it with a rule that's a plain list.
-test "the sheet is true of any rule" (indexes: Indexes) with scenarios {
-  var rule = ""
+// A rule of three forms that gives these indexes, and fails where there's none.
+fn rule_giving(indexes: [NearbyIndex?]) -> Text {
+  var rule = "nplurals=3; plural="
   for count, index in indexes {
     rule += "n=={count} ? {index.map(number => "1+{number + 1}-2") else "1/0"} : "
   }
 
+  rule + "0"
+}
+
+// Reads the printed sheet, and compares it with a rule that's a plain list.
+test "the sheet is true of any rule" (indexes: Indexes) with scenarios {
   with_tool(() => {
-    write_file("in.po", catalog_with("nplurals=3; plural={rule}0", ["@0 %d", "@1 %d", "@2 %d"]))
+    write_file("in.po", catalog_with(rule_giving(indexes), ["@0 %d", "@1 %d", "@2 %d"]))
     sheet = run_command("--up-to {indexes.size - 1} in.po").stdout
     for form in 0..3 {
       shown = sheet.lines().filter_map(line => line.cut_text("@{form} ").1?.to_int())
@@ -97,6 +103,139 @@ test "the sheet is true of any rule" (indexes: Indexes) with scenarios {
 
     smallest = indexes.find_where(index => index is not some(0..=2))
     expect sheet.cut_text("breaks the rule is ").1?.cut(':').0.to_int() == smallest
+  })
+}
+
+type Translation = written | absent | empty | spaces
+
+// A message's translations for forms 0 to 3, of which the last isn't declared.
+data DrawnMessage { translations: [Translation; 4], is_reversed: Bool, is_obsolete: Bool }
+type DrawnMessages = List<DrawnMessage> where it.size <= 3
+
+// Each takes ten lines, so that the first starts on line 10 and the second on line 20.
+fn catalog_of(indexes: [NearbyIndex?], messages: [DrawnMessage]) -> Text {
+  var lines: List<Text> = [`msgid ""`, "msgstr \"Plural-Forms: {rule_giving(indexes)};\""]
+  for at, message in messages {
+    lines.grow_to(10 * at + 9, "")
+    prefix = if message.is_obsolete { "#~ " } else { "" }
+    lines.push("{prefix}msgid \"%d file {at}\"")
+    lines.push("{prefix}msgid_plural \"%d files {at}\"")
+    for step in 0..4 {
+      form = if message.is_reversed { 3 - step } else { step }
+      text: Text = match message.translations[form] {
+        :written => "%d of {at}.{form}"
+        :absent => continue
+        :empty => ""
+        :spaces => " \\t\u{a0}"
+      }
+
+      lines.push("{prefix}msgstr[{form}] \"{text}\"")
+    }
+  }
+
+  lines.join("\n")
+}
+
+// The rows of a message's form, given the examples that the sheet lists for that form.
+fn expected_rows(at: Int, form: Int, translation: Translation, counts: [Int]) -> List<Text> {
+  if translation != :written {
+    return ["{counts.first().map(n => "{n}") else "-"}  (missing)"]
+  }
+
+  if counts.is_empty() { return ["-  %d of {at}.{form}"] }
+  counts.map(count => "{count}  {count} of {at}.{form}")
+}
+
+// How each problem has to begin, worked out from SPEC.md and NOTES.md.
+fn expected_problems(indexes: [NearbyIndex?], messages: [DrawnMessage]) -> List<Text> {
+  var expected = List<Text>()
+  if indexes.find_where(index => index is not some(0..=2)) is some(count) {
+    fault: Text = match indexes[count] {
+      some(index) => "gives form {index}, but the header only declares forms 0 to 2"
+      none => "fails (integer division or modulo by zero)"
+    }
+
+    total = indexes.count(index => index is not some(0..=2))
+    expected.push(
+      "The smallest count that breaks the rule is {count}: it {fault}. It breaks for {total} of"
+    )
+  }
+
+  for form in 0..3 {
+    if indexes.any(index => index == form) { continue }
+    expected.push("No count from 0 to {indexes.size - 1} chose form {form}.")
+  }
+
+  for at, message in messages {
+    if message.is_obsolete { continue }
+    subject = "The message on line {10 * at + 10}"
+    missing = [0, 1, 2].filter(form => message.translations[form] != :written).map(n => "{n}")
+    noun = if missing.size == 1 { "form" } else { "forms" }
+    if not missing.is_empty() {
+      expected.push("{subject} is missing {noun} {missing.join(", ")}.")
+    }
+
+    if message.translations[3] != :absent { expected.push("{subject} has form 3,") }
+  }
+
+  expected
+}
+
+// This covers what the claims take as given: the catalog's text, Python and the printed tables.
+fn expect_true_sheet(indexes: [NearbyIndex?], messages: [DrawnMessage]) {
+  write_file("in.po", catalog_of(indexes, messages))
+  result = run_command("--up-to {indexes.size - 1} in.po")
+  for form in 0..3 {
+    counts = reader.examples(result.stdout, form)
+    expect counts.all(count => indexes[count] == form)
+    expect counts.first() == indexes.find_where(index => index == form)
+    for at, message in messages {
+      title = "Line {10 * at + 10}: \"%d file {at}\" / \"%d files {at}\""
+      rows = reader.rows_of_form(result.stdout, title, form)
+      if message.is_obsolete {
+        expect rows.is_empty()
+      } else {
+        expect rows == expected_rows(at, form, message.translations[form], counts)
+      }
+    }
+  }
+
+  listed = result.stdout.lines().filter_map(line => line.strip_prefix("  - "))
+  expected = expected_problems(indexes, messages)
+  expect listed.size == expected.size
+  for at, beginning in expected { expect listed[at].starts_with(beginning) }
+  expect result.exit_code == (if expected.is_empty() { 0 } else { 1 }) and result.stderr == ""
+}
+
+test "the sentences, the problems and the exit code are true of any catalog" (
+  indexes: Indexes,
+  messages: DrawnMessages,
+) with scenarios {
+  with_tool(() => expect_true_sheet(indexes, messages))
+}
+
+// A drawn catalog nearly always has several problems, and one of them would hide another's exit
+// code.
+test "one mistake alone is enough for exit code 1" with scenarios {
+  sound = DrawnMessage {
+    translations: [:written, :written, :written, :absent],
+    is_reversed: false,
+    is_obsolete: false,
+  }
+
+  with_tool(() => {
+    for index in [2, 1, 3, -1] { expect_true_sheet([0, 1, NearbyIndex(index)], [sound]) }
+    for index in [none, some(3), some(-1)] {
+      expect_true_sheet([0, 1, 2, index.map(it => NearbyIndex(it))], [sound])
+    }
+
+    for form in 0..4 {
+      for translation in Translation.all {
+        var changed = sound
+        changed.translations[form] = translation
+        expect_true_sheet([0, 1, 2], [sound, changed])
+      }
+    }
   })
 }
 

@@ -33,6 +33,12 @@ pub fn number(digits: Str) -> Int {
   digits.replace(",", "").parse_digits(10) else panic("a number is misprinted")
 }
 
+pub fn examples(sheet: Str, form: Int) -> List<Int> {
+  rows_of_form(sheet, "Among the counts searched", form)
+    .filter_map(row => row.strip_prefix("such as  "))
+    .flat_map(list => list.split_text(", ").map(digits => number(digits)))
+}
+
 // A "chosen for", "and for" or "but not" line.
 pub data Line { is_chosen: Bool, scope: Scope, runs: List<(Text, Text)>, has_more: Bool }
 pub type Scope = counts | endings | remainders(Int)
