@@ -1,11 +1,22 @@
 expect declared(`"Content-Type: text/plain; charset=ISO-8859-2\n"`) == "ISO-8859-2"
 
+test "the field may be wrapped over several strings, and its name may be in any case" {
+  field = each(
+    "\"Content-Type: text/plain; \"\n\"charset=ISO-8859-2\\n\"",
+    "\"Content-\"\r\n  \"Type: text/plain; charset=ISO-\"\r\n\r\n\"8859-2\\n\"",
+    `"content-type: text/plain; charset=ISO-8859-2\n"`,
+  )
+
+  expect declared("msgid \"\"\nmsgstr \"Language: pl\\n\"\n{field}\n") == "ISO-8859-2"
+}
+
 test "a catalog that declares no charset is UTF-8" {
   expect declared(
     each(
       "",
       `"Content-Type: text/plain; charset=CHARSET\n"`,
       `"Content-Type: text/plain\n"`,
+      "\"Content-Type: text/plain\\n\"\n\"X-Note: charset=KOI8-R\\n\"",
       "# Content-Type: text/plain; charset=KOI8-R",
     )
   ) == "UTF-8"
