@@ -33,6 +33,23 @@ test "the rule may end in any of the ways that real catalogs do" {
     == Rule { form_count: 1, expression: "0" }
 }
 
+test "the rule is the header's last, and doesn't come from a message with a context" {
+  one = `Plural-Forms: nplurals=1; plural=0;\n`
+  two = `Plural-Forms: nplurals=2; plural=n > 1;\n`
+  text = each(
+    with_header(one + two),
+    with_header(two + `a line that isn't a field\n`),
+    with_header(two) + "msgctxt \"menu\"\n" + with_header(one),
+  )
+
+  expect parse(text).rule() == Rule { form_count: 2, expression: "n > 1" }
+}
+
+test "a blank field is as good as none" {
+  expect parse(with_header(`Language: \nPlural-Forms: \n`))
+    == Catalog { language: none, declared_rule: none, messages: [] }
+}
+
 test "a catalog with no rule gets gettext's default" {
   catalog = parse(each("", with_header("Language: pl")))
   expect catalog.declared_rule is none

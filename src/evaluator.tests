@@ -12,6 +12,12 @@ test "answers stay with their counts across batches" {
   for count, index in indexes { expect index == count }
 }
 
+test "the last batch of the largest search gets the answers for its own counts" {
+  start = 10_000_001 - batch_size
+  expect Gettext.evaluate("n", start, 10_000_001)
+    == :ok(Answers { indexes: List<Int?>.filled_by(batch_size, at => start + at) })
+}
+
 test "the counts after a failure are still evaluated" {
   answers = answers_up_to("2 / (n % 2)", 3)
   expect answers.indexes == [none, 2, none, 2]

@@ -30,6 +30,7 @@ test "braces are counted, numbered or named" {
   expect outline(`{n} %{count} {{n}} { x }`, :braces) == `<n anything> <count anything> {n} { x }`
 }
 
+expect outline("%<PRIu64 files", :printf) == "%<PRIu64 files"
 expect outline("%2 of %1, 5%", :numbered) == "<1 anything> of <0 anything>, 5%"
 
 table Fragment | text: Str {

@@ -24,6 +24,14 @@ test "of several numbers, the count is the one before the plural word" {
   expect with_12("%d error on line %d", "%d errors on line %d", "%d, %d") == "12, %d"
 }
 
+test "the first number wins a tie" {
+  expect with_12("%d file, %d link", "%d files, %d links", "%d, %d") == "12, %d"
+}
+
+test "a placeholder that wouldn't print plain digits isn't filled" {
+  expect with_12("%(n)d file", "%(n)d files", "%(n)d, %(n)x") == "12, %(n)x"
+}
+
 test "a translation may leave the count out, or use it twice" {
   expect with_12("%d file in %s", "%d files in %s", "Plik w %s") == "Plik w %s"
   expect with_12("%(n)d file", "%(n)d files", "%(n)s, %(n)d, 5%%") == "12, 12, 5%"

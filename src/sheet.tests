@@ -79,3 +79,10 @@ test "a line with too many runs is true of those that it lists" {
   indexes = List<Int?>.filled_by(300, count => count * count / 307 % 3)
   expect expect_true_pattern(indexes) > 0
 }
+
+test "the heading escapes the catalog's control characters" {
+  declared_rule = catalog.Rule { form_count: 1, expression: "0\t+\r0" }
+  odd = Catalog { language: "pl\x1b[2J", declared_rule, messages: [] }
+  expect write(odd, Survey.of(Answers { indexes: [0] }, 1)).text.lines()[..2]
+    == [`Language  pl\u001b[2J`, `Rule      nplurals=1; plural=0\t+\r0;`]
+}
