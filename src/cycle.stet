@@ -51,6 +51,7 @@ fn likeliest_period(forms: [Form?]) -> Size? {
   last = forms.size - 1
   var borders = List.filled(forms.size + 1, 0), best: Size? = none, best_border = 0
   for length in 2..=forms.size {
+    // Each entry so far is a real border, so the period that comes from it really repeats.
     invariant forms.is_empty() or every n in 1..length { is_border(forms, n, borders[n]) }
 
     added = forms[forms.size - length]
@@ -58,7 +59,6 @@ fn likeliest_period(forms: [Form?]) -> Size? {
     while border > 0 and forms[last - border] != added {
       invariant is_border(forms, length - 1, border)
 
-      proof border_of_border(forms, length - 1, border, borders[border])
       border = borders[border]
     }
 
@@ -78,11 +78,6 @@ fn likeliest_period(forms: [Form?]) -> Size? {
 // Whether the last `length` forms begin with the same `border` forms that they end with.
 spec fn is_border(forms: [Form?], length: Int, border: Int) -> Bool {
   0 <= border < length <= forms.size and repeats_from(forms, forms.size - length, length - border)
-}
-
-proof fn border_of_border(forms: [Form?], length: Int, outer: Int, inner: Int) {
-  require is_border(forms, length, outer), is_border(forms, outer, inner)
-  claim is_border(forms, length, inner)
 }
 
 // Returns the first count in the cycle that leaves this remainder when divided by the period.

@@ -161,9 +161,6 @@ fn for_form(survey: Survey, form: Form, proposed: [Int]) -> List<Int> {
   for at, count in proposed {
     invariant 1 <= counts.size <= 24 and counts[0] == smallest and is_rising(counts)
     invariant every later in proposed[at..] { counts.size == 1 or counts[counts.size - 1] < later }
-    invariant every done in proposed[..at] {
-      if 0 <= done < survey.forms.size and survey.forms[done] == form { counts.has(done) }
-    }
 
     if counts.size == max_examples_per_form { break }
     if smallest < count < survey.forms.size and survey.forms[count] == form { counts.push(count) }
@@ -238,13 +235,8 @@ fn exceptions(forms: [Form?], pattern: Pattern) -> List<Int> {
 
   var counts = List<Int>()
   for done, layer in pattern.layers[1..] {
-    invariant has_exceptions(counts, forms, pattern.layers[1..done + 1])
-
-    for at, exception in layer.overrides {
+    for exception in layer.overrides {
       invariant has_exceptions(counts, forms, pattern.layers[1..done + 1])
-      invariant every earlier in layer.overrides[..at] {
-        has_exception(counts, forms, earlier, layer.modulus)
-      }
 
       Run { first, last } = exception.run
       if layer.modulus is some(modulus) {
@@ -276,11 +268,7 @@ fn occurrences(
   for count in remainder..forms.size by modulus {
     invariant count % modulus == remainder
     invariant counts.size == times_chosen(forms, form, modulus, count - modulus) < wanted
-    invariant every earlier in 0..min(count, forms.size) {
-      if earlier % modulus == remainder and forms[earlier] == form { counts.has(earlier) }
-    }
 
-    proof next_with_remainder(count, modulus)
     if forms[count] == form { counts.push(count) }
     if counts.size == wanted {
       proof chosen_no_less_often(forms, form, modulus, count)

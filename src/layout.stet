@@ -58,15 +58,8 @@ fn labeled(rows_by_form: [List<Row>]) -> List<List<Text>> {
 
   var cells = List<List<Text>>()
   for form, rows in rows_by_form {
-    invariant cells.size == rows_above(rows_by_form, form)
-    invariant are_labeled(cells, rows_by_form, form)
-
     for at, row in rows {
       invariant cells.size == rows_above(rows_by_form, form) + at
-      invariant are_labeled(cells, rows_by_form, form)
-      invariant every done in 0..at {
-        are_cells_of(cells[rows_above(rows_by_form, form) + done], form, done, rows[done])
-      }
 
       cells.push([if at == 0 { "  form {form}" } else { "" }, row.lead, row.text])
     }

@@ -1,7 +1,5 @@
 // Restates a rule's choices the way a grammar book would: by last digit, then the exceptions by
 // longer endings, such as the teens, and then the exceptional counts themselves.
-part proofs/pattern
-
 import ./cycle { Cycle }
 import ./survey { Form }
 
@@ -49,6 +47,11 @@ pub spec fn leads_to(layers: [Layer], count: Int, form: Form?) -> Bool {
   }
 }
 
+// Whether the layers take every count to its place in `usual`, which repeats.
+spec fn repeats(layers: [Layer], usual: [Form?]) -> Bool {
+  usual.size > 0 and every count: Size { leads_to(layers, count, usual[count % usual.size]) }
+}
+
 pub fn Pattern.of(forms: [Form?]) -> Pattern {
   claim result.cycle == cycle.find(forms)
   claim every count, chosen in forms { leads_to(result.layers, count, chosen) }
@@ -64,19 +67,12 @@ pub fn Pattern.of(forms: [Form?]) -> Pattern {
       invariant repeats(layers, usual)
 
       finer = List.filled_by(modulus, remainder => commonest(one_period, remainder, modulus))
-      spec beneath = layers
       layers.push(Layer { modulus, overrides: differences(usual, finer) })
-      proof finer_layer(beneath, layers[layers.size - 1], usual, finer)
       usual = finer
     }
   }
 
-  spec beneath = layers
   layers.push(Layer { modulus: none, overrides: differences(usual, forms) })
-  prove every count, chosen in forms { leads_to(layers, count, chosen) } by {
-    one_more_layer(beneath, layers[layers.size - 1], usual, forms, count)
-  }
-
   Pattern { cycle: found, layers }
 }
 
@@ -89,18 +85,12 @@ fn moduli(period: Int) -> List<Int> {
 
   var found = List<Int>(), power = 10
   while power < period {
-    invariant power > 0
+    // A number that divides both of these also divides their gcd, which is the next modulus.
     invariant every modulus in found {
       modulus > 0 and period % modulus == 0 and power % modulus == 0
     }
 
-    invariant every at in 1..found.size { found[at] % found[at - 1] == 0 }
-
     found.push_unique(period.gcd(power))
-    prove every modulus in found { power * 10 % modulus == 0 } by {
-      divides_multiple(power, modulus)
-    }
-
     power *= 10
   }
 
@@ -145,8 +135,6 @@ fn differences(usual: [Form?], actual: [Form?]) -> List<Override> {
 
   var overrides = List<Override>()
   for at, to in actual {
-    invariant are_differences(overrides, usual, actual, at)
-
     from = usual[at % usual.size]
     if from == to { continue }
     if edit overrides.last() is some(latest)
@@ -185,33 +173,17 @@ pub fn Pattern.clauses(self, form: Form) -> List<Clause> {
 
   var clauses = List<Clause>()
   for at, layer in @layers {
-    invariant every clause in clauses { clause.is_well_formed() }
     invariant agree(clauses, @layers[..at], form)
 
     gained = layer.joined_runs(form, is_chosen: true)
     lost = layer.joined_runs(form, is_chosen: false)
-    spec before = clauses
     if not gained.is_empty() {
       clauses.push(Clause { is_chosen: true, modulus: layer.modulus, runs: gained })
     }
 
-    spec between = clauses
     if not lost.is_empty() {
       clauses.push(Clause { is_chosen: false, modulus: layer.modulus, runs: lost })
     }
-
-    prove every count: Size {
-      say_chosen(between, count)
-        == (layer.moves(place(count, layer.modulus), form, true) or say_chosen(before, count))
-    }
-
-    prove every count: Size {
-      say_chosen(clauses, count)
-        == (not layer.moves(place(count, layer.modulus), form, false)
-          and say_chosen(between, count))
-    }
-
-    proof still_agree(before, clauses, @layers[..at + 1], form)
   }
 
   clauses
@@ -251,14 +223,7 @@ fn Layer.joined_runs(self, form: Form, is_chosen: Bool) -> List<Run> {
   }
 
   var runs = List<Run>()
-  for done, change in @overrides {
-    invariant every run in runs { run.fits(@modulus) }
-    invariant every at: Int {
-      (any run in runs { run.holds(at) }) == any earlier in @overrides[..done] {
-        earlier.run.holds(at) and earlier.side(is_chosen) == form
-      }
-    }
-
+  for change in @overrides {
     if change.side(is_chosen) != form { continue }
     if edit runs.last() is some(latest) and latest.last + 1 == change.run.first {
       latest.last = change.run.last

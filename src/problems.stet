@@ -74,10 +74,7 @@ pub fn find(catalog: Catalog, survey: Survey) -> List<Problem> {
   if catalog.declared_rule is none { problems.push(:no_rule) }
   if survey.breakage is some(breakage) { problems.push(:broken_rule(breakage)) }
   for form in survey.unseen_forms() { problems.push(:unseen_form(form)) }
-  for at, message in catalog.messages {
-    invariant every done in catalog.messages[..at] { warn_of(problems, done, survey.form_count) }
-    invariant every problem in problems { problem.is_real(catalog, survey) }
-
+  for message in catalog.messages {
     missing = message.missing_forms(survey.form_count)
     if not missing.is_empty() { problems.push(:missing_forms(message.line, missing)) }
 

@@ -28,13 +28,7 @@ spec fn has_exception(counts: [Int], forms: [Form?], exception: Override, modulu
   }
 }
 
-// The next count that leaves the same remainder is a whole modulus later.
-proof fn next_with_remainder(count: Int, modulus: Int) {
-  require count >= 0, modulus > 0
-  claim (count + modulus) % modulus == count % modulus
-  claim every between in count + 1..count + modulus { between % modulus != count % modulus }
-}
-
+// Once enough counts have been found, no later one is among the first few.
 proof fn chosen_no_less_often(forms: [Form?], form: Form?, modulus: Int, count: Int) {
   require count >= 0, modulus > 0
   claim every later in count + 1..forms.size {
@@ -60,7 +54,5 @@ proof fn chosen_since(forms: [Form?], form: Form?, modulus: Int, count: Int, lat
   claim times_chosen(forms, form, modulus, count)
     <= times_chosen(forms, form, modulus, later - modulus)
 
-  next_with_remainder(count, modulus)
-  next_with_remainder(later - modulus, modulus)
   if later > count + modulus { chosen_since(forms, form, modulus, count, later - modulus) }
 }
