@@ -56,17 +56,33 @@ The exit code is 0 if the sheet lists no problems, 1 if it lists some, and 2 if 
 The count is filled into placeholders such as `%d`, `%2$lu`, `%(count)s`, `{n}`, `%{count}` and `%1`. A catalog doesn't say which placeholder takes the count, so that's a guess from the English original. The count that's printed beside each sentence doesn't depend on the guess.
 
 ## What's proved
-Given the indexes that Python returned, and the catalog as it was read:
+The proofs start from the catalog as it was read and the indexes that Python returned. They end at the cells of the sheet's tables, its list of problems and the exit code. They cover runs that finish.
+
+**The search**
+- Python is asked about the catalog's own rule, for each count from 0 to the end of the search, and each answer stays with its count.
 - A count is taken to choose a form exactly when its index is that form's, and the header declares that form.
+
+**The examples and sentences**
 - Every form that a searched count chooses gets an example, and every example chooses its form.
-- If any searched count fails or gives an undeclared form, the smallest such count is the one that's found. If none does, none is found.
-- A declared form is listed as never chosen exactly when no searched count chose it.
-- A declared form is listed as missing from a message exactly when it's absent or blank.
-- A cycle that's found holds for every searched count from its start.
+- Zero is an example unless it breaks the rule. So are 1, 2, and the edges of runs and of exceptions that NOTES.md describes, unless their form already has 24 smaller examples. Finding the exceptions is only tested.
+- Every message has a row for every declared form, under that form's label. A sentence is that form's translation, and if a count is filled in, it's the one beside it, which chooses that form. Finding the placeholder to fill is only tested.
+- A form that's absent or blank is marked `(missing)`, and a `-` stands for the count exactly when no searched count chose the form.
+
+**The pattern**
+- A form's "chosen for", "and for" and "but not" lines cover exactly the searched counts that choose it. Each line spells out its first 12 runs, and says how many more there are. "Ending in" is only said of a power of ten, with a digit for each of its zeros.
+- The heading gives the range that was searched. If it gives a cycle, that holds for every searched count from its start, was seen twice in full, and covers the upper half of the search.
+
+**The problems and the exit code**
+- If any searched count fails or gives an undeclared form, that's listed, with the smallest such count, the index that it gave or that it failed, and how many counts break the rule. The reason for a failure is the first that Python gave.
+- A declared form that no searched count chose is listed, with the range searched.
+- Each form that a message lacks, or that it has beyond those declared, is listed with the message's line. A missing Plural-Forms is listed too.
+- Nothing is listed that isn't so.
+- Once the sheet is written, the exit code is 1 if there's any such problem, and otherwise 0. If it can't be made or written, the code is 2.
 
 ## What's only tested
-- Reading and decoding the catalog, and the Python that evaluates the rule. That Python returns one answer for each count is checked on every call.
-- Finding a cycle when there is one, and the "chosen for" and "but not" lines.
-- That the examples include zero, the edges of runs and the exceptions.
-- The warning about forms beyond those declared, and the reason that's given for a broken rule.
-- Filling in the sentences, and printing all of the above on the sheet.
+- Reading and decoding the catalog, and the Python that evaluates the rule, including that its reason is for a batch's first failure. That Python returns one answer for each count is checked on every call.
+- That a cycle is found when there is one, and that it's the simplest. That the lines go by last digit first, which is what makes the teens an exception.
+- Finding a message's placeholders, and guessing which takes the count.
+- Lining the cells up in columns, which a library does. The tests read the printed sheet back, for drawn rules and catalogs.
+- Escaping control characters. Text that has none, and no direction marks, is proved to be left as it is.
+- Each message's title, the heading's "Language" and "Rule" lines, and the words of a problem beyond the facts above.
