@@ -328,3 +328,27 @@ test "a catalog is read in the charset that it declares" with scenarios {
       == CommandResult { exit_code: 2, stderr: "plurals: in.po: there's no charset named runes\n" }
   })
 }
+
+fn catalog_in(charset: Str, translation: [u8]) -> List<u8> {
+  concat([
+    "msgid \"\"\nmsgstr \"Content-Type: text/plain; charset={charset}\\n\"\n",
+    "\"Plural-Forms: nplurals=1; plural=0;\\n\"\n\n",
+    "msgid \"file\"\nmsgid_plural \"files\"\nmsgstr[0] \"",
+    translation,
+    "\"\n",
+  ])
+}
+
+// Returns the first row of that catalog's message.
+fn first_row(contents: [u8]) -> Text {
+  result = check(contents)
+  reader.rows_of_form(result.stdout, "Line ", 0).first() else result.stderr
+}
+
+// `msgcat --escape` writes these.
+test "escaped bytes are in the catalog's charset" with scenarios {
+  with_tool(() => {
+    expect first_row(catalog_in("GB2312", `\304\277\302\274`)) == "0  目录"
+    expect first_row(catalog_in("ISO-8859-2", `plik\363w`)) == "0  plików"
+  })
+}
