@@ -1,4 +1,5 @@
 // These tests run the real main, and the real Python, on a simulated machine.
+import codec
 import server/scenarios { CommandResult, run_command, write_file }
 import ./reader
 
@@ -351,4 +352,43 @@ test "escaped bytes are in the catalog's charset" with scenarios {
     expect first_row(catalog_in("GB2312", `\304\277\302\274`)) == "0  目录"
     expect first_row(catalog_in("ISO-8859-2", `plik\363w`)) == "0  plików"
   })
+}
+
+// In Shift JIS and Big5, a letter's second byte may be a backslash or an ASCII letter.
+table Letter  | charset: Str | text: Str | hex: Str {
+  polish_utf8 | "UTF-8"      | "ż"       | "c5bc"
+  polish      | "ISO-8859-2" | "ó"       | "f3"
+  russian     | "KOI8-R"     | "ж"       | "d6"
+  chinese     | "GB2312"     | "目"      | "c4bf"
+  taiwanese   | "Big5"       | "功"      | "a55c"
+  kanji       | "Shift_JIS"  | "表"      | "955c"
+  kana        | "Shift_JIS"  | "ア"      | "8341"
+}
+
+type Spelling = raw | octal | hex_strings | escaped_unless_ascii
+
+fn spelled(bytes: [u8], spelling: Spelling) -> List<u8> {
+  if spelling == :raw { return copy bytes }
+  bytes.flat_map(byte => concat([
+    match spelling {
+      :hex_strings => "\\x{byte.hex(2)}\"\n\""
+      :escaped_unless_ascii if byte == '\\' => `\\`
+      :escaped_unless_ascii if byte < 128 => "{Char(byte)}"
+      else => "\\{byte.to_radix(8, 3)}"
+    },
+  ]))
+}
+
+test "a translation reads the same however its bytes are spelled, in any charset" (
+  letter: Letter,
+  parts: List<(Bool, Spelling)>,
+) with scenarios {
+  var written = concat(["<"]), meant = "<"
+  for (is_letter, spelling) in parts {
+    bytes = codec.from_hex(if is_letter { letter.hex } else { "77" }) else panic("it's hex")
+    written.extend(spelled(bytes, spelling))
+    meant.add(if is_letter { letter.text } else { "w" })
+  }
+
+  with_tool(() => expect first_row(catalog_in(letter.charset, written)) == "0  {meant}")
 }
