@@ -14,7 +14,7 @@
 
 ## Other rules
 - The catalog is one PO file. Only its plural messages are shown. Fuzzy ones are shown and marked, and obsolete ones (`#~`) are left out.
-- It's decoded by the charset in its Content-Type, or as UTF-8 if it declares none. Bytes that are written as escapes, such as `\303\263`, have to be UTF-8 in any charset.
+- It's decoded by the charset in its Content-Type, or as UTF-8 if it declares none. Bytes that are written as escapes, such as `\363`, are in that charset too.
 - A syntax error, a second header, or a Plural-Forms that isn't `nplurals=N; plural=RULE` with N from 1 to 100, means that there's no sheet.
 - A catalog with no Plural-Forms gets gettext's default, `n != 1`, and a warning.
 - A rule that Python can't compile breaks at every count, so it's reported at 0. A negative index breaks a rule too, and a result beyond 64 bits counts as a failure.

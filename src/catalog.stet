@@ -16,8 +16,11 @@ pub data Message {
 
 pub data InvalidCatalog { line: Int, reason: Text }
 
-pub fn parse(text: Str) -> Catalog {
-  entries = po.parse(text) catch e { fail InvalidCatalog { line: e.line, reason: e.message } }
+pub fn parse(text: Str, charset: Str = "UTF-8") -> Catalog {
+  entries = po.parse(text, charset) catch e {
+    fail InvalidCatalog { line: e.line, reason: e.message }
+  }
+
   var catalog = Catalog { language: none, declared_rule: none, messages: [] }, has_header = false
   for entry in entries {
     line = entry.line

@@ -34,7 +34,7 @@ fn read_catalog(file: cli.File) -> Catalog {
     fail Failure { message: "{file.text()}: {reason}" }
   }
 
-  catalog.parse(text) catch e {
+  catalog.parse(text, charset) catch e {
     fail Failure { message: "{file.text()}:{e.line}: {e.reason}" }
   }
 }

@@ -1,5 +1,6 @@
 // Reads the syntax of a gettext PO file.
 import scan { Scanner }
+import ./charsets { Codecs }
 
 pub data Entry { line: Int, is_fuzzy: Bool = false, context: Text? = none, id: Text, body: Body }
 
@@ -9,10 +10,11 @@ pub type Body = single(translation: Text) | plural(id: Text, translations: Map<I
 const keyword_letters = ascii_set_where(c => c is 'a'..='z' | '_')
 const digits = ascii_set("0123456789")
 const hex_digits = ascii_set("0123456789abcdefABCDEF")
-const string_specials = ascii_set("\"\\\n")
+const plain_ascii = ascii_set_where(c => c is not '"' | '\\' | '\n')
 
-// Obsolete entries (#~) are comments, and so aren't returned.
-pub fn parse(text: Str) -> List<Entry> {
+// Obsolete entries (#~) are comments, and so aren't returned. `charset` is the one that the text
+// was decoded from, which its escapes are still in.
+pub fn parse(text: Str, charset: Str = "UTF-8") -> List<Entry> {
   lines = scan.LineIndex.new(text)
   var scanner = scan.new(text, scan.Comments { line: "#" })
   _ = scanner.eat("\u{feff}")
@@ -20,9 +22,9 @@ pub fn parse(text: Str) -> List<Entry> {
   while scanner.skip_to_token() is not none {
     start = scanner.offset()
     is_fuzzy = ends_with_fuzzy_flag(scanner.text_since(previous_start))
-    context = read_field(edit scanner, "msgctxt")
-    id = read_field(edit scanner, "msgid") else fail scanner.error("expected msgid")
-    body = read_body(edit scanner)
+    context = read_field(edit scanner, "msgctxt", charset)
+    id = read_field(edit scanner, "msgid", charset) else fail scanner.error("expected msgid")
+    body = read_body(edit scanner, charset)
     entries.push(Entry { line: lines.line_at(start), is_fuzzy, context, id, body })
     previous_start = start
   }
@@ -42,9 +44,10 @@ fn ends_with_fuzzy_flag(before: Str) -> Bool {
   false
 }
 
-fn read_body(edit scanner: Scanner) -> Body {
-  plural_id = read_field(edit scanner, "msgid_plural") else {
-    translation = read_field(edit scanner, "msgstr") else fail scanner.error("expected msgstr")
+fn read_body(edit scanner: Scanner, charset: Str) -> Body {
+  plural_id = read_field(edit scanner, "msgid_plural", charset) else {
+    translation =
+      read_field(edit scanner, "msgstr", charset) else fail scanner.error("expected msgstr")
     return :single(translation)
   }
 
@@ -54,33 +57,54 @@ fn read_body(edit scanner: Scanner) -> Body {
     index = scanner.eat_word(digits).to_int() else fail scanner.error("expected a form's number")
     if translations.has(index) { fail scanner.error("msgstr[{index}] is given twice") }
     scanner.expect_token("]")
-    translations[index] = read_strings(edit scanner)
+    translations[index] = read_strings(edit scanner, charset)
   }
 
   :plural(plural_id, translations)
 }
 
 // Returns none if the keyword doesn't come next.
-fn read_field(edit scanner: Scanner, keyword: Str) -> Text? {
-  if scanner.eat_keyword(keyword, keyword_letters) { read_strings(edit scanner) } else { none }
+fn read_field(edit scanner: Scanner, keyword: Str, charset: Str) -> Text? {
+  if not scanner.eat_keyword(keyword, keyword_letters) { return none }
+  read_strings(edit scanner, charset)
 }
 
-// Reads one or more quoted strings, and joins them. Escapes stand for bytes, not characters.
-fn read_strings(edit scanner: Scanner) -> Text {
+// Reads one or more quoted strings, and joins them.
+fn read_strings(edit scanner: Scanner, charset: Str) -> Text {
   if scanner.skip_to_token() != '"' { fail scanner.error("expected a quoted string") }
   start = scanner.offset()
-  var bytes = List<u8>()
-  while scanner.eat_token("\"") {
-    bytes.extend(scanner.eat_until_one_of(string_specials))
-    while scanner.eat("\\") {
-      bytes.push(read_escape(edit scanner))
-      bytes.extend(scanner.eat_until_one_of(string_specials))
-    }
+  unquote(edit scanner, charset) catch charsets.Undecodable(_) {
+    fail scanner.error_at(start, "the string's escapes aren't {charset}")
+  }
+}
 
-    if not scanner.eat("\"") { fail scanner.error("the string has no closing quote") }
+// Escapes stand for bytes, not characters. They're decoded along with the ASCII around them, which
+// in Shift JIS or Big5 may be half of a letter.
+fn unquote(edit scanner: Scanner, charset: Str) -> Text {
+  var text = "", bytes = List<u8>()
+  while scanner.eat_token("\"") {
+    while not scanner.eat("\"") {
+      if scanner.eat("\\") {
+        bytes.push(read_escape(edit scanner))
+        continue
+      }
+
+      match scanner.peek_byte() {
+        none | some('\n') => fail scanner.error("the string has no closing quote")
+        some(0..=127) => bytes.extend(scanner.eat_while(plain_ascii))
+        else => {
+          text.add(decoded(replace(edit bytes, []), charset))
+          text.add(scanner.eat_chars_while(char => Int(char) > 127))
+        }
+      }
+    }
   }
 
-  bytes.into_text() else fail scanner.error_at(start, "the string's escapes aren't UTF-8")
+  text + decoded(bytes, charset)
+}
+
+fn decoded(bytes: [u8], charset: Str) -> Text {
+  if bytes.is_ascii() { bytes.utf8_lossy() } else { Codecs.decode(bytes, charset) }
 }
 
 const named_escapes: [(Str, u8)] = [
