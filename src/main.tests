@@ -392,3 +392,14 @@ test "a translation reads the same however its bytes are spelled, in any charset
 
   with_tool(() => expect first_row(catalog_in(letter.charset, written)) == "0  {meant}")
 }
+
+test "a message about Content-Type doesn't choose the charset" with scenarios {
+  with_tool(() => {
+    undeclared = catalog_with("nplurals=1; plural=0", ["plików"])
+    after = "\nmsgid \"Content-Type: text/html; charset=ISO-8859-1\"\nmsgstr \"\"\n"
+    expect first_row(undeclared + after) == "0  plików"
+
+    before = "msgid \"Bad Content-Type: %s\"\nmsgstr \"\"\n\n"
+    expect first_row(concat([before, catalog_in("ISO-8859-2", [0xf3])])) == "0  ó"
+  })
+}
