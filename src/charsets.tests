@@ -32,3 +32,34 @@ test "an unknown charset and invalid bytes are told apart" {
   expect Codecs.decode([0xff], "UTF-8") fails :invalid_bytes
   expect Codecs.decode("+2AA-", "UTF-7") fails :invalid_bytes
 }
+
+// Each of these may be near the header, and none is the header. DECOY stands for a Content-Type.
+table Neighbor  | text: Str {
+  comment       | `# msgid "" msgstr "DECOY"`
+  obsolete      | "#~ msgid \"\"\n#~ msgstr \"DECOY\""
+  trailing      | `msgid "a" msgstr "b" # DECOY`
+  original      | "msgid \"DECOY\"\nmsgstr \"\""
+  translation   | "msgid \"\"\n\"wrapped\"\nmsgstr \"DECOY\""
+  with_context  | "msgctxt \"\"\nmsgid \"\"\nmsgstr \"DECOY\""
+  plural        | "msgid \"\"\nmsgid_plural \"DECOY\"\nmsgstr[0] \"DECOY\""
+  quoted_header | `msgid "a" msgstr "\" msgid \"\" msgstr \"DECOY"`
+}
+
+type Header = absent | without_charset | with_charset
+
+test "only the header declares the charset" (
+  before: List<Neighbor>,
+  header: Header,
+  after: List<Neighbor>,
+) {
+  var entries = before.map(neighbor => "{neighbor.text}")
+  if header != :absent { entries.push("msgid \"\"\nmsgstr \"Language: pl\\n\"") }
+  if header == :with_charset {
+    entries.push(`"Content-Type: text/plain; charset=ISO-8859-2\n"`)
+  }
+
+  entries.append(after.map(neighbor => "{neighbor.text}"))
+
+  contents = entries.join("\n").replace("DECOY", `Content-Type: text/html; charset=KOI8-R\n`)
+  expect declared(contents) == if header == :with_charset { "ISO-8859-2" } else { "UTF-8" }
+}
