@@ -9,35 +9,58 @@ pub port Codecs {
 
 const name_letters = ascii_set_where(c => c is 'a'..='z' | 'A'..='Z' | '0'..='9' | '_' | '-' | '.')
 
-// This can't use the PO parser, since in Shift JIS or Big5 half of a character may look like a
-// backslash. A template's "CHARSET" is a blank that hasn't been filled in.
+// A template's "CHARSET" is a blank that hasn't been filled in.
 pub fn declared(contents: [u8]) -> Text {
-  for line in unwrapped(contents).split('\n') {
-    start = line.lower_ascii().find_bytes("content-type:") else continue
-    (field, _) = line[start..].cut_bytes(`\n`)
-    (_, some(rest)) = field.cut_bytes("charset=") else break
-    name = rest[..rest.skip(0, name_letters)].utf8_lossy()
-    if name.is_empty() or name == "CHARSET" { break }
-    return name
-  }
-
-  "UTF-8"
+  text = header(contents)
+  start = text.lower_ascii().find_bytes("content-type:") else return "UTF-8"
+  (line, _) = text[start..].cut_bytes(`\n`)
+  (_, some(rest)) = line.cut_bytes("charset=") else return "UTF-8"
+  name = rest[..rest.skip(0, name_letters)].utf8_lossy()
+  if name.is_empty() or name == "CHARSET" { "UTF-8" } else { name }
 }
 
-// Leaves out the comments, and puts each string that's wrapped over several lines on one.
-fn unwrapped(contents: [u8]) -> List<u8> {
-  var joined = List<u8>()
-  for untrimmed in contents.split('\n') {
-    line = untrimmed.trim()
-    if line.is_empty() or line.starts_with("#") { continue }
-    if joined.ends_with("\"") and line.strip_prefix("\"") is some(rest) {
-      _ = joined.pop()
-      joined.extend(rest)
-    } else {
-      joined.push('\n')
-      joined.extend(line)
+// Returns the translation of the empty message that has no context, or nothing if there's none.
+fn header(contents: [u8]) -> List<u8> {
+  fields = skim(contents)
+  for at, field in fields {
+    if field.keyword == "msgid"
+        and field.text.is_empty()
+        and not (fields.get(at - 1) is some(previous) and previous.keyword == "msgctxt")
+        and fields.get(at + 1) is some(next)
+        and next.keyword == "msgstr" {
+      return next.text
     }
   }
 
-  joined
+  []
+}
+
+// A keyword and its strings, which are joined, and keep their escapes as they're written.
+type Field { keyword: [u8], text: List<u8> }
+
+const keyword_letters = ascii_set_where(c => c is 'a'..='z' | '_')
+
+// This can't use the PO parser, since in Shift JIS or Big5 half of a character may look like a
+// backslash. That may hide a closing quote, so a string also ends with its line.
+fn skim(contents: [u8]) -> List<Field> {
+  var fields = List<Field>(), at = 0
+  while contents.get(at) is some(byte) {
+    start = at
+    at += 1
+    if byte == '#' {
+      at += contents[at..].find_or_end('\n')
+    } else if keyword_letters.has(byte) {
+      at = contents.skip(at, keyword_letters)
+      fields.push(Field { keyword: contents[start..at], text: [] })
+    } else if byte == '"' and edit fields.last() is some(field) {
+      while contents.get(at) is some(next) and next != '"' and next != '\n' {
+        at += if contents.slice(at, at + 2) is some(['\\', '\\' | '"']) { 2 } else { 1 }
+      }
+
+      field.text.extend(contents[start + 1..at])
+      at += 1
+    }
+  }
+
+  fields
 }

@@ -1,4 +1,11 @@
-expect declared(`"Content-Type: text/plain; charset=ISO-8859-2\n"`) == "ISO-8859-2"
+fn in_header(strings: [u8]) -> Text { declared(concat(["msgid \"\"\nmsgstr \"\"\n", strings])) }
+
+expect in_header(`"Content-Type: text/plain; charset=ISO-8859-2\n"`) == "ISO-8859-2"
+
+test "the header may have letters that end in a backslash" {
+  name = concat([`"Last-Translator: `, [0x95, 0x5c], each(`\n"`, "\"\n\"\\n\""), "\n"])
+  expect in_header(concat([name, `"Content-Type: text/plain; charset=SJIS\n"`])) == "SJIS"
+}
 
 test "the field may be wrapped over several strings, and its name may be in any case" {
   field = each(
@@ -11,7 +18,7 @@ test "the field may be wrapped over several strings, and its name may be in any 
 }
 
 test "a catalog that declares no charset is UTF-8" {
-  expect declared(
+  expect in_header(
     each(
       "",
       `"Content-Type: text/plain; charset=CHARSET\n"`,
