@@ -77,3 +77,9 @@ test "forms are missing if they're absent or blank, and undeclared if they're pa
   expect message.missing_forms(4) == [1, 2, 3]
   expect message.undeclared_forms(4) == [4, 5]
 }
+
+// gettext's manual lays its longer rules out like this.
+test "a backslash continues a rule on the next line" {
+  text = with_header("Plural-Forms: nplurals=2; \\\n    plural=n > 1;\\n")
+  expect parse(text).rule() == Rule { form_count: 2, expression: "n > 1" }
+}
