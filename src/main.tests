@@ -403,3 +403,39 @@ test "a message about Content-Type doesn't choose the charset" with scenarios {
     expect first_row(concat([before, catalog_in("ISO-8859-2", [0xf3])])) == "0  ó"
   })
 }
+
+table LineBreak    | text: Str {
+  new_string       | "\"\n\""
+  after_comment    | "\" # note\n\n  \""
+  continued        | "\\\n"
+  continued_by_dos | "\\\r\n"
+}
+
+// Cuts the text at the drawn places, though never just after a backslash.
+fn wrapped(text: Str, cuts: [(u8, LineBreak)]) -> Text {
+  var written = ""
+  for at, char in text.char_list() {
+    for (place, line_break) in cuts {
+      if Int(place) % text.size == at and not text[..at].ends_with("\\") {
+        written.add(line_break.text)
+      }
+    }
+
+    written.push_char(char)
+  }
+
+  written
+}
+
+test "a catalog reads the same wherever and however its strings are wrapped" (
+  cuts: List<(u8, LineBreak)>,
+) with scenarios {
+  header = `Content-Type: text/plain; charset=KOI8-R\nPlural-Forms: nplurals=1; plural=0;\n`
+  contents = "msgid \"\"\nmsgstr \"{wrapped(header, cuts)}\"\n"
+    + "msgid \"a\"\nmsgid_plural \"b\"\nmsgstr[0] \"{wrapped(`#1 \"@\" \t.`, cuts)}\"\n"
+
+  with_tool(() => {
+    result = check(contents.bytes.replace("@", [0xd6]))
+    expect result.exit_code == 0 and result.stdout.contains(`0  #1 "ж" \t.`)
+  })
+}
