@@ -41,26 +41,43 @@ type Field { keyword: [u8], text: List<u8> }
 const keyword_letters = ascii_set_where(c => c is 'a'..='z' | '_')
 
 // This can't use the PO parser, since in Shift JIS or Big5 half of a character may look like a
-// backslash. That may hide a closing quote, so a string also ends with its line.
+// backslash.
 fn skim(contents: [u8]) -> List<Field> {
   var fields = List<Field>(), at = 0
   while contents.get(at) is some(byte) {
-    start = at
-    at += 1
     if byte == '#' {
       at += contents[at..].find_or_end('\n')
     } else if keyword_letters.has(byte) {
-      at = contents.skip(at, keyword_letters)
-      fields.push(Field { keyword: contents[start..at], text: [] })
+      end = contents.skip(at, keyword_letters)
+      fields.push(Field { keyword: contents[at..end], text: [] })
+      at = end
     } else if byte == '"' and edit fields.last() is some(field) {
-      while contents.get(at) is some(next) and next != '"' and next != '\n' {
-        at += if contents.slice(at, at + 2) is some(['\\', '\\' | '"']) { 2 } else { 1 }
-      }
-
-      field.text.extend(contents[start + 1..at])
+      at = copy_string(contents, at + 1, edit field.text) + 1
+    } else {
       at += 1
     }
   }
 
   fields
+}
+
+// Returns where the string ends. That may be at the end of its line, since half of a character can
+// hide its closing quote.
+fn copy_string(contents: [u8], start: Int, edit text: List<u8>) -> Int {
+  var at = start
+  loop {
+    match contents[at..] {
+      [] | ['"' | '\n', ..] => return at
+      ['\\', '\n', ..] => at += 2
+      ['\\', '\r', '\n', ..] => at += 3
+      ['\\', '\\' | '"', ..] => {
+        text.extend(contents[at..at + 2])
+        at += 2
+      }
+      [byte, ..] => {
+        text.push(byte)
+        at += 1
+      }
+    }
+  }
 }

@@ -84,6 +84,8 @@ fn unquote(edit scanner: Scanner, charset: Str) -> Text {
   var text = "", bytes = List<u8>()
   while scanner.eat_token("\"") {
     while not scanner.eat("\"") {
+      // A backslash at the end of a line continues the string on the next.
+      if scanner.eat("\\\n") or scanner.eat("\\\r\n") { continue }
       if scanner.eat("\\") {
         bytes.push(read_escape(edit scanner))
         continue
