@@ -37,6 +37,11 @@ test "a fuzzy flag belongs to one entry" {
   expect entries.map(entry => entry.is_fuzzy) == [true, false]
 }
 
+test "flags are separated by commas or by spaces" {
+  flags = each("c-format fuzzy", "fuzzy\tc-format", "c-format,fuzzy", "range: 1..5 fuzzy")
+  expect parse("#, {flags}\nmsgid \"a\"\nmsgstr \"\"")[0].is_fuzzy
+}
+
 expect parse(`msgid "\a\b\t\n\v\f\r" msgstr ""`)[0].id.bytes == [7, 8, 9, 10, 11, 12, 13]
 expect parse("# nothing").is_empty()
 expect parse(`msgid "\1011" msgstr ""`)[0].id == "A1"
