@@ -10,6 +10,7 @@ pub type Body = single(translation: Text) | plural(id: Text, translations: Map<I
 const keyword_letters = ascii_set_where(c => c is 'a'..='z' | '_')
 const digits = ascii_set("0123456789")
 const hex_digits = ascii_set("0123456789abcdefABCDEF")
+const flag_separators = ascii_set(", \t")
 const plain_ascii = ascii_set_where(c => c is not '"' | '\\' | '\n')
 
 // Obsolete entries (#~) are comments, and so aren't returned. `charset` is the one that the text
@@ -38,7 +39,7 @@ fn ends_with_fuzzy_flag(before: Str) -> Bool {
     line = untrimmed.trim()
     if line.starts_with("#~") or not (line.is_empty() or line.starts_with("#")) { break }
     flags = line.strip_prefix("#,") else continue
-    if flags.split(',').any(flag => flag.trim() == "fuzzy") { return true }
+    if flags.split_in(flag_separators).has("fuzzy") { return true }
   }
 
   false
