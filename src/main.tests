@@ -439,3 +439,11 @@ test "a catalog reads the same wherever and however its strings are wrapped" (
     expect result.exit_code == 0 and result.stdout.contains(`0  #1 "ж" \t.`)
   })
 }
+
+test "a translation that's only a direction mark is missing" with scenarios {
+  with_tool(() => {
+    expect_problems(catalog_with("nplurals=2; plural=n != 1", ["a", "\u{200f}"]), [
+      "The message on line 4 is missing form 1.",
+    ])
+  })
+}
