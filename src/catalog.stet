@@ -1,4 +1,5 @@
 // Takes the plural rule and the plural messages from a PO file.
+import unicode
 import ./po
 import ./survey { FormCount }
 
@@ -83,8 +84,11 @@ pub fn Catalog.rule(self) -> Rule {
   @declared_rule else Rule { form_count: 2, expression: "n != 1" }
 }
 
+// Whether the form has anything that a reader would see.
 pub spec fn Message.has_text(self, form: Int) -> Bool {
-  @translations.get(form) is some(text) and not text.is_blank()
+  @translations.get(form) is some(text) and any char in text.chars {
+    not char.is_space() and not unicode.is_default_ignorable(char)
+  }
 }
 
 // Returns none if the form is absent or blank.

@@ -86,3 +86,12 @@ test "the heading escapes the catalog's control characters" {
   expect write(odd, Survey.of(Answers { indexes: [0] }, 1)).text.lines()[..2]
     == [`Language  pl\u001b[2J`, `Rule      nplurals=1; plural=0\t+\r0;`]
 }
+
+test "no character leaves a row blank without being reported" {
+  for code in 0..u32(0x110000) {
+    char = Char.of(code) else continue
+    if not visible("{char}").is_blank() { continue }
+    translations = Map<Int, Text>.of_pairs([(0, " {char}{char}")])
+    expect Message { line: 1, singular: "a", plural: "b", translations }.missing_forms(1) == [0]
+  }
+}
