@@ -19,7 +19,7 @@
 - A catalog with no Plural-Forms gets gettext's default, `n != 1`, and a warning.
 - A rule that Python can't compile breaks at every count, so it's reported at 0. A negative index breaks a rule too, and a result beyond 64 bits counts as a failure.
 - The search goes on past a count that breaks the rule, so the forms that other counts choose are still shown.
-- A translation that's only whitespace is missing. An untranslated message is missing every form.
+- A translation that's only whitespace and invisible characters, such as direction marks, is missing. An untranslated message is missing every form.
 - A pattern is only reported if it's seen twice in full, and covers the upper half of the search. Otherwise each form's runs are listed. A line lists 12 runs, and counts the rest.
 - The examples are 0, 1 and 2, the edges of each exception, and the edges of each run. A run with the same form and length as an earlier one is skipped, unless it's that form's second. The search may have cut its last run short, so only that run's start is shown, and only if it's its form's second or longest. A form shows its smallest 24 examples at most.
 - A count is filled in as plain digits, whatever the placeholder's width or grouping. Other placeholders stay as they're written.

@@ -91,13 +91,14 @@ pub spec fn Message.has_text(self, form: Int) -> Bool {
   }
 }
 
-// Returns none if the form is absent or blank.
+// Returns none if the form is absent, or has nothing to see.
 pub fn Message.translation(self, form: Int) -> Str? {
   claim (result is not none) == @has_text(form)
   claim if result is some(text) { @translations.get(form) == text }
 
   text = try @translations.get(form)
-  if text.is_blank() { none } else { text }
+  is_invisible = text.chars.all(char => char.is_space() or unicode.is_default_ignorable(char))
+  if is_invisible { none } else { text }
 }
 
 pub fn Message.missing_forms(self, form_count: FormCount) -> List<Int> {
