@@ -43,3 +43,10 @@ test "a message needn't show its count" {
   expect with_12("role %s does not exist", "roles %s do not exist", "role %s") == "no slot"
   expect with_12("%.1f hour", "%.1f hours", "%.1f godz.") == "no slot"
 }
+
+// This is from the GNU assembler's catalog.
+test "the count is found though its noun is also elsewhere in the message" {
+  original = "Instruction does not fit in available delay slots (%d-word insn, %d NOUN left)"
+  expect with_12(original.replace("NOUN", "slot"), original.replace("NOUN", "slots"), "%d, %d")
+    == "%d, 12"
+}
