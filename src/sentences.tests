@@ -50,3 +50,23 @@ test "the count is found though its noun is also elsewhere in the message" {
   expect with_12(original.replace("NOUN", "slot"), original.replace("NOUN", "slots"), "%d, %d")
     == "%d, 12"
 }
+
+// These read the same in the singular and the plural, so none has the count.
+table Aside  | text: Str {
+  bare_noun  | "of all files"
+  fixed_noun | "(%d files skipped)"
+  other_noun | "in %d seconds"
+  number     | "on line %d"
+  name       | "for %s"
+}
+
+fn aside_text(asides: [Aside]) -> Text { asides.map(aside => " {aside.text}").join("") }
+
+test "the count goes beside the one noun that the plural changes, whatever is around it" (
+  before: List<Aside>,
+  after: List<Aside>,
+) {
+  (opening, closing) = (aside_text(before), aside_text(after))
+  plural = "{opening} %d files{closing}"
+  expect with_12("{opening} %d file{closing}", plural, plural) == "{opening} 12 files{closing}"
+}
