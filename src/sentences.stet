@@ -1,6 +1,6 @@
 // Fills a count into a translation. A catalog doesn't say which of a message's placeholders takes
 // the count, so that's worked out from the original.
-import ./placeholders { Placeholder, Syntax }
+import ./placeholders { Argument, Piece, Placeholder, Syntax }
 
 pub data CountSlot { syntax: Syntax, placeholder: Placeholder }
 
@@ -14,12 +14,14 @@ pub fn count_slot(singular: Str, plural: Str) -> CountSlot? {
   var best: CountSlot? = none, best_score = 0
   for syntax in Syntax.all {
     pieces = placeholders.split(plural, syntax)
+    singular_pieces = placeholders.split(singular, syntax)
     for at, piece in pieces {
       :placeholder(placeholder) = piece else continue
       if placeholder.kind == :other { continue }
 
       var score = if is_number(placeholder) { 2 } else { 0 }
-      if pieces.get(at + 1) is some(:literal(after)) and starts_plural(after, singular) {
+      in_singular = text_after(singular_pieces, placeholder.argument) else singular
+      if pieces.get(at + 1) is some(:literal(after)) and starts_plural(after, in_singular) {
         score += 1
       }
 
@@ -39,15 +41,24 @@ fn is_number(placeholder: Placeholder) -> Bool {
       and name.lower_ascii().split('_').any(word => count_names.has(word)))
 }
 
-// Whether an English plural that isn't in the singular comes within three words, as in " new
-// files".
-// A verb won't do: in "roles %s do not exist", the placeholder is a list of names.
+// Returns the text from this argument's placeholder to the next, or none if it has no placeholder.
+fn text_after(pieces: [Piece], argument: Argument) -> Text? {
+  at = try pieces.find_where(piece => piece is :placeholder(found) and found.argument == argument)
+  if pieces.get(at + 1) is some(:literal(after)) { after } else { "" }
+}
+
+// Whether an English plural that the singular has fewer of comes within three words, as in " new
+// files". A verb won't do: in "roles %s do not exist", the placeholder is a list of names.
 fn starts_plural(after: Str, singular: Str) -> Bool {
-  after.starts_with(" ") and after.words().list().first_items(3).any(word => {
-    bare = word.trim_chars(punctuation)
-    not singular.words().has(word) and (bare.ends_with("s") or irregular_plurals.has(bare))
+  words = bare_words(after)
+  singular_words = bare_words(singular)
+  after.starts_with(" ") and words.first_items(3).any(word => {
+    (word.ends_with("s") or irregular_plurals.has(word))
+      and words.count(other => other == word) > singular_words.count(other => other == word)
   })
 }
+
+fn bare_words(text: Str) -> List<Text> { text.words().map(word => word.trim_chars(punctuation)) }
 
 // The other placeholders stay as they're written.
 pub fn CountSlot.fill(self, translation: Str, count: Int) -> Text {
