@@ -70,3 +70,7 @@ test "the count goes beside the one noun that the plural changes, whatever is ar
   plural = "{opening} %d files{closing}"
   expect with_12("{opening} %d file{closing}", plural, plural) == "{opening} 12 files{closing}"
 }
+
+test "a name isn't taken for the count of what its owner did" {
+  expect with_12(`{user} added a photo`, `{user} added photos`, `{user} dodał zdjęcia`) == "no slot"
+}
