@@ -74,3 +74,12 @@ test "the count goes beside the one noun that the plural changes, whatever is ar
 test "a name isn't taken for the count of what its owner did" {
   expect with_12(`{user} added a photo`, `{user} added photos`, `{user} dodał zdjęcia`) == "no slot"
 }
+
+test "where the singular counts a noun in words, only a placeholder in their place is filled" {
+  name = each("%s", "%1$s", "%(who)s", `{user}`, "%2")
+  (verb, adjective) = each(("added", ""), ("has", "new "), ("sent you", ""))
+  singular = "{name} {verb} {each("a", "an", "one")} {adjective}item"
+  expect with_12(singular, "{name} {verb} {adjective}items", name) == "no slot"
+  expect with_12("{name} item is a copy", "{name} items are copies", name) == "12"
+  expect with_12("{each("An", "One")} {adjective}item", "{name} {adjective}items", name) == "12"
+}
