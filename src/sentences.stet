@@ -6,6 +6,7 @@ pub data CountSlot { syntax: Syntax, placeholder: Placeholder }
 
 const count_names: [Str] = ["n", "num", "number", "count", "counter", "total"]
 const irregular_plurals: [Str] = ["people", "children"]
+const articles: [Str] = ["a", "an", "one"]
 const punctuation = ascii_set_where(c => not c.is_letter())
 
 // Prefers a number that comes before a plural word, as the second does in "%d of %d files". Then
@@ -20,8 +21,9 @@ pub fn count_slot(singular: Str, plural: Str) -> CountSlot? {
       if placeholder.kind == :other { continue }
 
       var score = if is_number(placeholder) { 2 } else { 0 }
-      in_singular = text_after(singular_pieces, placeholder.argument) else singular
-      if pieces.get(at + 1) is some(:literal(after)) and starts_plural(after, in_singular) {
+      singular_after = text_after(singular_pieces, placeholder.argument)
+      if pieces.get(at + 1) is some(:literal(after))
+          and starts_plural(after, singular_after, singular) {
         score += 1
       }
 
@@ -47,15 +49,28 @@ fn text_after(pieces: [Piece], argument: Argument) -> Text? {
   if pieces.get(at + 1) is some(:literal(after)) { after } else { "" }
 }
 
-// Whether an English plural that the singular has fewer of comes within three words, as in " new
-// files". A verb won't do: in "roles %s do not exist", the placeholder is a list of names.
-fn starts_plural(after: Str, singular: Str) -> Bool {
+// Whether an English plural comes within three words, as in " new files", and the singular has
+// fewer of it: after the same placeholder, or anywhere if it hasn't that placeholder.
+// A verb won't do: in "roles %s do not exist", the placeholder is a list of names.
+fn starts_plural(after: Str, singular_after: Str?, singular: Str) -> Bool {
+  if not after.starts_with(" ") { return false }
   words = bare_words(after)
-  singular_words = bare_words(singular)
-  after.starts_with(" ") and words.first_items(3).any(word => {
-    (word.ends_with("s") or irregular_plurals.has(word))
-      and words.count(other => other == word) > singular_words.count(other => other == word)
-  })
+  singular_words = bare_words(singular_after else singular)
+  for at, word in words.first_items(3) {
+    // In "%s added a photo", it's the article that counts the noun.
+    if singular_after is not none
+        and singular_words.get(at) is some(other)
+        and articles.has(other) {
+      return false
+    }
+
+    if (word.ends_with("s") or irregular_plurals.has(word))
+        and words.count(other => other == word) > singular_words.count(other => other == word) {
+      return true
+    }
+  }
+
+  false
 }
 
 fn bare_words(text: Str) -> List<Text> { text.words().map(word => word.trim_chars(punctuation)) }
