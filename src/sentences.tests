@@ -83,3 +83,8 @@ test "where the singular counts a noun in words, only a placeholder in their pla
   expect with_12("{name} item is a copy", "{name} items are copies", name) == "12"
   expect with_12("{each("An", "One")} {adjective}item", "{name} {adjective}items", name) == "12"
 }
+
+test "the count is filled in when it's in bold, or only the plural has it" {
+  expect with_12("<b>%1</b> file", "<b>%1</b> files", "<b>%1</b> plików") == "<b>12</b> plików"
+  expect with_12("One more", `{0} more`, `Jeszcze {0}`) == "Jeszcze 12"
+}
