@@ -88,3 +88,22 @@ test "the count is filled in when it's in bold, or only the plural has it" {
   expect with_12("<b>%1</b> file", "<b>%1</b> files", "<b>%1</b> plików") == "<b>12</b> plików"
   expect with_12("One more", `{0} more`, `Jeszcze {0}`) == "Jeszcze 12"
 }
+
+test "how the count and its noun are set doesn't stop it from being filled" {
+  slot = each("%s", "%1$s", "%(size)s", `{}`, `%{size}`, "%1")
+  (open, close) = each(("", ""), ("<b>", "</b>"), (`<a href="/x"><i>`, "</i></a>"))
+  gap = each(" ", "\u{a0}", "&nbsp;", ` <span class="unit small">`)
+  (one, many) = each(("file", "files"), ("FILE", "FILES"), ("Child", "Children"))
+  start = "{open}{slot}{close}{gap}"
+  expect with_12(start + one, start + many, slot) == "12"
+
+  // A new line begins a new sentence.
+  expect with_12("{slot}\nThis {one}", "{slot}\nThese {many}", slot) == "no slot"
+}
+
+test "a lone placeholder that the singular spells out is the count" {
+  slot = each("%s", "%1$s", "%(size)s", `{}`, `%{size}`, "%1")
+  plural = each("{slot} more", "Left: {slot}", "{slot} feet")
+  expect with_12(plural.replace(slot, "one"), plural, slot) == "12"
+  expect with_12(`{a} is typing`, `{a} and {b} are typing`, `{b}`) == "no slot"
+}
