@@ -10,23 +10,24 @@ const articles: [Str] = ["a", "an", "one"]
 const punctuation = ascii_set_where(c => not c.is_letter())
 
 // Prefers a number that comes before a plural word, as the second does in "%d of %d files". Then
-// any number will do, and then anything before a plural word. The first wins a tie.
+// any number will do, and then anything before a plural word, or a lone placeholder that the
+// singular does without, as in "One more". The first wins a tie.
 pub fn count_slot(singular: Str, plural: Str) -> CountSlot? {
   var best: CountSlot? = none, best_score = 0
   for syntax in Syntax.all {
     pieces = placeholders.split(plural, syntax)
     singular_pieces = placeholders.split(singular, syntax)
+    is_lone = placeholder_count(pieces) == 1 and placeholder_count(singular_pieces) == 0
     for at, piece in pieces {
       :placeholder(placeholder) = piece else continue
       if placeholder.kind == :other { continue }
 
-      var score = if is_number(placeholder) { 2 } else { 0 }
       singular_after = text_after(singular_pieces, placeholder.argument)
-      if pieces.get(at + 1) is some(:literal(after))
-          and starts_plural(after, singular_after, singular) {
-        score += 1
-      }
+      is_before_plural = pieces.get(at + 1) is some(:literal(after))
+        and starts_plural(after, singular_after, singular)
 
+      var score = if is_number(placeholder) { 2 } else { 0 }
+      if is_before_plural or is_lone { score += 1 }
       if score > best_score {
         best = CountSlot { syntax, placeholder }
         best_score = score
@@ -36,6 +37,8 @@ pub fn count_slot(singular: Str, plural: Str) -> CountSlot? {
 
   best
 }
+
+fn placeholder_count(pieces: [Piece]) -> Int { pieces.count(piece => piece is :placeholder(_)) }
 
 fn is_number(placeholder: Placeholder) -> Bool {
   placeholder.kind == :integer
@@ -53,7 +56,7 @@ fn text_after(pieces: [Piece], argument: Argument) -> Text? {
 // fewer of it: after the same placeholder, or anywhere if it hasn't that placeholder.
 // A verb won't do: in "roles %s do not exist", the placeholder is a list of names.
 fn starts_plural(after: Str, singular_after: Str?, singular: Str) -> Bool {
-  if not after.starts_with(" ") { return false }
+  if not prose(after).starts_with(" ") { return false }
   words = bare_words(after)
   singular_words = bare_words(singular_after else singular)
   for at, word in words.first_items(3) {
@@ -73,7 +76,19 @@ fn starts_plural(after: Str, singular_after: Str?, singular: Str) -> Bool {
   false
 }
 
-fn bare_words(text: Str) -> List<Text> { text.words().map(word => word.trim_chars(punctuation)) }
+fn bare_words(text: Str) -> List<Text> {
+  prose(text).words().map(word => word.trim_chars(punctuation))
+}
+
+// Returns the text in lower case, without its markup, and with plain spaces for no-break ones.
+fn prose(text: Str) -> Text {
+  var plain = ""
+  for at, part in text.split_text("<") {
+    if at == 0 { plain.add(part) } else { plain.add(part.cut('>').1 else "<{part}") }
+  }
+
+  plain.lower_ascii().replace("&nbsp;", " ").replace("\u{a0}", " ")
+}
 
 // The other placeholders stay as they're written.
 pub fn CountSlot.fill(self, translation: Str, count: Int) -> Text {
