@@ -107,3 +107,7 @@ test "a lone placeholder that the singular spells out is the count" {
   expect with_12(plural.replace(slot, "one"), plural, slot) == "12"
   expect with_12(`{a} is typing`, `{a} and {b} are typing`, `{b}`) == "no slot"
 }
+
+test "a Turkish percent sign stays before the count" {
+  expect with_12(`{n} percent`, `{n} percent`, `%{n}`) == "%12"
+}
