@@ -111,3 +111,21 @@ test "a lone placeholder that the singular spells out is the count" {
 test "a Turkish percent sign stays before the count" {
   expect with_12(`{n} percent`, `{n} percent`, `%{n}`) == "%12"
 }
+
+// Each is the count in its own syntax, with the way to write a percent sign there.
+const spellings: [(Str, Str)] = [("%(n)d", "%%"), (`{n}`, "%"), (`%{n}`, "%%"), ("%1", "%")]
+
+test "filling in the count keeps the signs around it" {
+  (slot, percent) = each(spellings)
+  (before, after) = (each("", "%", "$", "#", "("), each("", "%", "$", ")"))
+  translation = before.replace("%", percent) + slot + after.replace("%", percent)
+  expect with_12("{slot} file", "{slot} files", translation) == "{before}12{after}"
+}
+
+test "a placeholder in another syntax than the original's isn't filled" {
+  (slot, _) = each(spellings)
+  (other, _) = each(spellings)
+  if not other.ends_with(slot) {
+    expect with_12("{slot} file", "{slot} files", other) == other
+  }
+}
