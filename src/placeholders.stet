@@ -1,8 +1,9 @@
 // Splits a message into its literal text and its placeholders.
 import scan { Scanner }
 
-// As in "%d" or "%(count)s", as in "{count}" or "%{count}", and as in KDE's "%1".
-pub type Syntax = printf | braces | numbered
+// As in "%d" or "%(count)s", as in Ruby's "%{count}", as in "{count}", and as in KDE's "%1".
+// Ruby's comes before plain braces, which would also find its placeholders, so that it wins a tie.
+pub type Syntax = printf | percent_braces | braces | numbered
 
 pub type Piece = literal(Text) | placeholder(Placeholder)
 pub data Placeholder { spelling: Text, argument: Argument, kind: Kind }
@@ -43,7 +44,7 @@ type Reader { scanner: Scanner, next_position: Int = 0 }
 
 fn Reader.escape(edit self, syntax: Syntax) -> Char? {
   match syntax {
-    :printf if @scanner.eat("%%") => '%'
+    :printf | :percent_braces if @scanner.eat("%%") => '%'
     :braces if @scanner.eat(`{{`) => '{'
     :braces if @scanner.eat(`}}`) => '}'
     else => none
@@ -55,6 +56,7 @@ fn Reader.placeholder(edit self, syntax: Syntax) -> Placeholder? {
   var ahead = copy self
   (argument, kind) = try match syntax {
     :printf => ahead.printf()
+    :percent_braces => if ahead.scanner.eat("%") { ahead.braces() } else { none }
     :braces => ahead.braces()
     :numbered => ahead.numbered()
   }
@@ -115,7 +117,6 @@ fn Reader.skip_width(edit self) {
 const format_ends = ascii_set(`{}`)
 
 fn Reader.braces(edit self) -> (Argument, Kind)? {
-  _ = @scanner.eat("%")
   if not @scanner.eat(`{`) { return none }
   name = @scanner.eat_while(name_letters)
   format = if @scanner.eat(":") { @scanner.eat_until_one_of(format_ends) } else { "" }

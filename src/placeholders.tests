@@ -27,7 +27,8 @@ test "a percent sign needn't begin a placeholder" {
 
 test "braces are counted, numbered or named" {
   expect outline(`{} {:,} {0:.1f}`, :braces) == "<0 anything> <1 integer> <0 other>"
-  expect outline(`{n} %{count} {{n}} { x }`, :braces) == `<n anything> <count anything> {n} { x }`
+  expect outline(`{n} %{count} {{n}} { x }`, :braces) == `<n anything> %<count anything> {n} { x }`
+  expect outline(`{n} %{count} %%{n}`, :percent_braces) == `{n} <count anything> %{n}`
 }
 
 expect outline("%<PRIu64 files", :printf) == "%<PRIu64 files"
