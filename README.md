@@ -53,7 +53,7 @@ The search covers every count from 0 to 3,000,000, which takes about a second, a
 
 The exit code is 0 if the sheet lists no problems, 1 if it lists some, and 2 if the sheet couldn't be made or written.
 
-The count is filled into placeholders such as `%d`, `%2$lu`, `%(count)s`, `{n}`, `%{count}` and `%1`. A catalog doesn't say which placeholder takes the count, so that's a guess from the English original. The count that's printed beside each sentence doesn't depend on the guess.
+The count is filled into placeholders such as `%d`, `%2$lu`, `%(count)s`, `{n}`, `%{count}` and `%1`. A catalog doesn't say which placeholder takes the count, so that's a guess from the English original, which can pick the wrong one or none. The count that's printed beside each sentence doesn't depend on the guess.
 
 ## What's proved
 The proofs start from the catalog as it was read and the indexes that Python returned. They end at the cells of the sheet's tables, its list of problems and the exit code. They cover runs that finish.
@@ -65,8 +65,8 @@ The proofs start from the catalog as it was read and the indexes that Python ret
 **The examples and sentences**
 - Every form that a searched count chooses gets an example, and every example chooses its form.
 - Zero is an example unless it breaks the rule. So are 1, 2, and the edges of runs and of exceptions that NOTES.md describes, unless their form already has 24 smaller examples. Finding the exceptions is only tested.
-- Every message has a row for every declared form, under that form's label. A sentence is that form's translation, and if a count is filled in, it's the one beside it, which chooses that form. Finding the placeholder to fill is only tested.
-- A form that's absent or blank is marked `(missing)`, and a `-` stands for the count exactly when no searched count chose the form.
+- Every message has a row for every declared form, under that form's label. A sentence is that form's translation, and if a count is filled in, it's the one beside it, which chooses that form. Splitting the translation at its placeholders, and choosing which to fill, is only tested.
+- A form that's absent, or has only spaces and invisible characters, is marked `(missing)`, and a `-` stands for the count exactly when no searched count chose the form.
 
 **The pattern**
 - A form's "chosen for", "and for" and "but not" lines cover exactly the searched counts that choose it. Each line spells out its first 12 runs, and says how many more there are. "Ending in" is only said of a power of ten, with a digit for each of its zeros.
@@ -80,6 +80,7 @@ The proofs start from the catalog as it was read and the indexes that Python ret
 - Once the sheet is written, the exit code is 1 if there's any such problem, and otherwise 0. If it can't be made or written, the code is 2.
 
 ## What's only tested
+- That a valid catalog gets a sheet at all, and that one with no Plural-Forms gets English's rule.
 - Reading and decoding the catalog, and the Python that evaluates the rule, including that its reason is for a batch's first failure. That Python returns one answer for each count is checked on every call.
 - That a cycle is found when there is one, and that it's the simplest. That the lines go by last digit first, which is what makes the teens an exception.
 - Finding a message's placeholders, and guessing which takes the count.
