@@ -447,3 +447,82 @@ test "a translation that's only a direction mark is missing" with scenarios {
     ])
   })
 }
+
+// What the sheet says of English's rule, up to 100, from the line after the rule.
+const english_pattern = """
+  Searched  every count from 0 to 100
+  Pattern   no change from 2 on
+
+  Among the counts searched
+    form 0  chosen for  1
+               such as  1
+    form 1  chosen for  every count
+               but not  1
+               such as  0, 2
+  """
+
+fn check_to_100(contents: [u8]) -> CommandResult {
+  write_file("in.po", contents)
+  run_command("--up-to 100 in.po")
+}
+
+fn header_without_rule(language: Str, charset: Str = "UTF-8") -> Text {
+  "msgid \"\"\nmsgstr \"\"\n\"Language: {language}\\n\"\n"
+    + "\"Content-Type: text/plain; charset={charset}\\n\"\n"
+}
+
+const german_files = """
+  msgid "%d file"
+  msgid_plural "%d files"
+  msgstr[0] "%d Datei"
+  msgstr[1] "%d Dateien"
+  """
+
+test "a catalog with no plural messages needs no Plural-Forms" with scenarios {
+  messages = """
+    msgid "Open"
+    msgstr "Otwórz"
+
+    #~ msgid "%d file"
+    #~ msgid_plural "%d files"
+    #~ msgstr[0] "%d plik"
+    #~ msgstr[1] "%d pliki"
+    """
+
+  with_tool(() => {
+    expect check_to_100("{header_without_rule("pl")}\n{messages}\n") == CommandResult {
+      stdout: """
+        Language  pl
+        Rule      nplurals=2; plural=n != 1; (gettext's default)
+        {english_pattern}
+
+        The catalog has no plural messages.
+
+        No problems found.
+
+        """,
+    }
+  })
+}
+
+test "a catalog with a plural message does need Plural-Forms" with scenarios {
+  with_tool(() => {
+    expect check_to_100("{header_without_rule("de")}\n{german_files}\n") == CommandResult {
+      exit_code: 1,
+      stdout: """
+        Language  de
+        Rule      nplurals=2; plural=n != 1; (gettext's default)
+        {english_pattern}
+
+        Line 6: "%d file" / "%d files"
+          form 0  1  1 Datei
+          form 1  0  0 Dateien
+                  2  2 Dateien
+
+        1 problem
+          - The header has no Plural-Forms, so gettext uses English's rule.
+
+        """,
+    }
+  })
+}
