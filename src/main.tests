@@ -526,3 +526,27 @@ test "a catalog with a plural message does need Plural-Forms" with scenarios {
     }
   })
 }
+
+table Entry    | is_plural: Bool | text: Str {
+  translated   | true            | `msgid "a" msgid_plural "b" msgstr[0] "c" msgstr[1] "d"`
+  fuzzy        | true            | "#, fuzzy\nmsgid \"a\" msgid_plural \"b\" msgstr[0] \"c\""
+  untranslated | true            | `msgid "a" msgid_plural "b" msgstr[0] "" msgstr[1] ""`
+  obsolete     | false           | `#~ msgid "a" msgid_plural "b" msgstr[0] "c" msgstr[1] "d"`
+  single       | false           | `msgid "msgid_plural" msgstr ""`
+  once_plural  | false           | "#, fuzzy\n#| msgid_plural \"b\"\nmsgid \"a\" msgstr \"c\""
+}
+
+// The claims start from the plural messages that were read, so this tries which entries those are.
+test "a missing Plural-Forms is a problem exactly when some message is plural" (
+  has_header: Bool,
+  entries: List<Entry>,
+) with scenarios {
+  header = if has_header { header_without_rule("de") } else { "" }
+  is_needed = entries.any(entry => entry.is_plural)
+  with_tool(() => {
+    result = check(header + entries.map(entry => entry.text).join("\n\n"))
+    expect result.stdout.contains("  - The header has no Plural-Forms") == is_needed
+    expect result.stdout.contains("plural=n != 1; (gettext's default)\n")
+    expect result.exit_code == if is_needed { 1 } else { 0 }
+  })
+}

@@ -11,13 +11,18 @@ pub type Problem =
 
 // Whether there's nothing to warn of.
 pub spec fn is_sound(catalog: Catalog, survey: Survey) -> Bool {
-  catalog.declared_rule is not none
+  not lacks_needed_rule(catalog)
     and every chosen in survey.forms { chosen is not none }
     and every form in 0..survey.form_count { not is_unseen(form, survey) }
     and every message in catalog.messages {
       every form in 0..survey.form_count { message.has_text(form) }
         and every form, _ in message.translations { form < survey.form_count }
     }
+}
+
+// A rule is only ever used to choose among a plural message's forms.
+pub spec fn lacks_needed_rule(catalog: Catalog) -> Bool {
+  catalog.declared_rule is none and catalog.messages.size > 0
 }
 
 pub spec fn is_unseen(form: Int, survey: Survey) -> Bool {
@@ -27,7 +32,7 @@ pub spec fn is_unseen(form: Int, survey: Survey) -> Bool {
 // Whether the catalog really has this problem.
 pub spec fn Problem.is_real(self, catalog: Catalog, survey: Survey) -> Bool {
   match self {
-    :no_rule => catalog.declared_rule is none
+    :no_rule => lacks_needed_rule(catalog)
     :broken_rule(breakage) => survey.breakage == breakage
     :unseen_form(form) => is_unseen(form, survey)
     :missing_forms(line, forms) => forms.size > 0 and any message in catalog.messages {
@@ -58,7 +63,7 @@ pub spec fn warn_of(problems: [Problem], message: Message, form_count: Int) -> B
 // Returns the rule's problems first.
 pub fn find(catalog: Catalog, survey: Survey) -> List<Problem> {
   // Nothing is left out.
-  claim if catalog.declared_rule is none { result.has(:no_rule) }
+  claim if lacks_needed_rule(catalog) { result.has(:no_rule) }
   claim if survey.breakage is some(breakage) { result.has(:broken_rule(breakage)) }
   claim every form: Int {
     if is_unseen(form, survey) { result.has(:unseen_form(form)) }
@@ -69,6 +74,11 @@ pub fn find(catalog: Catalog, survey: Survey) -> List<Problem> {
   // Nothing is made up.
   claim every problem in result { problem.is_real(catalog, survey) }
   claim result.is_empty() == is_sound(catalog, survey)
+
+  // With no plural messages, only what the search found can fail a build.
+  claim if catalog.messages.is_empty() {
+    every problem in result { problem is :broken_rule(_) | :unseen_form(_) }
+  }
 
   var problems = List<Problem>()
   if catalog.declared_rule is none { problems.push(:no_rule) }

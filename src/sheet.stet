@@ -19,6 +19,14 @@ pub fn write(catalog: Catalog, survey: Survey) -> Sheet {
   Sheet { text: found.text(), has_problems: not found.problems.is_empty() }
 }
 
+spec fn marks_default_rule(rows: [List<Text>], catalog: Catalog) -> Bool {
+  any row in rows {
+    row is [name, value]
+      and name == "Rule"
+      and value.ends_with(if catalog.declared_rule is none { "; (gettext's default)" } else { ";" })
+  }
+}
+
 spec fn gives_range(rows: [List<Text>], survey: Survey) -> Bool {
   any row in rows {
     row is [name, value]
@@ -101,6 +109,9 @@ fn contents(catalog: Catalog, survey: Survey) -> Contents {
     result.problems[at] == visible(problem.text(survey))
   }
 
+  // gettext's default is never passed off as the catalog's own rule, nor the other way round.
+  claim marks_default_rule(result.heading, catalog)
+
   // The heading gives the range that was searched, and the cycle that was found.
   claim gives_range(result.heading, survey)
     and gives_cycle(result.heading, cycle.find(survey.forms))
@@ -136,6 +147,7 @@ fn contents(catalog: Catalog, survey: Survey) -> Contents {
 }
 
 fn heading(catalog: Catalog, survey: Survey, found: Cycle?) -> List<List<Text>> {
+  claim marks_default_rule(result, catalog)
   claim gives_range(result, survey) and gives_cycle(result, found)
 
   rule = catalog.rule()
