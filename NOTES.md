@@ -2,7 +2,7 @@
 
 ## Open questions
 - **Should a rule be judged as C would judge it too?** SPEC.md names Python's gettext, so only that is asked. It differs from GNU gettext on odd rules: `n && 2` gives 2 and not 1, `!n == 1` means `!(n == 1)`, and `n - 5` can be negative. If a header has two Plural-Forms, Python and the sheet use the last, and GNU gettext the first. None of this is warned of.
-- **Should a warning fail a build?** It does for now: any problem on the sheet gives exit code 1. So a Russian catalog with a fourth form for fractions, which no whole count chooses, never exits with 0. Nor does a catalog that has neither Plural-Forms nor plural messages, which is common.
+- **Should a warning fail a build?** It does for now: any problem on the sheet gives exit code 1. So a Russian catalog with a fourth form for fractions, which no whole count chooses, never exits with 0.
 - **Should the sheet take just the catalogs that msgfmt takes?** It lists no problem for a repeated message, or for forms that are out of order, which msgfmt refuses. There's no sheet if a comment isn't in the catalog's charset, which msgfmt allows, or if there's a `domain` line.
 - **Should flags such as `kde-format` or `sh-format` settle a message's syntax?** For now it's guessed from the original. So KDE's `%1d` loses its `d`, and `${count}` keeps its `$`. `%n`, `@count`, `{{count}}`, `{0,number}` and `%1 selected` aren't filled, nor is `%s` in a translation of `%d`. In `%s files in %d seconds`, the `%d` is taken for the count.
 - **Should a backslash be shown doubled?** It isn't, so a mistyped `\\n` looks just like a line break. Doubling it would change how every path reads.
@@ -15,12 +15,13 @@
 4. A form is only said not to have turned up if no searched count chose it, and I'm told which counts were searched.
 5. If a message lacks one of the declared forms, I'm warned.
 6. What the sheet says about a pattern is true of every count that was searched.
+7. If my catalog has a plural message and no Plural-Forms, I'm warned.
 
 ## Other rules
 - The catalog is one PO file. Only its plural messages are shown. Fuzzy ones are shown and marked, and obsolete ones (`#~`) are left out.
 - It's decoded by the charset in its header's Content-Type, or as UTF-8 if it declares none. Bytes that are written as escapes, such as `\363`, are in that charset too.
 - A syntax error, a second header, or a Plural-Forms that isn't `nplurals=N; plural=RULE` with N from 1 to 100, means that there's no sheet.
-- A catalog with no Plural-Forms gets gettext's default, `n != 1`, and a warning.
+- A catalog with no Plural-Forms gets `n != 1`, and its Rule line ends with ` (gettext's default)`. That's a problem only if it has a plural message. A fuzzy or untranslated one counts, and an obsolete one doesn't.
 - A rule that Python can't compile breaks at every count, so it's reported at 0. A negative index breaks a rule too, and a result beyond 64 bits counts as a failure.
 - The search goes on past a count that breaks the rule, so the forms that other counts choose are still shown.
 - A translation that's only whitespace and invisible characters, such as direction marks, is missing. An untranslated message is missing every form.

@@ -75,7 +75,8 @@ The proofs start from the catalog as it was read and the indexes that Python ret
 **The problems and the exit code**
 - If any searched count fails or gives an undeclared form, that's listed, with the smallest such count, the index that it gave or that it failed, and how many counts break the rule. The reason for a failure is the first that Python gave.
 - A declared form that no searched count chose is listed, with the range searched.
-- Each form that a message lacks, or that it has beyond those declared, is listed with the message's line. A missing Plural-Forms is listed too.
+- Each form that a message lacks, or that it has beyond those declared, is listed with the message's line.
+- A missing Plural-Forms is listed exactly when the catalog has a plural message. The heading's Rule line ends with `(gettext's default)` exactly when Plural-Forms is missing.
 - Nothing is listed that isn't so.
 - Once the sheet is written, the exit code is 1 if there's any such problem, and otherwise 0. If it can't be made or written, the code is 2.
 
@@ -86,4 +87,4 @@ The proofs start from the catalog as it was read and the indexes that Python ret
 - Finding a message's placeholders, and guessing which takes the count.
 - Lining the cells up in columns, which a library does. The tests read the printed sheet back, for drawn rules and catalogs.
 - Escaping control characters. Text that has none, and no direction marks, is proved to be left as it is.
-- Each message's title, the heading's "Language" and "Rule" lines, and the words of a problem beyond the facts above.
+- Each message's title, the heading's "Language" line, the rest of its "Rule" line, and the words of a problem beyond the facts above.

@@ -289,7 +289,9 @@ test "missing and undeclared forms, and a missing rule, are warned of" with scen
       "The message on line 4 has form 1, but the header only declares form 0.",
     ])
 
-    expect_problems("", ["The header has no Plural-Forms, so gettext uses English's rule."])
+    expect_problems(german_files, [
+      "The header has no Plural-Forms, so gettext uses English's rule.",
+    ])
   })
 }
 

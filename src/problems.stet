@@ -81,7 +81,7 @@ pub fn find(catalog: Catalog, survey: Survey) -> List<Problem> {
   }
 
   var problems = List<Problem>()
-  if catalog.declared_rule is none { problems.push(:no_rule) }
+  if catalog.declared_rule is none and not catalog.messages.is_empty() { problems.push(:no_rule) }
   if survey.breakage is some(breakage) { problems.push(:broken_rule(breakage)) }
   for form in survey.unseen_forms() { problems.push(:unseen_form(form)) }
   for message in catalog.messages {

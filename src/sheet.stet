@@ -151,9 +151,10 @@ fn heading(catalog: Catalog, survey: Survey, found: Cycle?) -> List<List<Text>> 
   claim gives_range(result, survey) and gives_cycle(result, found)
 
   rule = catalog.rule()
+  source = if catalog.declared_rule is none { " (gettext's default)" } else { "" }
   var rows = List<List<Text>>()
   if catalog.language is some(language) { rows.push(["Language", visible(language)]) }
-  rows.push(["Rule", "nplurals={rule.form_count}; plural={visible(rule.expression)};"])
+  rows.push(["Rule", "nplurals={rule.form_count}; plural={visible(rule.expression)};{source}"])
   rows.push(["Searched", "every count from 0 to {survey.last_count().with_commas()}"])
   rows.push(["Pattern", cycle_summary(found)])
   rows
