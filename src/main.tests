@@ -552,3 +552,101 @@ test "a missing Plural-Forms is a problem exactly when some message is plural" (
     expect result.exit_code == if is_needed { 1 } else { 0 }
   })
 }
+
+// The messages start on line 7.
+fn german_catalog(messages: Str, charset: Str = "UTF-8") -> Text {
+  header_without_rule("de", charset)
+    + "\"Plural-Forms: nplurals=2; plural=n != 1;\\n\"\n\n{messages}\n"
+}
+
+// Expects a whole sheet that has these sections for its messages, and no problems.
+fn expect_german_sheet(contents: [u8], sections: Str) {
+  expect check_to_100(contents) == CommandResult {
+    stdout: "Language  de\nRule      nplurals=2; plural=n != 1;\n{english_pattern}\n\n"
+      + "{sections}\n\nNo problems found.\n",
+  }
+}
+
+test "KDE's flags make %1 a placeholder, whatever follows it" with scenarios {
+  contents = german_catalog("""
+    #, kde-format
+    msgid "%1d"
+    msgid_plural "%1d"
+    msgstr[0] "%1T"
+    msgstr[1] "%1d"
+
+    #, kde-kuit-format
+    msgid "%1 selected"
+    msgid_plural "%1 selected"
+    msgstr[0] "%1 gewählt"
+    msgstr[1] "%1 gewählt"
+
+    #, kde-format
+    msgid "%1: one file"
+    msgid_plural "%1: %2 files"
+    msgstr[0] "%1: eine Datei"
+    msgstr[1] "%1: %2 Dateien"
+    """)
+
+  with_tool(() => expect_german_sheet(contents, """
+    Line 8: "%1d" / "%1d"
+      form 0  1  1T
+      form 1  0  0d
+              2  2d
+
+    Line 14: "%1 selected" / "%1 selected"
+      form 0  1  1 gewählt
+      form 1  0  0 gewählt
+              2  2 gewählt
+
+    Line 20: "%1: one file" / "%1: %2 files"
+      form 0  1  %1: eine Datei
+      form 1  0  %1: 0 Dateien
+              2  %1: 2 Dateien
+    """))
+}
+
+test "the shell's flag makes a variable a placeholder, with or without braces" with scenarios {
+  contents = german_catalog("""
+    #, sh-format
+    msgid "$dir: $\{count} file"
+    msgid_plural "$dir: $\{count} files"
+    msgstr[0] "$dir: $count Datei"
+    msgstr[1] "$dir: $\{count} Dateien"
+
+    #, sh-format
+    msgid "Rebase onto $onto ($todocount command)"
+    msgid_plural "Rebase onto $onto ($todocount commands)"
+    msgstr[0] "Auf $onto ($todocount Befehl)"
+    msgstr[1] "Auf $onto ($todocount Befehle, $todocounts)"
+    """)
+
+  with_tool(() => expect_german_sheet(contents, """
+    Line 8: "$dir: $\{count} file" / "$dir: $\{count} files"
+      form 0  1  $dir: 1 Datei
+      form 1  0  $dir: 0 Dateien
+              2  $dir: 2 Dateien
+
+    Line 14: "Rebase onto $onto ($todocount command)" / "Rebase onto $onto ($todocount commands)"
+      form 0  1  Auf $onto (1 Befehl)
+      form 1  0  Auf $onto (0 Befehle, $todocounts)
+              2  Auf $onto (2 Befehle, $todocounts)
+    """))
+}
+
+test "Qt's flag puts the count in %n and %Ln, and wins over KDE's" with scenarios {
+  contents = german_catalog("""
+    #, kde-format, qt-plural-format
+    msgid "%n file in %1 folders"
+    msgid_plural "%n files in %1 folders"
+    msgstr[0] "%n Datei in %1 Ordnern"
+    msgstr[1] "%Ln Dateien in %1 Ordnern"
+    """)
+
+  with_tool(() => expect_german_sheet(contents, """
+    Line 8: "%n file in %1 folders" / "%n files in %1 folders"
+      form 0  1  1 Datei in %1 Ordnern
+      form 1  0  0 Dateien in %1 Ordnern
+              2  2 Dateien in %1 Ordnern
+    """))
+}
