@@ -650,3 +650,108 @@ test "Qt's flag puts the count in %n and %Ln, and wins over KDE's" with scenario
               2  2 Dateien in %1 Ordnern
     """))
 }
+
+// Each of the next three puts a count of 2 in a translation, as its library would.
+fn as_qt_shows(translation: Str) -> Text { translation.replace("%Ln", "%n").replace("%n", "2") }
+
+fn as_kde_shows(translation: Str) -> Text {
+  parts = translation.split('%').list()
+  parts[0]
+    + parts[1..]
+      .map(part => {
+        if part[..part.skip(0, ascii_set("0123456789"))] == "1" {
+          "2{part[1..]}"
+        } else {
+          "%{part}"
+        }
+      })
+      .join("")
+}
+
+const shell_letters = ascii_set_where(c => c.is_letter() or c.is_digit() or c == '_')
+
+fn as_shell_shows(translation: Str) -> Text {
+  parts = translation.split('$').list()
+  parts[0]
+    + parts[1..]
+      .map(part => {
+        if part[..part.skip(0, shell_letters)] == "count" { return "2{part.trim_prefix("count")}" }
+        if part.strip_prefix(`{count}`) is some(rest) { "2{rest}" } else { "${part}" }
+      })
+      .join("")
+}
+
+table Flag  | text: Str {
+  qt_plural | "qt-plural-format"
+  kde       | "kde-format"
+  kuit      | "kde-kuit-format"
+  shell     | "sh-format"
+  c         | "c-format"
+  qt        | "qt-format"
+  not_kde   | "no-kde-format"
+  not_shell | "no-sh-format"
+  fuzzy     | "fuzzy"
+}
+
+// These join into each syntax's placeholders and escapes, and into near misses.
+const fragments: [Str] = [
+  "%n",
+  "%Ln",
+  "%1",
+  "%2",
+  "%01",
+  "%d",
+  "$count",
+  `${count}`,
+  `${count`,
+  "$dir",
+  `{count}`,
+  `{{`,
+  "%",
+  "$",
+  `}`,
+  "n",
+  "d",
+  "0",
+  "_",
+  "ä",
+  " ",
+]
+
+// Returns the sentence for a count of 2, in a message whose original has a count in every syntax.
+fn sentence_for_2(comments: Str, translation: Str) -> Text {
+  sheet = check_to_100(german_catalog("""
+    #, sh-format
+    msgid "Open"
+    msgstr "Öffnen"
+
+    {comments}
+    msgid "%d file, %n link, %1 folder, $count disk"
+    msgid_plural "%d files, %n links, %1 folders, $count disks"
+    msgstr[1] "{translation}"
+    """)).stdout
+
+  reader.rows_of_form(sheet, "Line ", 1)[1].trim_prefix("2  ")
+}
+
+test "a message's flags make its sentences the ones that users see" (
+  lines: List<List<Flag>>,
+  picks: List<u8>,
+) with scenarios {
+  comments = lines.map(line => "#, {line.map(flag => flag.text).join(", ")}").join("\n")
+  flags = lines.flat_map(line => line)
+  drawn = picks.map(pick => fragments[Int(pick) % fragments.size]).join("")
+  translation = "({drawn}) {fragments.join(" ")} {fragments.join("")}."
+  with_tool(() => {
+    expect sentence_for_2(comments, translation)
+      == if flags.has(:qt_plural) {
+        as_qt_shows(translation)
+      } else if flags.has(:kde) or flags.has(:kuit) {
+        as_kde_shows(translation)
+      } else if flags.has(:shell) {
+        as_shell_shows(translation)
+      } else {
+        sentence_for_2("", translation)
+      }
+  })
+}
