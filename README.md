@@ -53,7 +53,13 @@ The search covers every count from 0 to 3,000,000, which takes about a second, a
 
 The exit code is 0 if the sheet lists no problems, 1 if it lists some, and 2 if the sheet couldn't be made or written.
 
-The count is filled into placeholders such as `%d`, `%2$lu`, `%(count)s`, `{n}`, `%{count}` and `%1`. A catalog doesn't say which placeholder takes the count, so that's a guess from the English original, which can pick the wrong one or none. The count that's printed beside each sentence doesn't depend on the guess.
+## Where the count goes
+The count is filled into placeholders such as `%d`, `%2$lu`, `%(count)s`, `{n}`, `%{count}` and `%1`. A catalog seldom says which placeholder takes the count, so that's a guess from the English original, which can pick the wrong one or none. It doesn't fill `{{count}}`, and in "%s files in %d seconds" it takes the `%d` for the count. The count that's printed beside each sentence doesn't depend on the guess.
+
+These flags settle a message's syntax, and nothing else in it is then a placeholder or an escape. If a message has several, the first in this list wins.
+- `qt-plural-format`: the count goes into each `%n` and `%Ln`.
+- `kde-format` or `kde-kuit-format`: the guess picks among `%1`, `%2` and so on. If it picks none, the count goes into `%1`.
+- `sh-format`: the guess picks among the variables. `$name` and `${name}` are the same, and a name runs as far as a shell would read it.
 
 ## What's proved
 The proofs start from the catalog as it was read and the indexes that Python returned. They end at the cells of the sheet's tables, its list of problems and the exit code. They cover runs that finish.
@@ -84,7 +90,7 @@ The proofs start from the catalog as it was read and the indexes that Python ret
 - That a valid catalog gets a sheet at all, and that one with no Plural-Forms gets English's rule.
 - Reading and decoding the catalog, and the Python that evaluates the rule, including that its reason is for a batch's first failure. That Python returns one answer for each count is checked on every call.
 - That a cycle is found when there is one, and that it's the simplest. That the lines go by last digit first, which is what makes the teens an exception.
-- Finding a message's placeholders, and guessing which takes the count.
+- Which syntax a message's flags settle, finding its placeholders, and guessing which takes the count.
 - Lining the cells up in columns, which a library does. The tests read the printed sheet back, for drawn rules and catalogs.
 - Escaping control characters. Text that has none, and no direction marks, is proved to be left as it is.
 - Each message's title, the heading's "Language" line, the rest of its "Rule" line, and the words of a problem beyond the facts above.

@@ -1,5 +1,6 @@
 // Takes the plural rule and the plural messages from a PO file.
 import unicode
+import ./placeholders { Syntax }
 import ./po
 import ./survey { FormCount }
 
@@ -9,6 +10,7 @@ pub data Rule { form_count: FormCount, expression: Text }
 pub data Message {
   line: Int,
   is_fuzzy: Bool = false,
+  flagged_syntax: Syntax? = none,
   context: Text? = none,
   singular: Text,
   plural: Text,
@@ -28,7 +30,8 @@ pub fn parse(text: Str, charset: Str = "UTF-8") -> Catalog {
     match entry.body {
       :plural(plural, translations) => catalog.messages.push(Message {
         line,
-        is_fuzzy: entry.is_fuzzy,
+        is_fuzzy: entry.flags.has("fuzzy"),
+        flagged_syntax: placeholders.flagged_syntax(entry.flags),
         context: entry.context,
         singular: entry.id,
         plural,

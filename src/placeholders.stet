@@ -1,9 +1,25 @@
 // Splits a message into its literal text and its placeholders.
 import scan { Scanner }
 
-// As in "%d" or "%(count)s", as in Ruby's "%{count}", as in "{count}", and as in KDE's "%1".
-// Ruby's comes before plain braces, which would also find its placeholders, so that it wins a tie.
-pub type Syntax = printf | percent_braces | braces | numbered
+pub type Syntax =
+  | printf          // "%d" or "%(count)s"
+  | percent_braces  // Ruby's "%{count}"
+  | braces          // "{count}"
+  | numbered        // "%1"
+  | qt_plural       // "%n" or "%Ln"
+  | kde             // "%1", but not "%0" or "%01"
+  | shell           // "$count" or "${count}"
+
+// A message may be in any of these if no flag settles its syntax. Ruby's comes before plain braces,
+// which would also find its placeholders, so that it wins a tie.
+pub const unflagged_syntaxes: [Syntax] = [:printf, :percent_braces, :braces, :numbered]
+
+// Returns none if none of a message's flags settles its syntax.
+pub fn flagged_syntax(message_flags: [Text]) -> Syntax? {
+  if message_flags.has("qt-plural-format") { return :qt_plural }
+  if message_flags.has("kde-format") or message_flags.has("kde-kuit-format") { return :kde }
+  if message_flags.has("sh-format") { :shell } else { none }
+}
 
 pub type Piece = literal(Text) | placeholder(Placeholder)
 pub data Placeholder { spelling: Text, argument: Argument, kind: Kind }
@@ -59,6 +75,9 @@ fn Reader.placeholder(edit self, syntax: Syntax) -> Placeholder? {
     :percent_braces => if ahead.scanner.eat("%") { ahead.braces() } else { none }
     :braces => ahead.braces()
     :numbered => ahead.numbered()
+    :qt_plural => ahead.qt_plural()
+    :kde => if ahead.scanner.rest.starts_with("%0") { none } else { ahead.numbered() }
+    :shell => ahead.shell()
   }
 
   spelling: Text = ahead.scanner.text_since(@scanner.offset())
@@ -136,6 +155,20 @@ fn Reader.numbered(edit self) -> (Argument, Kind)? {
   if not @scanner.eat("%") { return none }
   number = try @scanner.eat_while(digits).to_int()
   (:position(number - 1), :anything)
+}
+
+fn Reader.qt_plural(edit self) -> (Argument, Kind)? {
+  if @scanner.eat("%n") or @scanner.eat("%Ln") { (:name("n"), :integer) } else { none }
+}
+
+// A name can't begin with a digit, so "$5" is plain text.
+fn Reader.shell(edit self) -> (Argument, Kind)? {
+  if not @scanner.eat("$") { return none }
+  is_braced = @scanner.eat(`{`)
+  name = @scanner.eat_while(name_letters)
+  if name.is_empty() or name[0].is_digit() { return none }
+  if is_braced and not @scanner.eat(`}`) { return none }
+  (:name(name), :anything)
 }
 
 fn Reader.take_position(edit self) -> Argument {

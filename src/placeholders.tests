@@ -34,9 +34,16 @@ test "braces are counted, numbered or named" {
 expect outline("%<PRIu64 files", :printf) == "%<PRIu64 files"
 expect outline("%2 of %1, 5%", :numbered) == "<1 anything> of <0 anything>, 5%"
 
+test "a shell's variable is read as envsubst reads it" {
+  expect outline(`$a_1-${_b}c $dä`, :shell) == "<a_1 anything>-<_b anything>c <d anything>ä"
+  expect outline(`$$a \$b ${c:-$d}`, :shell) == `$<a anything> \<b anything> ${c:-<d anything>}`
+  expect outline(`$1 ${1} ${} $ ${a`, :shell) == `$1 ${1} ${} $ ${a`
+}
+
 table Fragment | text: Str {
   percent      | "%"
   letter       | "d"
+  qt_letter    | "n"
   digit        | "1"
   dollar       | "$"
   star         | "*"

@@ -23,7 +23,7 @@ test "every part of an entry is read, with either line ending and a byte order m
   expect parse(text) == [
     Entry {
       line: 4,
-      is_fuzzy: true,
+      flags: ["c-format", "fuzzy"],
       context: "menu",
       id: "%d file",
       body: :plural("%d files", translations),
@@ -34,12 +34,12 @@ test "every part of an entry is read, with either line ending and a byte order m
 
 test "a fuzzy flag belongs to one entry" {
   entries = parse("#, fuzzy\nmsgid \"a\"\nmsgstr \"\"\nmsgid \"b\"\nmsgstr \"\"")
-  expect entries.map(entry => entry.is_fuzzy) == [true, false]
+  expect entries.map(entry => entry.flags.has("fuzzy")) == [true, false]
 }
 
 test "flags are separated by commas or by spaces" {
   flags = each("c-format fuzzy", "fuzzy\tc-format", "c-format,fuzzy", "range: 1..5 fuzzy")
-  expect parse("#, {flags}\nmsgid \"a\"\nmsgstr \"\"")[0].is_fuzzy
+  expect parse("#, {flags}\nmsgid \"a\"\nmsgstr \"\"")[0].flags.has("fuzzy")
 }
 
 expect parse(`msgid "\a\b\t\n\v\f\r" msgstr ""`)[0].id.bytes == [7, 8, 9, 10, 11, 12, 13]

@@ -1,5 +1,5 @@
-// Fills a count into a translation. A catalog doesn't say which of a message's placeholders takes
-// the count, so that's worked out from the original.
+// Fills a count into a translation. A catalog seldom says which of a message's placeholders takes
+// the count, so that's mostly guessed from the original.
 import ./placeholders { Argument, Piece, Placeholder, Syntax }
 
 pub data CountSlot { syntax: Syntax, placeholder: Placeholder }
@@ -9,12 +9,26 @@ const irregular_plurals: [Str] = ["people", "children"]
 const articles: [Str] = ["a", "an", "one"]
 const punctuation = ascii_set_where(c => not c.is_letter())
 
+const qt_count = Placeholder { spelling: "%n", argument: :name("n"), kind: :integer }
+const kde_first = Placeholder { spelling: "%1", argument: :position(0), kind: :anything }
+
+pub fn count_slot(singular: Str, plural: Str, flagged: Syntax?) -> CountSlot? {
+  syntax = flagged else return guess_slot(singular, plural, placeholders.unflagged_syntaxes)
+  if syntax == :qt_plural { return CountSlot { syntax, placeholder: qt_count } }
+  guessed = guess_slot(singular, plural, [syntax])
+  if syntax == :kde and guessed is none {
+    CountSlot { syntax, placeholder: kde_first }
+  } else {
+    guessed
+  }
+}
+
 // Prefers a number that comes before a plural word, as the second does in "%d of %d files". Then
 // any number will do, and then anything before a plural word, or a lone placeholder that the
 // singular does without, as in "One more". The first wins a tie.
-pub fn count_slot(singular: Str, plural: Str) -> CountSlot? {
+fn guess_slot(singular: Str, plural: Str, syntaxes: [Syntax]) -> CountSlot? {
   var best: CountSlot? = none, best_score = 0
-  for syntax in Syntax.all {
+  for syntax in syntaxes {
     pieces = placeholders.split(plural, syntax)
     singular_pieces = placeholders.split(singular, syntax)
     is_lone = placeholder_count(pieces) == 1 and placeholder_count(singular_pieces) == 0

@@ -78,7 +78,7 @@ spec fn shows_form(rows: [Row], message: Message, form: Int, counts: [Int]) -> B
   rows.size == (if message.has_text(form) { max(counts.size, 1) } else { 1 })
     and every at, row in rows {
       count = counts.get(at)
-      slot = sentences.count_slot(message.singular, message.plural)
+      slot = sentences.count_slot(message.singular, message.plural, message.flagged_syntax)
       row.lead.bytes == (if count is some(number) { signed_decimal(number) } else { "-" })
         and if message.has_text(form) and message.translations.get(form) is some(translation) {
           row.text == sentence(translation, slot, count)
@@ -189,7 +189,7 @@ fn description_rows(pattern: Pattern, form: Form, counts: [Int]) -> List<Row> {
 fn message_section(message: Message, counts_by_form: [List<Int>]) -> Section {
   claim shows_message(result, message, counts_by_form)
 
-  slot = sentences.count_slot(message.singular, message.plural)
+  slot = sentences.count_slot(message.singular, message.plural, message.flagged_syntax)
   var rows_by_form = List<List<Row>>()
   for form, counts in counts_by_form {
     rows_by_form.push(sentence_rows(message.translation(form), slot, counts))
