@@ -755,3 +755,21 @@ test "a message's flags make its sentences the ones that users see" (
       }
   })
 }
+
+test "a mistyped line break doesn't look like one" with scenarios {
+  messages: [Str] = [
+    `msgid "%d file in C:\\Temp\nDelete?"`,
+    `msgid_plural "%d files in C:\\Temp\nDelete?"`,
+    `msgstr[0] "%d Datei in C:\\Temp\\nLöschen?"`,
+    `msgstr[1] "%d Dateien in C:\\Temp\nLöschen?"`,
+  ]
+
+  section: [Str] = [
+    `Line 7: "%d file in C:\\Temp\nDelete?" / "%d files in C:\\Temp\nDelete?"`,
+    `  form 0  1  1 Datei in C:\\Temp\\nLöschen?`,
+    `  form 1  0  0 Dateien in C:\\Temp\nLöschen?`,
+    `          2  2 Dateien in C:\\Temp\nLöschen?`,
+  ]
+
+  with_tool(() => expect_german_sheet(german_catalog(messages.join("\n")), section.join("\n")))
+}
