@@ -773,3 +773,47 @@ test "a mistyped line break doesn't look like one" with scenarios {
 
   with_tool(() => expect_german_sheet(german_catalog(messages.join("\n")), section.join("\n")))
 }
+
+// A piece of a string, as the catalog writes it and as the sheet has to show it.
+table Written     | text: Str  | shown: Str {
+  backslash       | `\\`       | `\\`
+  octal_backslash | `\134`     | `\\`
+  line_break      | `\n`       | `\n`
+  tab             | `\t`       | `\t`
+  escape          | `\033`     | `\u001b`
+  direction_mark  | "\u{200e}" | ""
+  n               | "n"        | "n"
+  t               | "t"        | "t"
+  code            | "u001b"    | "u001b"
+}
+
+test "a backslash is doubled, and an escape isn't, wherever the catalog's text is printed" (
+  pieces: List<Written>,
+) with scenarios {
+  written = "<{pieces.map(piece => piece.text).join("")}>"
+  shown = "<{pieces.map(piece => piece.shown).join("")}>"
+
+  // A line break would end a field of the header.
+  in_field = pieces.filter(piece => piece != :line_break)
+  field_written = "<{in_field.map(piece => piece.text).join("")}>"
+  field_shown = "<{in_field.map(piece => piece.shown).join("")}>"
+
+  with_tool(() => {
+    sheet = check("""
+      msgid "" msgstr "Language: {field_written}\\nPlural-Forms: nplurals=2; plural=n != 1;"
+      msgctxt "{written}" msgid "%d {written}" msgid_plural "%d {written}"
+      msgstr[0] "%d {written}"
+      msgid "a" msgid_plural "b" msgstr[0] "{written}"
+      """).stdout
+
+    expect sheet.starts_with("Language  {field_shown}\n")
+    title = "Line 2: \"%d {shown}\" / \"%d {shown}\" (context: {shown})"
+    expect reader.rows_of_form(sheet, title, 0) == ["1  1 {shown}"]
+    expect reader.rows_of_form(sheet, "Line 4", 0) == ["1  {shown}"]
+
+    broken = check(catalog_with("nplurals=1; plural=\\\\{field_written}", [written])).stdout
+    expect broken.starts_with("Rule      nplurals=1; plural=\\\\{field_shown};\n")
+    expect broken.contains(`it fails (invalid token in plural form: \\).`)
+    expect reader.rows_of_form(broken, "Line 4", 0) == ["-  {shown}"]
+  })
+}

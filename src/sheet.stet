@@ -226,17 +226,28 @@ fn message_title(message: Message) -> Text {
   visible(title)
 }
 
-spec fn is_safe(text: Str) -> Bool {
-  every char in text.chars { not char.is_unsafe_to_print() }
+spec fn is_plain(text: Str) -> Bool {
+  every char in text.chars { char == '\n' or not char.is_unsafe_to_print() }
+}
+
+// Every backslash begins a pair, so one that's followed by an n can't be taken for a line break.
+spec fn escaped(text: [u8]) -> [u8] {
+  text.flat_map(byte => match byte {
+    '\\' => ['\\', '\\']
+    '\n' => ['\\', 'n']
+    else => [byte]
+  })
 }
 
 // Keeps a catalog's text on one line, and stops it from controlling the terminal.
 fn visible(text: Str) -> Text {
-  claim if is_safe(text) { result == text }
+  claim if is_plain(text) { result == escaped(text) }
 
   var shown = ""
   for char in text.chars {
-    invariant if is_safe(text) { shown.bytes + _rest.bytes == text.bytes and is_safe(_rest) }
+    invariant if is_plain(text) {
+      shown.bytes + escaped(_rest) == escaped(text) and is_plain(_rest)
+    }
 
     match char {
       '\n' => shown.add(`\n`)
