@@ -4,7 +4,6 @@
 - **Should a rule be judged as C would judge it too?** SPEC.md names Python's gettext, so only that is asked. It differs from GNU gettext on odd rules: `n && 2` gives 2 and not 1, `!n == 1` means `!(n == 1)`, and `n - 5` can be negative. If a header has two Plural-Forms, Python and the sheet use the last, and GNU gettext the first. None of this is warned of.
 - **Should a warning fail a build?** It does for now: any problem on the sheet gives exit code 1. So a Russian catalog with a fourth form for fractions, which no whole count chooses, never exits with 0.
 - **Should the sheet take just the catalogs that msgfmt takes?** It lists no problem for a repeated message, or for forms that are out of order, which msgfmt refuses. There's no sheet if a comment isn't in the catalog's charset, which msgfmt allows, or if there's a `domain` line.
-- **Should a backslash be shown doubled?** It isn't, so a mistyped `\\n` looks just like a line break. Doubling it would change how every path reads.
 - **Are 12 runs on a line and 24 examples for a form enough?** Cornish has a line that ends in "and 6 more runs", and Breton's last form has no room for 999999. Higher limits would lengthen every message's rows.
 
 ## What must always hold
@@ -16,6 +15,7 @@
 6. What the sheet says about a pattern is true of every count that was searched.
 7. If my catalog has a plural message and no Plural-Forms, I'm warned.
 8. A count that's filled into a sentence is the one printed beside it.
+9. A backslash that my users would see never looks like a line break on the sheet.
 
 ## Other rules
 - The catalog is one PO file. Only its plural messages are shown. Fuzzy ones are shown and marked, and obsolete ones (`#~`) are left out.
@@ -29,4 +29,4 @@
 - The examples are 0, 1 and 2, the edges of each exception, and the edges of each run. A run with the same form and length as an earlier one is skipped, unless it's that form's second. The search may have cut its last run short, so only that run's start is shown, and only if it's its form's second or longest. A form shows its smallest 24 examples at most.
 - Under a flag that settles the syntax, `%0`, `%01`, `$5` and `${count:-0}` aren't placeholders. An `sh-format` message in which the guess picks no variable is shown as it's written.
 - A count is filled in as plain digits, whatever the placeholder's width or grouping. Other placeholders stay as they're written.
-- Line breaks, control characters and direction overrides are shown as escapes, such as `\n`. The invisible left-to-right and right-to-left marks are left out.
+- Line breaks, control characters and direction overrides are shown as escapes, such as `\n`. Each backslash in the catalog's text is shown doubled, as in `C:\\Temp`. The invisible left-to-right and right-to-left marks are left out.

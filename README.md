@@ -92,5 +92,5 @@ The proofs start from the catalog as it was read and the indexes that Python ret
 - That a cycle is found when there is one, and that it's the simplest. That the lines go by last digit first, which is what makes the teens an exception.
 - Which syntax a message's flags settle, finding its placeholders, and guessing which takes the count.
 - Lining the cells up in columns, which a library does. The tests read the printed sheet back, for drawn rules and catalogs.
-- Escaping control characters. Text that has none, and no direction marks, is proved to be left as it is.
+- Escaping text that has direction marks, or control characters other than line breaks. Any other sentence or problem is proved to be shown as it is, but with `\\` for each backslash and `\n` for each line break. That the titles and the heading are escaped too is only tested.
 - Each message's title, the heading's "Language" line, the rest of its "Rule" line, and the words of a problem beyond the facts above.

@@ -239,7 +239,8 @@ spec fn escaped(text: [u8]) -> [u8] {
   })
 }
 
-// Keeps a catalog's text on one line, and stops it from controlling the terminal.
+// Keeps a catalog's text on one line, and stops it from controlling the terminal or passing for an
+// escape.
 fn visible(text: Str) -> Text {
   claim if is_plain(text) { result == escaped(text) }
 
@@ -250,6 +251,7 @@ fn visible(text: Str) -> Text {
     }
 
     match char {
+      '\\' => shown.add(`\\`)
       '\n' => shown.add(`\n`)
       '\t' => shown.add(`\t`)
       '\r' => shown.add(`\r`)
