@@ -817,3 +817,34 @@ test "a backslash is doubled, and an escape isn't, wherever the catalog's text i
     expect reader.rows_of_form(broken, "Line 4", 0) == ["-  {shown}"]
   })
 }
+
+const german_files_section = """
+  Line 8: "%d file" / "%d files"
+    form 0  1  1 Datei
+    form 1  0  0 Dateien
+            2  2 Dateien
+  """
+
+test "a comment or an obsolete message needn't be in the catalog's charset" with scenarios {
+  messages = "{german_files}\n\n#~ msgid \"Close\"\n#~ msgstr \"Schließen\""
+  in_ascii = concat(["# Józef\n", german_catalog(messages, "ASCII")])
+  in_utf8 = concat(["# J", [0xf3], "zef\n", german_catalog(messages)])
+  with_tool(() => {
+    expect_german_sheet(in_ascii, german_files_section)
+    expect_german_sheet(in_utf8, german_files_section)
+  })
+}
+
+test "a translation that isn't in the charset is refused with its line" with scenarios {
+  messages = """
+    msgid "%d book"
+    msgid_plural "%d books"
+    msgstr[0] "%d Buch"
+    msgstr[1] "%d Bücher"
+    """
+
+  with_tool(() => {
+    expect check_to_100("# Józef\n{german_catalog(messages, "ASCII")}")
+      == CommandResult { exit_code: 2, stderr: "plurals: in.po:11: it isn't a PO file in ASCII\n" }
+  })
+}
