@@ -848,3 +848,70 @@ test "a translation that isn't in the charset is refused with its line" with sce
       == CommandResult { exit_code: 2, stderr: "plurals: in.po:11: it isn't a PO file in ASCII\n" }
   })
 }
+
+// Bytes that aren't in a charset, though most begin a letter, and a letter that is. Some letters
+// end in a backslash, and one is the replacement character.
+table Stray | charset: Str | hex: Str | letter_hex: Str {
+  latin     | "UTF-8"      | "f3"     | "efbfbd"
+  cut_short | "UTF-8"      | "e282"   | "c5bc"
+  ascii     | "ASCII"      | "c3b3"   | "77"
+  windows   | "CP1252"     | "81"     | "f3"
+  kanji     | "Shift_JIS"  | "95"     | "955c"
+  taiwanese | "Big5"       | "a5"     | "a55c"
+  japanese  | "EUC-JP"     | "8f"     | "c9bd"
+  chinese   | "GB18030"    | "8130"   | "c4bf"
+}
+
+// Part of a catalog, in which @ stands for the stray bytes and * for the letter.
+table Site        | is_comment: Bool | text: Str {
+  comment         | true             | `# @ "@`
+  reference       | true             | `  #: @ \`
+  obsolete        | true             | "#~ msgid \"@\"\n#~ msgstr \"\"\n#~ \"@\""
+  previous        | true             | "#| msgid \"@\"\nmsgid \"a\" msgstr \"\""
+  inside_entry    | true             | "msgid \"a\"\n#@\nmsgstr \"\""
+  after_letter    | true             | `msgid "a" msgstr "*" # @`
+  after_escapes   | true             | `msgid "a" msgstr "\"\\" # @`
+  after_continued | true             | "msgid \"a\" msgstr \"\\\n\" # @"
+  flags           | true             | "#, @, fuzzy @ kde-format,@\n# @\nmsgid \"%1d\" msgid_plural \"%1d\" msgstr[1] \"%1d\""
+  context         | false            | `msgctxt "@" msgid "a" msgstr ""`
+  original        | false            | `msgid "@" msgstr "" # *`
+  later_string    | false            | "msgid \"a\"\nmsgstr \"*\"\n\"@\""
+  after_hash      | false            | `msgid "a" msgstr "\" # @"`
+  continued       | false            | "msgid \"a\" msgstr \"\\\n# @ \""
+  outside         | false            | "@ # a"
+}
+
+test "stray bytes change nothing in a comment, and elsewhere their first line is given" (
+  stray: Stray,
+  before: List<Site>,
+  after: List<Site>,
+  may_refuse: Bool,
+  is_dos: Bool,
+) with scenarios {
+  var template = "", first_line: Int? = none
+  for at, sites in [before, after] {
+    if at == 1 { template += german_catalog(german_files, stray.charset) }
+    for site in sites.filter(site => site.is_comment or may_refuse) {
+      if not site.is_comment and first_line is none {
+        first_line = (template + site.text.cut('@').0).count("\n") + 1
+      }
+
+      template += "{site.text}\n"
+    }
+  }
+
+  // The last line has no line break, so a letter may be cut short by the end of the file.
+  written = template.trim_end().replace("\n", if is_dos { "\r\n" } else { "\n" })
+  letter = codec.from_hex(stray.letter_hex) else panic("it's hex")
+  bytes = codec.from_hex(stray.hex) else panic("it's hex")
+  with_tool(() => {
+    result = check(written.bytes.replace("@", bytes).replace("*", letter))
+    if first_line is some(line) {
+      stderr = "plurals: in.po:{line}: it isn't a PO file in {stray.charset}\n"
+      expect result == CommandResult { exit_code: 2, stderr }
+    } else {
+      expect result.stderr == ""
+        and result == check(written.bytes.replace("@", "x").replace("*", letter))
+    }
+  })
+}
