@@ -3,7 +3,7 @@
 ## Open questions
 - **Should a rule be judged as C would judge it too?** SPEC.md names Python's gettext, so only that is asked. It differs from GNU gettext on odd rules: `n && 2` gives 2 and not 1, `!n == 1` means `!(n == 1)`, and `n - 5` can be negative. If a header has two Plural-Forms, Python and the sheet use the last, and GNU gettext the first. None of this is warned of.
 - **Should a warning fail a build?** It does for now: any problem on the sheet gives exit code 1. So a Russian catalog with a fourth form for fractions, which no whole count chooses, never exits with 0.
-- **Should the sheet take just the catalogs that msgfmt takes?** It lists no problem for a repeated message, or for forms that are out of order, which msgfmt refuses. There's no sheet if a comment isn't in the catalog's charset, which msgfmt allows, or if there's a `domain` line.
+- **Should the sheet take just the catalogs that msgfmt takes?** It lists no problem for a repeated message, or for forms that are out of order, which msgfmt refuses. There's no sheet if there's a `domain` line.
 - **Are 12 runs on a line and 24 examples for a form enough?** Cornish has a line that ends in "and 6 more runs", and Breton's last form has no room for 999999. Higher limits would lengthen every message's rows.
 
 ## What must always hold
@@ -20,6 +20,7 @@
 ## Other rules
 - The catalog is one PO file. Only its plural messages are shown. Fuzzy ones are shown and marked, and obsolete ones (`#~`) are left out.
 - It's decoded by the charset in its header's Content-Type, or as UTF-8 if it declares none. Bytes that are written as escapes, such as `\363`, are in that charset too.
+- A comment or an obsolete message may have bytes that aren't in the charset. The flags around them count, but a word that has them isn't a flag. Anywhere else they mean that there's no sheet, and the error gives the first line that has them, even if there's a syntax error above it.
 - A syntax error, a second header, or a Plural-Forms that isn't `nplurals=N; plural=RULE` with N from 1 to 100, means that there's no sheet.
 - A catalog with no Plural-Forms gets `n != 1`, and its Rule line ends with ` (gettext's default)`. That's a problem only if it has a plural message. A fuzzy or untranslated one counts, and an obsolete one doesn't.
 - A rule that Python can't compile breaks at every count, so it's reported at 0. A negative index breaks a rule too, and a result beyond 64 bits counts as a failure.

@@ -5,6 +5,40 @@ pub type Undecodable = unknown_charset | invalid_bytes
 
 pub port Codecs {
   decode(contents: [u8], charset: Str) readonly -> Text fails Undecodable
+
+  // Stray bytes are those that aren't in the charset, which has to be a known one. This returns
+  // the text before, between and after them.
+  decode_around_strays(contents: [u8], charset: Str) readonly -> List<Text>
+}
+
+pub data StrayBytes { line: Int }
+
+// Decodes a catalog whose comments may have stray bytes, and fails at the first that are elsewhere.
+pub fn decode_with_strays(contents: [u8], charset: Str) -> Text {
+  parts = Codecs.decode_around_strays(contents, charset)
+  var place = Place.between_strings, line = 1
+  for part in parts[..parts.size - 1] {
+    for byte in part.bytes { place = place_after(place, byte) }
+    line += part.count("\n")
+    if place != :comment { fail StrayBytes { line } }
+  }
+
+  parts.join("\u{fffd}")
+}
+
+// An obsolete message (#~) is a comment too.
+type Place = between_strings | string | escape | comment
+
+// A backslash at the end of a line continues a string, so a # on the next line begins no comment.
+table place_after(place: Place, byte: u8) -> Place {
+  :between_strings | '#'         => :comment
+  :between_strings | '"'         => :string
+  :string          | '\\'        => :escape
+  :string          | '"' or '\n' => :between_strings
+  :escape          | '\r'        => :escape
+  :escape          | _           => :string
+  :comment         | '\n'        => :between_strings
+  _                | _           => place
 }
 
 const name_letters = ascii_set_where(c => c is 'a'..='z' | 'A'..='Z' | '0'..='9' | '_' | '-' | '.')

@@ -40,6 +40,14 @@ test "an unknown charset and invalid bytes are told apart" {
   expect Codecs.decode("+2AA-", "UTF-7") fails :invalid_bytes
 }
 
+test "half of a surrogate pair is stray, and so is all that a codec can't skip through" {
+  expect decode_with_strays("#+2AA-\n", "UTF-7") == "#\u{fffd}\n"
+  expect decode_with_strays("#\n\"+2AA-\"", "UTF-7") fails StrayBytes { line: 2 }
+  expect decode_with_strays([0xff], each("idna", "punycode", "undefined")) fails StrayBytes {
+    line: 1,
+  }
+}
+
 // Each of these may be near the header, and none is the header. DECOY stands for a Content-Type.
 table Neighbor  | text: Str {
   comment       | `# msgid "" msgstr "DECOY"`

@@ -26,12 +26,13 @@ fn read_catalog(file: cli.File) -> Catalog {
   contents = io.read(file.path()) catch e { fail Failure { message: e.unquoted() } }
   charset = charsets.declared(contents)
   text = Codecs.decode(contents, charset) catch e {
-    reason = match e {
-      :unknown_charset => "there's no charset named {charset}"
-      :invalid_bytes => "it isn't a PO file in {charset}"
+    if e == :unknown_charset {
+      fail Failure { message: "{file.text()}: there's no charset named {charset}" }
     }
 
-    fail Failure { message: "{file.text()}: {reason}" }
+    charsets.decode_with_strays(contents, charset) catch strays {
+      fail Failure { message: "{file.text()}:{strays.line}: it isn't a PO file in {charset}" }
+    }
   }
 
   catalog.parse(text, charset) catch e {

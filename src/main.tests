@@ -326,7 +326,7 @@ test "a catalog is read in the charset that it declares" with scenarios {
 
     expect check(latin).stdout.contains("0 plików")
     expect check(latin.replace("ISO-8859-2", "UTF-8"))
-      == CommandResult { exit_code: 2, stderr: "plurals: in.po: it isn't a PO file in UTF-8\n" }
+      == CommandResult { exit_code: 2, stderr: "plurals: in.po:1: it isn't a PO file in UTF-8\n" }
     expect check(latin.replace("ISO-8859-2", "runes"))
       == CommandResult { exit_code: 2, stderr: "plurals: in.po: there's no charset named runes\n" }
   })
