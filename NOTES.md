@@ -1,11 +1,5 @@
 # Notes
 
-## Open questions
-- **Should a rule be judged as C would judge it too?** SPEC.md names Python's gettext, so only that is asked. It differs from GNU gettext on odd rules: `n && 2` gives 2 and not 1, `!n == 1` means `!(n == 1)`, and `n - 5` can be negative. If a header has two Plural-Forms, Python and the sheet use the last, and GNU gettext the first. None of this is warned of.
-- **Should a warning fail a build?** It does for now: any problem on the sheet gives exit code 1. So a Russian catalog with a fourth form for fractions, which no whole count chooses, never exits with 0.
-- **Should the sheet take just the catalogs that msgfmt takes?** It lists no problem for a repeated message, or for forms that are out of order, which msgfmt refuses. There's no sheet if there's a `domain` line.
-- **Are 12 runs on a line and 24 examples for a form enough?** Cornish has a line that ends in "and 6 more runs", and Breton's last form has no room for 999999. Higher limits would lengthen every message's rows.
-
 ## What must always hold
 1. Every form that a searched count chooses is on my sheet.
 2. The count beside a form really chooses that form.

@@ -61,6 +61,12 @@ These flags settle a message's syntax, and nothing else in it is then a placehol
 - `kde-format` or `kde-kuit-format`: the guess picks among `%1`, `%2` and so on. If it picks none, the count goes into `%1`.
 - `sh-format`: the guess picks among the variables. `$name` and `${name}` are the same, and a name runs as far as a shell would read it.
 
+## Limits
+- Python's gettext alone judges a rule, though GNU gettext reads a few odd ones differently, such as `!n == 2` and `n - 5 < 0`. If a header has several Plural-Forms, the last is the one used.
+- Every listed problem gives exit code 1. That includes a form that's only for fractions, which no whole count chooses.
+- Checking a catalog for repeated messages, or for forms out of order, is msgfmt's job. A `domain` line is refused.
+- A line lists 12 runs at most, and a form has 24 examples at most.
+
 ## What's proved
 The proofs start from the catalog as it was read and the indexes that Python returned. They end at the cells of the sheet's tables, its list of problems and the exit code. They cover runs that finish.
 
@@ -88,7 +94,8 @@ The proofs start from the catalog as it was read and the indexes that Python ret
 
 ## What's only tested
 - That a valid catalog gets a sheet at all, and that one with no Plural-Forms gets English's rule.
-- Reading and decoding the catalog, and the Python that evaluates the rule, including that its reason is for a batch's first failure. That Python returns one answer for each count is checked on every call.
+- Reading and decoding the catalog, including which messages are plural and which bytes are in comments.
+- The Python that evaluates the rule, including that its reason is for a batch's first failure. That Python returns one answer for each count is checked on every call.
 - That a cycle is found when there is one, and that it's the simplest. That the lines go by last digit first, which is what makes the teens an exception.
 - Which syntax a message's flags settle, finding its placeholders, and guessing which takes the count.
 - Lining the cells up in columns, which a library does. The tests read the printed sheet back, for drawn rules and catalogs.
