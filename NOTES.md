@@ -13,7 +13,7 @@
 
 ## Other rules
 - The catalog is one PO file. Only its plural messages are shown. Fuzzy ones are shown and marked, and obsolete ones (`#~`) are left out.
-- It's decoded by the charset in its header's Content-Type, or as UTF-8 if it declares none. Bytes that are written as escapes, such as `\363`, are in that charset too.
+- It's decoded by the charset in its header's Content-Type, or as UTF-8 if it declares none. Bytes that are written as escapes, such as `\363`, are in that charset too. If they aren't, that's a syntax error on the line where their string starts.
 - A comment or an obsolete message may have bytes that aren't in the charset. The flags around them count, but a word that has them isn't a flag. Anywhere else they mean that there's no sheet, and the error gives the first line that has them, even if there's a syntax error above it.
 - A syntax error, a second header, or a Plural-Forms that isn't `nplurals=N; plural=RULE` with N from 1 to 100, means that there's no sheet.
 - A catalog with no Plural-Forms gets `n != 1`, and its Rule line ends with ` (gettext's default)`. That's a problem only if it has a plural message. A fuzzy or untranslated one counts, and an obsolete one doesn't.
