@@ -813,8 +813,17 @@ test "a backslash is doubled, and an escape isn't, wherever the catalog's text i
 
     broken = check(catalog_with("nplurals=1; plural=\\\\{field_written}", [written])).stdout
     expect broken.starts_with("Rule      nplurals=1; plural=\\\\{field_shown};\n")
-    expect broken.contains(`it fails (invalid token in plural form: \\).`)
     expect reader.rows_of_form(broken, "Line 4", 0) == ["-  {shown}"]
+
+    // Python quotes the rule's backslash, unless it refuses the rule for its length first.
+    rule_size = `\<>`.size + in_field.sum(piece => if piece == :code { piece.text.size } else { 1 })
+    expect broken.contains(
+      if rule_size <= 1000 {
+        `it fails (invalid token in plural form: \\).`
+      } else {
+        "it fails (plural form expression is too long)."
+      }
+    )
   })
 }
 
