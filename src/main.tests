@@ -559,11 +559,19 @@ fn german_catalog(messages: Str, charset: Str = "UTF-8") -> Text {
     + "\"Plural-Forms: nplurals=2; plural=n != 1;\\n\"\n\n{messages}\n"
 }
 
-// Expects a whole sheet that has these sections for its messages, and no problems.
-fn expect_german_sheet(contents: [u8], sections: Str) {
+// How a sheet ends if it lists these problems.
+fn listing(problems: [Str]) -> Text {
+  if problems.is_empty() { return "No problems found.\n" }
+  noun = if problems.size == 1 { "problem" } else { "problems" }
+  "{problems.size} {noun}\n" + problems.map(problem => "  - {problem}\n").join("")
+}
+
+// Expects a whole sheet that has these sections for its messages, and just these problems.
+fn expect_german_sheet(contents: [u8], sections: Str, problems: [Str] = []) {
   expect check_to_100(contents) == CommandResult {
+    exit_code: if problems.is_empty() { 0 } else { 1 },
     stdout: "Language  de\nRule      nplurals=2; plural=n != 1;\n{english_pattern}\n\n"
-      + "{sections}\n\nNo problems found.\n",
+      + "{sections}\n\n{listing(problems)}",
   }
 }
 
@@ -621,17 +629,23 @@ test "the shell's flag makes a variable a placeholder, with or without braces" w
     msgstr[1] "Auf $onto ($todocount Befehle, $todocounts)"
     """)
 
-  with_tool(() => expect_german_sheet(contents, """
-    Line 8: "$dir: $\{count} file" / "$dir: $\{count} files"
-      form 0  1  $dir: 1 Datei
-      form 1  0  $dir: 0 Dateien
-              2  $dir: 2 Dateien
+  with_tool(
+    () => expect_german_sheet(
+      contents,
+      """
+        Line 8: "$dir: $\{count} file" / "$dir: $\{count} files"
+          form 0  1  $dir: 1 Datei
+          form 1  0  $dir: 0 Dateien
+                  2  $dir: 2 Dateien
 
-    Line 14: "Rebase onto $onto ($todocount command)" / "Rebase onto $onto ($todocount commands)"
-      form 0  1  Auf $onto (1 Befehl)
-      form 1  0  Auf $onto (0 Befehle, $todocounts)
-              2  Auf $onto (2 Befehle, $todocounts)
-    """))
+        Line 14: "Rebase onto $onto ($todocount command)" / "Rebase onto $onto ($todocount commands)"
+          form 0  1  Auf $onto (1 Befehl)
+          form 1  0  Auf $onto (0 Befehle, $todocounts)
+                  2  Auf $onto (2 Befehle, $todocounts)
+        """,
+      ["Form 1 of the message on line 14 has $todocounts, which the original doesn't."],
+    )
+  )
 }
 
 test "Qt's flag puts the count in %n and %Ln, and wins over KDE's" with scenarios {
@@ -923,4 +937,11 @@ test "stray bytes change nothing in a comment, and elsewhere their first line is
         and result == check(written.bytes.replace("@", "x").replace("*", letter))
     }
   })
+}
+
+test "a placeholder in a warning is escaped like the rest of the sheet" with scenarios {
+  messages = `msgid "{n} file" msgid_plural "{n} files" msgstr[0] "{x:\\n\n\033}" msgstr[1] "{n}"`
+  with_tool(() => expect_problems(german_catalog(messages), [
+    `Form 0 of the message on line 7 has {x:\\n\n\u001b}, which the original doesn't.`,
+  ]))
 }

@@ -30,6 +30,12 @@ pub type Argument = position(Int) | name(Text)
 // Hexadecimal numbers, floats and the like are `other`, since a count isn't printed that way.
 pub type Kind = integer | anything | other
 
+// printf reads an unnamed argument as its placeholder's kind, so another kind would garble it.
+pub fn Placeholder.matches(self, other: Placeholder, syntax: Syntax) -> Bool {
+  needs_kind = syntax == :printf and @argument is :position(_)
+  @argument == other.argument and (@kind == other.kind or not needs_kind)
+}
+
 const digits = ascii_set("0123456789")
 const name_letters = ascii_set_where(c => c is 'a'..='z' | 'A'..='Z' | '0'..='9' | '_')
 const sizes = ascii_set("hlLqjzt")
@@ -53,6 +59,12 @@ pub fn split(message: Str, syntax: Syntax) -> List<Piece> {
 
   if not literal.is_empty() { pieces.push(:literal(literal)) }
   pieces
+}
+
+// Returns the placeholders from left to right.
+pub fn find_all(message: Str, syntax: Syntax) -> List<Placeholder> {
+  split(message, syntax)
+    .filter_map(piece => if piece is :placeholder(found) { found } else { none })
 }
 
 // `next_position` is the argument that a placeholder gets if it doesn't name one.

@@ -1,5 +1,7 @@
 // Finds what's wrong with a catalog, and words it for the translator.
 import ./catalog { Catalog, Message }
+import ./fit { Misfit, Original }
+import ./placeholders
 import ./survey { Breakage, Survey }
 
 pub type Problem =
@@ -8,6 +10,7 @@ pub type Problem =
   | unseen_form(Int)
   | missing_forms(line: Int, forms: List<Int>)
   | undeclared_forms(line: Int, forms: List<Int>)
+  | misfit(line: Int, form: Int, Misfit)
 
 // Whether there's nothing to warn of.
 pub spec fn is_sound(catalog: Catalog, survey: Survey) -> Bool {
@@ -43,6 +46,8 @@ pub spec fn Problem.is_real(self, catalog: Catalog, survey: Survey) -> Bool {
       message.line == line
         and every form in forms { form >= survey.form_count and message.translations.has(form) }
     }
+    :misfit(line, form, _) => 0 <= form < survey.form_count
+      and any message in catalog.messages { message.line == line and message.has_text(form) }
   }
 }
 
@@ -84,12 +89,23 @@ pub fn find(catalog: Catalog, survey: Survey) -> List<Problem> {
   if catalog.declared_rule is none and not catalog.messages.is_empty() { problems.push(:no_rule) }
   if survey.breakage is some(breakage) { problems.push(:broken_rule(breakage)) }
   for form in survey.unseen_forms() { problems.push(:unseen_form(form)) }
-  for message in catalog.messages {
-    missing = message.missing_forms(survey.form_count)
-    if not missing.is_empty() { problems.push(:missing_forms(message.line, missing)) }
+  for message in catalog.messages { problems.append(of_message(message, survey)) }
+  problems
+}
 
-    undeclared = message.undeclared_forms(survey.form_count)
-    if not undeclared.is_empty() { problems.push(:undeclared_forms(message.line, undeclared)) }
+fn of_message(message: Message, survey: Survey) -> List<Problem> {
+  var problems = List<Problem>()
+  missing = message.missing_forms(survey.form_count)
+  if not missing.is_empty() { problems.push(:missing_forms(message.line, missing)) }
+
+  undeclared = message.undeclared_forms(survey.form_count)
+  if not undeclared.is_empty() { problems.push(:undeclared_forms(message.line, undeclared)) }
+
+  original = Original.of(message)
+  for form in 0..survey.form_count {
+    translation = message.translation(form) else continue
+    misfit = original.misfit(placeholders.find_all(translation, original.syntax)) else continue
+    problems.push(:misfit(message.line, form, misfit))
   }
 
   problems
@@ -106,6 +122,13 @@ pub fn Problem.text(self, survey: Survey) -> Text {
     :undeclared_forms(line, forms) => result.starts_with(
       "The message on line " + signed_decimal(line) + " has " + spelled_forms(forms) + ", but "
     )
+    :misfit(line, form, misfit) => result
+      == "Form "
+        + signed_decimal(form)
+        + " of the message on line "
+        + signed_decimal(line)
+        + " "
+        + misfit.text().bytes
   }
 
   match self {
@@ -115,6 +138,7 @@ pub fn Problem.text(self, survey: Survey) -> Text {
     :missing_forms(line, forms) => "The message on line {line} is missing {named_forms(forms)}."
     :undeclared_forms(line, forms) =>
       "The message on line {line} has {named_forms(forms)}, but {declared_forms(survey)}."
+    :misfit(line, form, misfit) => "Form {form} of the message on line {line} {misfit.text()}"
   }
 }
 

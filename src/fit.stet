@@ -1,0 +1,66 @@
+// Compares the placeholders of a translation with those of its original.
+import ./catalog { Message }
+import ./placeholders { Placeholder, Syntax }
+import ./sentences
+
+// A message's English. Qt's and KDE's count has a placeholder even if neither original shows it.
+pub data Original {
+  syntax: Syntax,
+  count: Placeholder?,
+  singular: List<Placeholder>,
+  plural: List<Placeholder>,
+}
+
+pub type Misfit = other_sort(found: Placeholder, expected: Placeholder) | unknown(Placeholder)
+
+pub fn Original.of(message: Message) -> Original {
+  slot = sentences.count_slot(message.singular, message.plural, message.flagged_syntax)
+  syntax = message.flagged_syntax else slot?.syntax else first_syntax_in(message.plural)
+  Original {
+    syntax,
+    count: slot?.placeholder,
+    singular: placeholders.find_all(message.singular, syntax),
+    plural: placeholders.find_all(message.plural, syntax),
+  }
+}
+
+fn first_syntax_in(plural: Str) -> Syntax {
+  for syntax in placeholders.unflagged_syntaxes {
+    if not placeholders.find_all(plural, syntax).is_empty() { return syntax }
+  }
+
+  :printf
+}
+
+// `used` is a form's placeholders, from left to right.
+pub fn Original.misfit(self, used: [Placeholder]) -> Misfit? {
+  found = try used.first_where(placeholder => not @provides(placeholder))
+  if @first_taking(found.argument) is some(expected) { return :other_sort(found, expected) }
+  :unknown(found)
+}
+
+fn Original.provides(self, placeholder: Placeholder) -> Bool {
+  @is_count(placeholder) or @has_match(@plural, placeholder) or @has_match(@singular, placeholder)
+}
+
+fn Original.first_taking(self, argument: placeholders.Argument) -> Placeholder? {
+  @plural.first_where(other => other.argument == argument)
+    else @singular.first_where(other => other.argument == argument)
+}
+
+fn Original.is_count(self, placeholder: Placeholder) -> Bool {
+  @count is some(count) and count.matches(placeholder, @syntax)
+}
+
+fn Original.has_match(self, among: [Placeholder], placeholder: Placeholder) -> Bool {
+  among.any(other => other.matches(placeholder, @syntax))
+}
+
+// Returns what follows "Form 1 of the message on line 7".
+pub fn Misfit.text(self) -> Text {
+  match self {
+    :other_sort(found, expected) =>
+      "has {found.spelling} where the original has {expected.spelling}."
+    :unknown(found) => "has {found.spelling}, which the original doesn't."
+  }
+}

@@ -1,0 +1,64 @@
+fn verdict(singular: Str, plural: Str, translation: Str, flagged: Syntax? = none) -> Text {
+  message = Message { line: 1, flagged_syntax: flagged, singular, plural, translations: Map() }
+  original = Original.of(message)
+  misfit = original.misfit(placeholders.find_all(translation, original.syntax))
+  misfit?.text() else "fits"
+}
+
+test "unnamed placeholders in printf's style match if they're of one sort, whatever their size" {
+  sorts: [[Str]] = [
+    ["%d", "%i", "%'llu", "%1$-5zd", "%<PRIu64>"],
+    ["%s", "%@", "%1$.8s"],
+    ["%x", "%.1f", "%c", "%<PRIx64>"],
+  ]
+
+  (one, other) = (each(0..3), each(0..3))
+  (expected, found) = (each(sorts[one]), each(sorts[other]))
+  expect verdict("{expected} file", "{expected} files", found)
+    == if one == other { "fits" } else { "has {found} where the original has {expected}." }
+}
+
+test "other placeholders match if they take the same argument" {
+  (expected, found) = each(("%(n)d", "%(n)s"), (`{:d}`, `{0:x}`), (`%{n}`, `%{n:d}`), ("%1", "%01"))
+  expect verdict("{expected} file", "{expected} files", found) == "fits"
+  expect verdict("$n file", "$n files", `${n}`, :shell) == "fits"
+  expect verdict("%(n)d file", "%(n)d files", "%d") == "has %d, which the original doesn't."
+  expect verdict("%*d file", "%*d files", "%d") == "has %d, which the original doesn't."
+}
+
+test "the leftmost placeholder that neither original has is named" {
+  expect verdict("%d file", "%d files", "%d %3$u %2$s") == "has %3$u, which the original doesn't."
+  expect verdict("%d file in %s", "%d files", "%d %s") == "fits"
+  expect verdict("%s file", "%d files", each("%s %1$d", "%d %1$s")) == "fits"
+}
+
+test "an original's placeholder is spelled as the plural's first, or else as the singular's" {
+  expect verdict("%u file", "%1$ld files, %1$i", "%s") == "has %s where the original has %1$ld."
+  expect verdict("%d file: %2$-9s %2$@", "%d files", "%d %d")
+    == "has %d where the original has %2$-9s."
+}
+
+test "Qt's and KDE's count may be shown though the original doesn't show it" {
+  expect verdict("file", "files", "%Ln %1 %d", :qt_plural) == "fits"
+  expect verdict("file", "files", "%1 %d", :kde) == "fits"
+  expect verdict("file", "files", "%1 %2", :kde) == "has %2, which the original doesn't."
+}
+
+test "the syntax is the flag's, or else the count's, or else the plural's first, or else printf's" {
+  (plural, flagged, found) = each(
+    (`%d files`, some(Syntax.shell), "$x"),
+    (`%s: {n} files`, none, `{x}`),
+    (`%1: {a}: %{b}: %s: files`, none, "%9$s"),
+    (`%1: {a}: %{b}: files`, none, `%{x}`),
+    (`%1: {a}: files`, none, `{x}`),
+    (`%1: files`, none, "%9"),
+    ("files", none, "%9$s"),
+  )
+
+  expect verdict(plural.replace("files", "file"), plural, `$x {x} %{x} %9$s`, flagged)
+    == "has {found}, which the original doesn't."
+}
+
+test "the singular has no say in the syntax" {
+  expect verdict(`{user}'s file`, "files", `{x}`) == "fits"
+}
