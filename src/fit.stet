@@ -11,7 +11,10 @@ pub data Original {
   plural: List<Placeholder>,
 }
 
-pub type Misfit = other_sort(found: Placeholder, expected: Placeholder) | unknown(Placeholder)
+pub type Misfit =
+  | other_sort(found: Placeholder, expected: Placeholder)
+  | unknown(Placeholder)
+  | left_out(Placeholder)
 
 pub fn Original.of(message: Message) -> Original {
   slot = sentences.count_slot(message.singular, message.plural, message.flagged_syntax)
@@ -34,9 +37,17 @@ fn first_syntax_in(plural: Str) -> Syntax {
 
 // `used` is a form's placeholders, from left to right.
 pub fn Original.misfit(self, used: [Placeholder]) -> Misfit? {
-  found = try used.first_where(placeholder => not @provides(placeholder))
-  if @first_taking(found.argument) is some(expected) { return :other_sort(found, expected) }
-  :unknown(found)
+  if used.first_where(placeholder => not @provides(placeholder)) is some(found) {
+    expected = @first_taking(found.argument) else return :unknown(found)
+    return :other_sort(found, expected)
+  }
+
+  :left_out(try @plural.first_where(other => @is_needed(other) and not @has_match(used, other)))
+}
+
+// Whether every form has to have this placeholder of the plural's.
+fn Original.is_needed(self, placeholder: Placeholder) -> Bool {
+  not @is_count(placeholder) and @has_match(@singular, placeholder)
 }
 
 fn Original.provides(self, placeholder: Placeholder) -> Bool {
@@ -62,5 +73,6 @@ pub fn Misfit.text(self) -> Text {
     :other_sort(found, expected) =>
       "has {found.spelling} where the original has {expected.spelling}."
     :unknown(found) => "has {found.spelling}, which the original doesn't."
+    :left_out(needed) => "leaves out {needed.spelling}."
   }
 }

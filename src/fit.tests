@@ -62,3 +62,25 @@ test "the syntax is the flag's, or else the count's, or else the plural's first,
 test "the singular has no say in the syntax" {
   expect verdict(`{user}'s file`, "files", `{x}`) == "fits"
 }
+
+test "the leftmost placeholder that's left out is named, as the plural spells it" {
+  (singular, plural) = ("%3$u: %1$s, %2$s", "%3$u files: %2$-8s, %1$@, %2$s")
+  expect verdict(singular, plural, "%3$u") == "leaves out %2$-8s."
+  expect verdict(singular, plural, "%3$u %2$s") == "leaves out %1$@."
+  expect verdict(singular, plural, "%s %s %d") == "fits"
+}
+
+test "a form may leave out what either original does" {
+  expect verdict(`{a} is typing`, `{a} and {b} are typing`, `{a}`) == "fits"
+  expect verdict("%d file in %s", "%d files", "%d") == "fits"
+  expect verdict("%d file: %x", "%d files: %s", "%d") == "fits"
+}
+
+test "the count isn't one of the placeholders that every form needs" {
+  expect verdict("%d file (%1$u)", "%d files (%1$u)", "Datei") == "fits"
+}
+
+test "a placeholder that's wrong is named before one that's left out" {
+  expect verdict(`{user}: {n} file`, `{user}: {n} files`, `{usr}: {n}`)
+    == `has {usr}, which the original doesn't.`
+}

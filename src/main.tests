@@ -945,3 +945,56 @@ test "a placeholder in a warning is escaped like the rest of the sheet" with sce
     `Form 0 of the message on line 7 has {x:\\n\n\u001b}, which the original doesn't.`,
   ]))
 }
+
+test "each form's placeholders are compared with the original's" with scenarios {
+  contents = german_catalog("""
+    msgid "%s: %d file"
+    msgid_plural "%s: %d files"
+    msgstr[0] "%2$lu Datei in %1$-8s"
+    msgstr[1] "%d Dateien in %s"
+
+    msgid "%d file in %s"
+    msgid_plural "%d files in %s"
+    msgstr[0] "%d Datei"
+    msgstr[1] "Viele Dateien"
+
+    msgid "bit"
+    msgid_plural "bits"
+    msgstr[0] "Bit"
+    msgstr[1] "%u Bits"
+
+    msgid "One file in %s"
+    msgid_plural "%d files in %s"
+    msgstr[0] "Eine Datei in %s"
+    msgstr[1] "%d Dateien in %s (100%%)"
+    """)
+
+  sections = """
+    Line 7: "%s: %d file" / "%s: %d files"
+      form 0  1  1 Datei in %1$-8s
+      form 1  0  %d Dateien in %s
+              2  %d Dateien in %s
+
+    Line 12: "%d file in %s" / "%d files in %s"
+      form 0  1  1 Datei
+      form 1  0  Viele Dateien
+              2  Viele Dateien
+
+    Line 17: "bit" / "bits"
+      form 0  1  Bit
+      form 1  0  %u Bits
+              2  %u Bits
+
+    Line 22: "One file in %s" / "%d files in %s"
+      form 0  1  Eine Datei in %s
+      form 1  0  0 Dateien in %s (100%)
+              2  2 Dateien in %s (100%)
+    """
+
+  with_tool(() => expect_german_sheet(contents, sections, [
+    "Form 1 of the message on line 7 has %d where the original has %s.",
+    "Form 0 of the message on line 12 leaves out %s.",
+    "Form 1 of the message on line 12 leaves out %s.",
+    "Form 1 of the message on line 17 has %u, which the original doesn't.",
+  ]))
+}
