@@ -2,6 +2,7 @@
 import ./catalog { Message }
 import ./placeholders { Placeholder, Syntax }
 import ./sentences
+import ./survey { CountPair }
 
 // A message's English. Qt's and KDE's count has a placeholder even if neither original shows it.
 pub data Original {
@@ -15,6 +16,7 @@ pub type Misfit =
   | other_sort(found: Placeholder, expected: Placeholder)
   | unknown(Placeholder)
   | left_out(Placeholder)
+  | no_count(CountPair)
 
 pub fn Original.of(message: Message) -> Original {
   slot = sentences.count_slot(message.singular, message.plural, message.flagged_syntax)
@@ -35,14 +37,25 @@ fn first_syntax_in(plural: Str) -> Syntax {
   :printf
 }
 
-// `used` is a form's placeholders, from left to right.
-pub fn Original.misfit(self, used: [Placeholder]) -> Misfit? {
+// `used` is a form's placeholders, from left to right. `pair` is none if fewer than two counts
+// choose the form, which can then do without the count.
+pub fn Original.misfit(self, used: [Placeholder], pair: CountPair?) -> Misfit? {
   if used.first_where(placeholder => not @provides(placeholder)) is some(found) {
     expected = @first_taking(found.argument) else return :unknown(found)
     return :other_sort(found, expected)
   }
 
-  :left_out(try @plural.first_where(other => @is_needed(other) and not @has_match(used, other)))
+  if @plural.first_where(other => @is_needed(other) and not @has_match(used, other))
+      is some(needed) {
+    return :left_out(needed)
+  }
+
+  count = try @count
+  if @has_match(@plural, count) and not @has_match(used, count) {
+    :no_count(try pair)
+  } else {
+    none
+  }
 }
 
 // Whether every form has to have this placeholder of the plural's.
@@ -74,5 +87,7 @@ pub fn Misfit.text(self) -> Text {
       "has {found.spelling} where the original has {expected.spelling}."
     :unknown(found) => "has {found.spelling}, which the original doesn't."
     :left_out(needed) => "leaves out {needed.spelling}."
+    :no_count(pair) =>
+      "leaves out the count, so it reads the same for {pair.first} and {pair.second}."
   }
 }

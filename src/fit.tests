@@ -1,7 +1,13 @@
-fn verdict(singular: Str, plural: Str, translation: Str, flagged: Syntax? = none) -> Text {
+fn verdict(
+  singular: Str,
+  plural: Str,
+  translation: Str,
+  flagged: Syntax? = none,
+  pair: CountPair? = none,
+) -> Text {
   message = Message { line: 1, flagged_syntax: flagged, singular, plural, translations: Map() }
   original = Original.of(message)
-  misfit = original.misfit(placeholders.find_all(translation, original.syntax))
+  misfit = original.misfit(placeholders.find_all(translation, original.syntax), pair)
   misfit?.text() else "fits"
 }
 
@@ -83,4 +89,37 @@ test "the count isn't one of the placeholders that every form needs" {
 test "a placeholder that's wrong is named before one that's left out" {
   expect verdict(`{user}: {n} file`, `{user}: {n} files`, `{usr}: {n}`)
     == `has {usr}, which the original doesn't.`
+}
+
+const far_apart = CountPair { first: 1, second: 1001 }
+const reads_the_same = "leaves out the count, so it reads the same for 1 and 1001."
+
+test "a form needs the count if two counts choose it and the plural shows it" {
+  (slot, flagged) = each(
+    ("%d", none),
+    ("%(n)s", none),
+    (`%{n}`, none),
+    (`{}`, none),
+    ("%1", none),
+    ("%Ln", some(Syntax.qt_plural)),
+    ("%1", some(Syntax.kde)),
+    ("$n", some(Syntax.shell)),
+  )
+
+  singular = each("One file", "{slot} file")
+  expect verdict(singular, "{slot} files", "Datei", flagged, far_apart) == reads_the_same
+  expect verdict(singular, "{slot} files", "{slot} Datei", flagged, far_apart) == "fits"
+  expect verdict(singular, "{slot} files", "Datei", flagged) == "fits"
+  expect verdict(singular, "files", "Datei", flagged, far_apart) == "fits"
+}
+
+test "an escape or another syntax doesn't show the count" {
+  expect verdict("%d file", "%d files", each("%%d", `{0}`, "% d"), pair: far_apart)
+    == reads_the_same
+}
+
+test "any other misfit is named before the count" {
+  expect verdict("%d file", "%d files", "%s", pair: far_apart)
+    == "has %s where the original has %d."
+  expect verdict("%d file: %s", "%d files: %s", "Datei", pair: far_apart) == "leaves out %s."
 }

@@ -1,6 +1,7 @@
 // These tests run the real main, and the real Python, on a simulated machine.
 import codec
 import server/scenarios { CommandResult, run_command, write_file }
+import ./languages
 import ./reader
 
 fn with_tool(scene: fn()) { scenarios.run(main, autostart: false, scene) }
@@ -249,17 +250,20 @@ fn expect_problems(contents: Str, problems: [Str]) {
 
 test "a rule that breaks is reported with its smallest count" with scenarios {
   with_tool(() => {
-    expect_problems(catalog_with("nplurals=2; plural=n % 100 == 22 ? 2 : n != 1", ["a", "b"]), [
-      "The smallest count that breaks the rule is 22: it gives form 2, but the header only "
-        + "declares forms 0 to 1. It breaks for 10 of the counts searched.",
-    ])
+    expect_problems(
+      catalog_with("nplurals=2; plural=n % 100 == 22 ? 2 : n != 1", ["%d a", "%d b"]),
+      [
+        "The smallest count that breaks the rule is 22: it gives form 2, but the header only "
+          + "declares forms 0 to 1. It breaks for 10 of the counts searched.",
+      ],
+    )
 
-    expect_problems(catalog_with("nplurals=1; plural=0 / (n - 7)", ["a"]), [
+    expect_problems(catalog_with("nplurals=1; plural=0 / (n - 7)", ["%d a"]), [
       "The smallest count that breaks the rule is 7: it fails (integer division or modulo by "
         + "zero). It breaks for 1 of the counts searched.",
     ])
 
-    expect_problems(catalog_with("nplurals=1; plural=n = 1", ["a"]), [
+    expect_problems(catalog_with("nplurals=1; plural=n = 1", ["%d a"]), [
       "The smallest count that breaks the rule is 0: it fails (invalid token in plural form: =). "
         + "It breaks for 1,001 of the counts searched.",
       "No count from 0 to 1,000 chose form 0. A larger count, or the mended rule, might choose "
@@ -270,7 +274,7 @@ test "a rule that breaks is reported with its smallest count" with scenarios {
 
 test "a form that never turned up is described with the range searched" with scenarios {
   with_tool(() => {
-    expect_problems(catalog_with("nplurals=2; plural=n > 1000", ["a", "b"]), [
+    expect_problems(catalog_with("nplurals=2; plural=n > 1000", ["%d a", "%d b"]), [
       "No count from 0 to 1,000 chose form 1. A larger count might choose it, so this is no "
         + "reason to delete it.",
     ])
@@ -281,11 +285,11 @@ test "a form that never turned up is described with the range searched" with sce
 
 test "missing and undeclared forms, and a missing rule, are warned of" with scenarios {
   with_tool(() => {
-    expect_problems(catalog_with("nplurals=3; plural=n % 3", ["a", ""]), [
+    expect_problems(catalog_with("nplurals=3; plural=n % 3", ["%d a", ""]), [
       "The message on line 4 is missing forms 1, 2.",
     ])
 
-    expect_problems(catalog_with("nplurals=1; plural=0", ["a", "b"]), [
+    expect_problems(catalog_with("nplurals=1; plural=0", ["%d a", "%d b"]), [
       "The message on line 4 has form 1, but the header only declares form 0.",
     ])
 
@@ -996,5 +1000,158 @@ test "each form's placeholders are compared with the original's" with scenarios 
     "Form 0 of the message on line 12 leaves out %s.",
     "Form 1 of the message on line 12 leaves out %s.",
     "Form 1 of the message on line 17 has %u, which the original doesn't.",
+  ]))
+}
+
+test "placeholders are compared in every syntax, and in fuzzy messages" with scenarios {
+  contents = german_catalog("""
+    msgid "\{user} has one file"
+    msgid_plural "\{user} has \{count} files"
+    msgstr[0] "\{usr} hat eine Datei"
+    msgstr[1] "\{count:d} Dateien hat \{user}"
+
+    msgid "\{user} left a comment"
+    msgid_plural "\{user} left comments"
+    msgstr[0] "\{user} hat kommentiert"
+    msgstr[1] "Jemand hat kommentiert"
+
+    msgid "%(count)d file"
+    msgid_plural "%(count)d files"
+    msgstr[0] "Eine Datei"
+    msgstr[1] "%(count)s Dateien"
+
+    #, kde-format
+    msgid "Delete the file?"
+    msgid_plural "Delete the files?"
+    msgstr[0] "%1 Datei löschen?"
+    msgstr[1] "Dateien löschen?"
+
+    #, fuzzy, qt-plural-format
+    msgid "%n file"
+    msgid_plural "%n files"
+    msgstr[0] "Eine Datei"
+    msgstr[1] "%d Dateien"
+    """)
+
+  sections = """
+    Line 7: "\{user} has one file" / "\{user} has \{count} files"
+      form 0  1  \{usr} hat eine Datei
+      form 1  0  0 Dateien hat \{user}
+              2  2 Dateien hat \{user}
+
+    Line 12: "\{user} left a comment" / "\{user} left comments"
+      form 0  1  \{user} hat kommentiert
+      form 1  0  Jemand hat kommentiert
+              2  Jemand hat kommentiert
+
+    Line 17: "%(count)d file" / "%(count)d files"
+      form 0  1  Eine Datei
+      form 1  0  0 Dateien
+              2  2 Dateien
+
+    Line 23: "Delete the file?" / "Delete the files?"
+      form 0  1  1 Datei löschen?
+      form 1  0  Dateien löschen?
+              2  Dateien löschen?
+
+    Line 29: "%n file" / "%n files" (fuzzy)
+      form 0  1  Eine Datei
+      form 1  0  %d Dateien
+              2  %d Dateien
+    """
+
+  with_tool(() => expect_german_sheet(contents, sections, [
+    `Form 0 of the message on line 7 has {usr}, which the original doesn't.`,
+    `Form 1 of the message on line 12 leaves out {user}.`,
+    "Form 1 of the message on line 29 leaves out the count, so it reads the same for 0 and 2.",
+  ]))
+}
+
+// The messages start on line 7.
+fn catalog_for(language: Str, rule: Str, messages: Str) -> Text {
+  "{header_without_rule(language)}\"Plural-Forms: {rule};\\n\"\n\n{messages}\n"
+}
+
+// Expects a sheet whose last paragraphs are these, and then just these problems.
+fn expect_ending(result: CommandResult, paragraphs: Str, problems: [Str]) {
+  ending = "\n\n{paragraphs}\n\n{listing(problems)}"
+  expect result.stdout.last_bytes(ending.size) == ending
+  expect result.exit_code == (if problems.is_empty() { 0 } else { 1 }) and result.stderr == ""
+}
+
+test "a form needs the count once the search reaches its second count" with scenarios {
+  contents = catalog_for(
+    "ru",
+    "nplurals=3; plural={languages.russian}",
+    """
+      msgid "One file"
+      msgid_plural "%d files"
+      msgstr[0] "Один файл"
+      msgstr[1] "%d файла"
+      msgstr[2] "%d файлов"
+      """,
+  )
+
+  with_tool(() => {
+    write_file("ru.po", contents)
+    expect_ending(
+      run_command("--up-to 20 ru.po"),
+      """
+        Line 7: "One file" / "%d files"
+          form 0  1  Один файл
+          form 1  2  2 файла
+                  4  4 файла
+          form 2  0  0 файлов
+                  5  5 файлов
+        """,
+      [],
+    )
+
+    result = run_command("--up-to {each(21, 300)} ru.po")
+    expect reader.rows_of_form(result.stdout, "Line 7", 0) == ["1  Один файл", "21  Один файл"]
+    expect result.exit_code == 1 and result.stdout.ends_with(listing([
+      "Form 0 of the message on line 7 leaves out the count, so it reads the same for 1 and 21.",
+    ]))
+  })
+}
+
+test "a form that no count chooses needs no count, but is still compared" with scenarios {
+  contents = catalog_for(
+    "de",
+    "nplurals=3; plural=n==0 ? 5 : n==1 ? 0 : 1",
+    """
+      msgid "%d file"
+      msgid_plural "%d files"
+      msgstr[0] "Eine Datei"
+      msgstr[1] "Viele Dateien"
+      msgstr[2] "Dateien"
+
+      msgid "%d page"
+      msgid_plural "%d pages"
+      msgstr[0] "Eine Seite"
+      msgstr[1] "%d Seiten"
+      msgstr[2] "%s Seiten"
+      """,
+  )
+
+  sections = """
+    Line 7: "%d file" / "%d files"
+      form 0  1  Eine Datei
+      form 1  2  Viele Dateien
+      form 2  -  Dateien
+
+    Line 13: "%d page" / "%d pages"
+      form 0  1  Eine Seite
+      form 1  2  2 Seiten
+      form 2  -  %s Seiten
+    """
+
+  with_tool(() => expect_ending(check_to_100(contents), sections, [
+    "The smallest count that breaks the rule is 0: it gives form 5, but the header only declares "
+      + "forms 0 to 2. It breaks for 1 of the counts searched.",
+    "No count from 0 to 100 chose form 2. A larger count, or the mended rule, might choose it, so "
+      + "this is no reason to delete it.",
+    "Form 1 of the message on line 7 leaves out the count, so it reads the same for 2 and 3.",
+    "Form 2 of the message on line 13 has %s where the original has %d.",
   ]))
 }

@@ -2,7 +2,7 @@
 import ./catalog { Catalog, Message }
 import ./fit { Misfit, Original }
 import ./placeholders
-import ./survey { Breakage, Survey }
+import ./survey { Breakage, CountPair, Survey }
 
 pub type Problem =
   | no_rule
@@ -89,11 +89,14 @@ pub fn find(catalog: Catalog, survey: Survey) -> List<Problem> {
   if catalog.declared_rule is none and not catalog.messages.is_empty() { problems.push(:no_rule) }
   if survey.breakage is some(breakage) { problems.push(:broken_rule(breakage)) }
   for form in survey.unseen_forms() { problems.push(:unseen_form(form)) }
-  for message in catalog.messages { problems.append(of_message(message, survey)) }
+
+  pairs = List<CountPair?>.filled_by(survey.form_count, form => survey.smallest_pair(form))
+  for message in catalog.messages { problems.append(of_message(message, survey, pairs)) }
   problems
 }
 
-fn of_message(message: Message, survey: Survey) -> List<Problem> {
+// `pairs` has each form's smallest pair, which takes too long to find again for every message.
+fn of_message(message: Message, survey: Survey, pairs: [CountPair?]) -> List<Problem> {
   var problems = List<Problem>()
   missing = message.missing_forms(survey.form_count)
   if not missing.is_empty() { problems.push(:missing_forms(message.line, missing)) }
@@ -104,8 +107,10 @@ fn of_message(message: Message, survey: Survey) -> List<Problem> {
   original = Original.of(message)
   for form in 0..survey.form_count {
     translation = message.translation(form) else continue
-    misfit = original.misfit(placeholders.find_all(translation, original.syntax)) else continue
-    problems.push(:misfit(message.line, form, misfit))
+    used = placeholders.find_all(translation, original.syntax)
+    if original.misfit(used, pairs[form]) is some(misfit) {
+      problems.push(:misfit(message.line, form, misfit))
+    }
   }
 
   problems

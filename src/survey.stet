@@ -100,6 +100,16 @@ pub fn Survey.smallest_count(self, form: Form) -> Size? {
   @forms.find_where(chosen => chosen == form)
 }
 
+// The two smallest searched counts that choose a form.
+pub data CountPair { first: Size, second: Size }
+
+// Returns none if fewer than two searched counts choose the form.
+pub fn Survey.smallest_pair(self, form: Form) -> CountPair? {
+  first = try @smallest_count(form)
+  gap = try @forms[first + 1..].find_where(chosen => chosen == form)
+  CountPair { first, second: first + 1 + gap }
+}
+
 // Returns the declared forms that no searched count chooses.
 pub fn Survey.unseen_forms(self) -> List<Int> {
   claim every form: Int {

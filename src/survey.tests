@@ -31,3 +31,10 @@ test "a form is found at the last count, and not beyond it" {
   expect survey.smallest_count(0) == 0 and survey.smallest_count(1) == 200
   expect survey.smallest_count(2) is none and survey.unseen_forms() == [2]
 }
+
+test "a form's pair is its two smallest counts, which may be the search's last" {
+  survey = surveyed("n == 1 ? 1 : n == 2 ? 7 : n > 198 ? 2 : 0", 4)
+  expect survey.smallest_pair(0) == CountPair { first: 0, second: 3 }
+  expect survey.smallest_pair(2) == CountPair { first: 199, second: 200 }
+  expect survey.smallest_pair(1) is none and survey.smallest_pair(3) is none
+}
