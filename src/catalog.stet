@@ -11,6 +11,7 @@ pub data Message {
   line: Int,
   is_fuzzy: Bool = false,
   flagged_syntax: Syntax? = none,
+  accepted_forms: List<Int> = [],  // these may differ from the original, and needn't be declared
   context: Text? = none,
   singular: Text,
   plural: Text,
@@ -32,6 +33,7 @@ pub fn parse(text: Str, charset: Str = "UTF-8") -> Catalog {
         line,
         is_fuzzy: entry.flags.has("fuzzy"),
         flagged_syntax: placeholders.flagged_syntax(entry.flags),
+        accepted_forms: entry.notes.flat_map(note => forms_accepted_by(note)),
         context: entry.context,
         singular: entry.id,
         plural,
@@ -53,6 +55,15 @@ pub fn parse(text: Str, charset: Str = "UTF-8") -> Catalog {
   }
 
   catalog
+}
+
+// Reads a note such as "plurals: accept 0 2". A number that's too large for an Int is no form's.
+fn forms_accepted_by(note: Str) -> List<Int> {
+  words = note.split(' ').filter(word => not word.is_empty())
+  ["plurals:", "accept", ..] = words else return []
+  numbers = words[2..]
+  if not numbers.all(number => number.bytes.all(byte => byte.is_digit())) { return [] }
+  numbers.filter_map(number => number.parse_digits(10))
 }
 
 // If a field is repeated, the last one counts, as it does in Python's gettext.

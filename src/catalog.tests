@@ -83,3 +83,47 @@ test "a backslash continues a rule on the next line" {
   text = with_header("Plural-Forms: nplurals=2; \\\n    plural=n > 1;\\n")
   expect parse(text).rule() == Rule { form_count: 2, expression: "n > 1" }
 }
+
+const plural_entry = "msgid \"a\"\nmsgid_plural \"b\"\nmsgstr[0] \"c\"\n"
+
+fn accepted(text: Str) -> List<List<Int>> {
+  parse(text).messages.map(message => message.accepted_forms)
+}
+
+test "lines that accept forms add up, however they're spaced, and whatever is between them" {
+  between = each("", "\n", "#, fuzzy\n", "#: a.c:1\n#| msgid \"z\"\n", "# plurals: accept 1 too\n")
+  text = "# plurals: accept 0 2\n{between}  #   plurals:  accept   03 \n{plural_entry}"
+  expect accepted(text.replace("\n", each("\n", "\r\n"))) == [[0, 2, 3]]
+}
+
+expect accepted("# plurals: accept {"9".repeat(30)} 1\n{plural_entry}") == [[1]]
+
+test "a comment of any other shape accepts nothing" {
+  comment = each(
+    "# plurals: accept",
+    "# plurals: accept 0 please",
+    "# plurals: accept 0,1",
+    "# plurals: accept 0 -1",
+    "# plurals: accept +0",
+    "# plurals: accept 0\t1",
+    "# plurals: accept0",
+    "# plurals:accept 0",
+    "# Plurals: accept 0",
+    "# not plurals: accept 0",
+    "#plurals: accept 0",
+    "#. plurals: accept 0",
+    "#, plurals: accept 0",
+    "## plurals: accept 0",
+  )
+
+  expect accepted("{comment}\n{plural_entry}") == [[]]
+}
+
+test "a form is only accepted in the message below the line" {
+  line = "# plurals: accept 0\n"
+  expect accepted(plural_entry + line + plural_entry + plural_entry) == [[], [0], []]
+  expect accepted(plural_entry.trim() + line + plural_entry + line) == [[], []]
+
+  other = each("msgid \"a\"\nmsgstr \"b\"\n", "#~ msgid \"a\"\n#~ msgstr \"b\"\n", with_header(""))
+  expect accepted(line + other + plural_entry) == [[]]
+}

@@ -1155,3 +1155,64 @@ test "a form that no count chooses needs no count, but is still compared" with s
     "Form 2 of the message on line 13 has %s where the original has %d.",
   ]))
 }
+
+test "an accepted form is still shown, and still reported if it's missing" with scenarios {
+  contents = catalog_for(
+    "fr",
+    "nplurals=2; plural=n > 1",
+    """
+      # plurals: accept 0
+      #  plurals:  accept  1 7
+      #, c-format
+      msgid "%d page"
+      msgid_plural "%d pages"
+      msgstr[0] "Une page"
+      msgstr[1] "Plusieurs pages"
+
+      msgid "%d cat"
+      msgid_plural "%d cats"
+      msgstr[0] "Un chat"
+      msgstr[1] "%d chats"
+
+      # plurals: accept 0 please
+      msgid "%d field"
+      msgid_plural "%d fields"
+      msgstr[0] "Un champ"
+      msgstr[1] "%d champs"
+
+      # plurals: accept 0 1
+      msgid "%d byte"
+      msgid_plural "%d bytes"
+      msgstr[0] "Un octet"
+      msgstr[1] ""
+      """,
+  )
+
+  sections = """
+    Line 10: "%d page" / "%d pages"
+      form 0  0  Une page
+              1  Une page
+      form 1  2  Plusieurs pages
+
+    Line 15: "%d cat" / "%d cats"
+      form 0  0  Un chat
+              1  Un chat
+      form 1  2  2 chats
+
+    Line 21: "%d field" / "%d fields"
+      form 0  0  Un champ
+              1  Un champ
+      form 1  2  2 champs
+
+    Line 27: "%d byte" / "%d bytes"
+      form 0  0  Un octet
+              1  Un octet
+      form 1  2  (missing)
+    """
+
+  with_tool(() => expect_ending(check_to_100(contents), sections, [
+    "Form 0 of the message on line 15 leaves out the count, so it reads the same for 0 and 1.",
+    "Form 0 of the message on line 21 leaves out the count, so it reads the same for 0 and 1.",
+    "The message on line 27 is missing form 1.",
+  ]))
+}

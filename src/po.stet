@@ -2,7 +2,14 @@
 import scan { Scanner }
 import ./charsets { Codecs }
 
-pub data Entry { line: Int, flags: List<Text> = [], context: Text? = none, id: Text, body: Body }
+pub data Entry {
+  line: Int,
+  flags: List<Text> = [],
+  notes: List<Text> = [],  // the translator's comments, without the "# "
+  context: Text? = none,
+  id: Text,
+  body: Body,
+}
 
 // A plural entry's translations are keyed by the N of msgstr[N], and may have gaps.
 pub type Body = single(translation: Text) | plural(id: Text, translations: Map<Int, Text>)
@@ -22,30 +29,32 @@ pub fn parse(text: Str, charset: Str = "UTF-8") -> List<Entry> {
   var entries = List<Entry>(), previous_start = scanner.offset()
   while scanner.skip_to_token() is not none {
     start = scanner.offset()
-    flags = flags_at_end(scanner.text_since(previous_start))
+    (flags, notes) = comments_at_end(scanner.text_since(previous_start))
     context = read_field(edit scanner, "msgctxt", charset)
     id = read_field(edit scanner, "msgid", charset) else fail scanner.error("expected msgid")
     body = read_body(edit scanner, charset)
-    entries.push(Entry { line: lines.line_at(start), flags, context, id, body })
+    entries.push(Entry { line: lines.line_at(start), flags, notes, context, id, body })
     previous_start = start
   }
 
   entries
 }
 
-// Looks through the comments just above an entry. Those above an obsolete entry are its own.
-fn flags_at_end(before: Str) -> List<Text> {
-  var flags = List<Text>()
+// Returns the flags and the notes just above an entry. Those above an obsolete entry are its own.
+fn comments_at_end(before: Str) -> (List<Text>, List<Text>) {
+  var flags = List<Text>(), notes = List<Text>()
   for _, untrimmed in reverse before.lines() {
     line = untrimmed.trim()
     if line.starts_with("#~") or not (line.is_empty() or line.starts_with("#")) { break }
+    if line.strip_prefix("# ") is some(note) { notes.push(note) }
     listed = line.strip_prefix("#,") else continue
     for flag in listed.split_in(flag_separators) {
       if not flag.is_empty() { flags.push(flag) }
     }
   }
 
-  flags
+  notes.reverse()
+  (flags, notes)
 }
 
 fn read_body(edit scanner: Scanner, charset: Str) -> Body {

@@ -24,6 +24,7 @@ test "every part of an entry is read, with either line ending and a byte order m
     Entry {
       line: 4,
       flags: ["c-format", "fuzzy"],
+      notes: ["A translator's comment"],
       context: "menu",
       id: "%d file",
       body: :plural("%d files", translations),

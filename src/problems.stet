@@ -46,8 +46,9 @@ pub spec fn Problem.is_real(self, catalog: Catalog, survey: Survey) -> Bool {
       message.line == line
         and every form in forms { form >= survey.form_count and message.translations.has(form) }
     }
-    :misfit(line, form, _) => 0 <= form < survey.form_count
-      and any message in catalog.messages { message.line == line and message.has_text(form) }
+    :misfit(line, form, _) => 0 <= form < survey.form_count and any message in catalog.messages {
+      message.line == line and message.has_text(form) and not message.accepted_forms.has(form)
+    }
   }
 }
 
@@ -106,6 +107,7 @@ fn of_message(message: Message, survey: Survey, pairs: [CountPair?]) -> List<Pro
 
   original = Original.of(message)
   for form in 0..survey.form_count {
+    if message.accepted_forms.has(form) { continue }
     translation = message.translation(form) else continue
     used = placeholders.find_all(translation, original.syntax)
     if original.misfit(used, pairs[form]) is some(misfit) {
