@@ -5,6 +5,7 @@ pub data Contents {
   heading: List<List<Text>>,
   description: Section,
   messages: List<Section>,
+  left_out: Size,  // how many messages have no section
   problems: List<Text>,
 }
 
@@ -19,12 +20,23 @@ pub fn Contents.text(self) -> Text {
       + "\n"
       + @description.text().bytes
       + @messages.map(section => section.text()).join("").bytes
-      + (if @messages.is_empty() { "The catalog has no plural messages.\n\n" } else { "" })
+      + (if @left_out > 0 {
+        "Left out: " + @left_out.with_noun("message").bytes + " with no problems.\n\n"
+      } else if @messages.is_empty() {
+        "The catalog has no plural messages.\n\n"
+      } else {
+        ""
+      })
       + problem_list(@problems).bytes
 
   var text = "{unicode.format_table(@heading, [])}\n{@description.text()}"
   text.add(@messages.map(section => section.text()).join(""))
-  if @messages.is_empty() { text.add("The catalog has no plural messages.\n\n") }
+  if @left_out > 0 {
+    text.add("Left out: {@left_out.with_noun("message")} with no problems.\n\n")
+  } else if @messages.is_empty() {
+    text.add("The catalog has no plural messages.\n\n")
+  }
+
   text + problem_list(@problems)
 }
 

@@ -1,4 +1,4 @@
-// plurals [--up-to N] CATALOG
+// plurals [--up-to N] [--problems-only] CATALOG
 //
 // Prints a sheet for proofreading the plural messages of a gettext catalog.
 import cli
@@ -15,9 +15,12 @@ import ./survey { Survey }
 data Options {
   catalog: cli.File,
   up_to: SearchLimit = 3_000_000,  // search the counts from 0 to N
+  problems_only: Bool,             // leave out the messages that have no problems
 }
 
-Options is cli.Cli { catalog as "CATALOG", up_to as "--up-to N" }
+Options is cli.Cli {
+  catalog as "CATALOG", up_to as "--up-to N", problems_only as "--problems-only"
+}
 
 // Why there's no sheet, or only part of one.
 type Failure { message: Text }
@@ -51,7 +54,7 @@ fn run(options: Options) -> Bool {
           surveyed = Survey.of(answers, parsed.rule().form_count)
           rule == parsed.rule().expression
             and limit == options.up_to
-            and io.printed() == sheet.write(parsed, surveyed).text.bytes
+            and io.printed() == sheet.write(parsed, surveyed, options.problems_only).text.bytes
             and result == not problems.is_sound(parsed, surveyed)
         }
     }
@@ -63,7 +66,7 @@ fn run(options: Options) -> Bool {
     fail Failure { message: "Python didn't finish evaluating the rule" }
   }
 
-  written = sheet.write(parsed, Survey.of(answers, rule.form_count))
+  written = sheet.write(parsed, Survey.of(answers, rule.form_count), options.problems_only)
   io.write_stdout(written.text) catch e { fail Failure { message: "the sheet is incomplete: {e}" } }
   written.has_problems
 }

@@ -1216,3 +1216,99 @@ test "an accepted form is still shown, and still reported if it's missing" with 
     "The message on line 27 is missing form 1.",
   ]))
 }
+
+fn check_problems_only(contents: [u8]) -> CommandResult {
+  write_file("in.po", contents)
+  run_command("--problems-only --up-to 100 in.po")
+}
+
+test "--problems-only shows just the messages that a problem names" with scenarios {
+  contents = catalog_for(
+    "fr",
+    "nplurals=2; plural=n > 1",
+    """
+      msgid "%d file"
+      msgid_plural "%d files"
+      msgstr[0] "%d fichier"
+      msgstr[1] "%d fichiers"
+
+      msgid "%d page"
+      msgid_plural "%d pages"
+      msgstr[0] "Une page"
+      msgstr[1] ""
+      msgstr[2] "%s pages"
+
+      # plurals: accept 0
+      msgid "%d cat"
+      msgid_plural "%d cats"
+      msgstr[0] "Un chat"
+      msgstr[1] "%d chats"
+
+      msgid "%d field"
+      msgid_plural "%d fields"
+      msgstr[0] "%d champ"
+      msgstr[1] ""
+      """,
+  )
+
+  paragraphs = """
+    Among the counts searched
+      form 0  chosen for  0-1
+                 such as  0, 1
+      form 1  chosen for  every count
+                 but not  0-1
+                 such as  2
+
+    Line 12: "%d page" / "%d pages"
+      form 0  0  Une page
+              1  Une page
+      form 1  2  (missing)
+
+    Line 24: "%d field" / "%d fields"
+      form 0  0  0 champ
+              1  1 champ
+      form 1  2  (missing)
+
+    Left out: 2 messages with no problems.
+    """
+
+  with_tool(() => expect_ending(check_problems_only(contents), paragraphs, [
+    "The message on line 12 is missing form 1.",
+    "The message on line 12 has form 2, but the header only declares forms 0 to 1.",
+    "Form 0 of the message on line 12 leaves out the count, so it reads the same for 0 and 1.",
+    "The message on line 24 is missing form 1.",
+  ]))
+}
+
+test "--problems-only counts what it leaves out, and doesn't pass that off as no messages"
+    with scenarios {
+  (copies, paragraph) = each(
+    (0, "The catalog has no plural messages."),
+    (1, "Left out: 1 message with no problems."),
+    (1200, "Left out: 1,200 messages with no problems."),
+  )
+
+  message = german_files.replace("\"%d Datei\"", "\"Eine Datei\"")
+  with_tool(() => {
+    expect check_problems_only(german_catalog("{message}\n".repeat(copies))) == CommandResult {
+      stdout: "Language  de\nRule      nplurals=2; plural=n != 1;\n{english_pattern}\n\n"
+        + "{paragraph}\n\nNo problems found.\n",
+    }
+  })
+}
+
+test "a message isn't shown for the header's problem, or for another's on its line" with scenarios {
+  contents = `msgid "a" msgid_plural "b" msgstr[0] "c" msgstr[1] "d" msgid "e" msgid_plural "f"`
+  paragraphs = """
+    Line 1: "e" / "f"
+      form 0  1  (missing)
+      form 1  0  (missing)
+
+    Left out: 1 message with no problems.
+    """
+
+  with_tool(() => expect_ending(check_problems_only(contents), paragraphs, [
+    "The header has no Plural-Forms, so gettext uses English's rule.",
+    "The message on line 1 is missing forms 0, 1.",
+  ]))
+}

@@ -91,9 +91,20 @@ pub fn find(catalog: Catalog, survey: Survey) -> List<Problem> {
   if survey.breakage is some(breakage) { problems.push(:broken_rule(breakage)) }
   for form in survey.unseen_forms() { problems.push(:unseen_form(form)) }
 
-  pairs = List<CountPair?>.filled_by(survey.form_count, form => survey.smallest_pair(form))
+  pairs = survey.smallest_pairs()
   for message in catalog.messages { problems.append(of_message(message, survey, pairs)) }
   problems
+}
+
+// Returns the positions of the messages that have a problem of their own.
+pub fn faulty_messages(catalog: Catalog, survey: Survey) -> List<Int> {
+  pairs = survey.smallest_pairs()
+  var faulty = List<Int>()
+  for at, message in catalog.messages {
+    if not of_message(message, survey, pairs).is_empty() { faulty.push(at) }
+  }
+
+  faulty
 }
 
 // `pairs` has each form's smallest pair, which takes too long to find again for every message.

@@ -11,11 +11,11 @@ import ./survey { Form, Survey }
 
 pub data Sheet { text: Text, has_problems: Bool }
 
-pub fn write(catalog: Catalog, survey: Survey) -> Sheet {
+pub fn write(catalog: Catalog, survey: Survey, problems_only: Bool = false) -> Sheet {
   claim result.has_problems == not problems.is_sound(catalog, survey)
-  claim result.text == contents(catalog, survey).text()
+  claim result.text == contents(catalog, survey, problems_only).text()
 
-  found = contents(catalog, survey)
+  found = contents(catalog, survey, problems_only)
   Sheet { text: found.text(), has_problems: not found.problems.is_empty() }
 }
 
@@ -102,7 +102,7 @@ spec fn has_true_counts(section: Section, survey: Survey) -> Bool {
   }
 }
 
-fn contents(catalog: Catalog, survey: Survey) -> Contents {
+fn contents(catalog: Catalog, survey: Survey, problems_only: Bool) -> Contents {
   // The problems that are listed are those that were found.
   claim result.problems.size == problems.find(catalog, survey).size
   claim every at, problem in problems.find(catalog, survey) {
@@ -127,10 +127,17 @@ fn contents(catalog: Catalog, survey: Survey) -> Contents {
     }
   }
 
-  // Each message has a section, which has each form's translation at that form's examples.
-  claim result.messages.size == catalog.messages.size
-  claim every at, message in catalog.messages {
-    shows_message(result.messages[at], message, examples.pick(survey, Pattern.of(survey.forms)))
+  // Each message that's shown has a section, which has each form's translation at that form's
+  // examples. The others are counted.
+  spec positions = shown_messages(catalog, survey, problems_only)
+  claim result.messages.size == positions.size
+  claim result.left_out == catalog.messages.size - positions.size
+  claim every place, at in positions {
+    shows_message(
+      result.messages[place],
+      catalog.messages[at],
+      examples.pick(survey, Pattern.of(survey.forms)),
+    )
   }
 
   // No form is left out of a section, and none is beside a count that doesn't choose it.
@@ -138,12 +145,20 @@ fn contents(catalog: Catalog, survey: Survey) -> Contents {
 
   pattern = Pattern.of(survey.forms)
   counts_by_form = examples.pick(survey, pattern)
+  shown = shown_messages(catalog, survey, problems_only)
   Contents {
     heading: heading(catalog, survey, pattern.cycle),
     description: form_section(pattern, counts_by_form),
-    messages: catalog.messages.map(message => message_section(message, counts_by_form)),
+    messages: shown.map(at => message_section(catalog.messages[at], counts_by_form)),
+    left_out: catalog.messages.size - shown.size,
     problems: problems.find(catalog, survey).map(problem => visible(problem.text(survey))),
   }
+}
+
+// Returns the positions of the messages that get a section.
+fn shown_messages(catalog: Catalog, survey: Survey, problems_only: Bool) -> List<Int> {
+  if problems_only { return problems.faulty_messages(catalog, survey) }
+  List.filled_by(catalog.messages.size, at => at)
 }
 
 fn heading(catalog: Catalog, survey: Survey, found: Cycle?) -> List<List<Text>> {

@@ -104,10 +104,15 @@ pub fn Survey.smallest_count(self, form: Form) -> Size? {
 pub data CountPair { first: Size, second: Size }
 
 // Returns none if fewer than two searched counts choose the form.
-pub fn Survey.smallest_pair(self, form: Form) -> CountPair? {
+fn Survey.smallest_pair(self, form: Form) -> CountPair? {
   first = try @smallest_count(form)
   gap = try @forms[first + 1..].find_where(chosen => chosen == form)
   CountPair { first, second: first + 1 + gap }
+}
+
+// Returns each declared form's smallest pair, at the form's position.
+pub fn Survey.smallest_pairs(self) -> List<CountPair?> {
+  List.filled_by(@form_count, form => @smallest_pair(form))
 }
 
 // Returns the declared forms that no searched count chooses.
