@@ -103,16 +103,20 @@ pub fn Survey.smallest_count(self, form: Form) -> Size? {
 // The two smallest searched counts that choose a form.
 pub data CountPair { first: Size, second: Size }
 
-// Returns none if fewer than two searched counts choose the form.
-fn Survey.smallest_pair(self, form: Form) -> CountPair? {
-  first = try @smallest_count(form)
-  gap = try @forms[first + 1..].find_where(chosen => chosen == form)
-  CountPair { first, second: first + 1 + gap }
-}
-
-// Returns each declared form's smallest pair, at the form's position.
+// Returns each declared form's pair, or none if fewer than two searched counts choose the form.
 pub fn Survey.smallest_pairs(self) -> List<CountPair?> {
-  List.filled_by(@form_count, form => @smallest_pair(form))
+  var firsts = List<Size?>.filled(@form_count, none)
+  var pairs = List<CountPair?>.filled(@form_count, none)
+  for count, chosen in @forms {
+    form = chosen else continue
+    if pairs[form] is not none { continue }
+    match firsts[form] {
+      none => firsts[form] = count
+      some(first) => pairs[form] = CountPair { first, second: count }
+    }
+  }
+
+  pairs
 }
 
 // Returns the declared forms that no searched count chooses.

@@ -34,7 +34,6 @@ test "a form is found at the last count, and not beyond it" {
 
 test "a form's pair is its two smallest counts, which may be the search's last" {
   survey = surveyed("n == 1 ? 1 : n == 2 ? 7 : n > 198 ? 2 : 0", 4)
-  expect survey.smallest_pair(0) == CountPair { first: 0, second: 3 }
-  expect survey.smallest_pair(2) == CountPair { first: 199, second: 200 }
-  expect survey.smallest_pair(1) is none and survey.smallest_pair(3) is none
+  expect survey.smallest_pairs()
+    == [CountPair { first: 0, second: 3 }, none, CountPair { first: 199, second: 200 }, none]
 }
