@@ -37,9 +37,80 @@ fn first_syntax_in(plural: Str) -> Syntax {
   :printf
 }
 
+// Whether they take the same argument, and are of one sort if they're printf's and unnamed.
+spec fn Original.takes_alike(self, one: Placeholder, other: Placeholder) -> Bool {
+  one.argument == other.argument
+    and (@syntax != :printf or one.argument is :name(_) or one.kind == other.kind)
+}
+
+spec fn Original.is_among(self, placeholder: Placeholder, among: [Placeholder]) -> Bool {
+  any other in among { @takes_alike(other, placeholder) }
+}
+
+spec fn Original.takes_count(self, placeholder: Placeholder) -> Bool {
+  @count is some(count) and @takes_alike(count, placeholder)
+}
+
+spec fn Original.is_foreign(self, found: Placeholder) -> Bool {
+  not @takes_count(found) and not @is_among(found, @plural) and not @is_among(found, @singular)
+}
+
+spec fn Original.is_dropped(self, needed: Placeholder, used: [Placeholder]) -> Bool {
+  not @takes_count(needed) and @is_among(needed, @singular) and not @is_among(needed, used)
+}
+
+spec fn Original.is_count_dropped(self, used: [Placeholder]) -> Bool {
+  @count is some(count) and @is_among(count, @plural) and not @is_among(count, used)
+}
+
+spec fn Original.has_no_foreign(self, used: [Placeholder]) -> Bool {
+  every found in used { not @is_foreign(found) }
+}
+
+spec fn Original.has_none_dropped(self, used: [Placeholder]) -> Bool {
+  every needed in @plural { not @is_dropped(needed, used) }
+}
+
+// Whether there's nothing to say of a form that has these placeholders.
+pub spec fn Original.is_met_by(self, used: [Placeholder], is_shared: Bool) -> Bool {
+  @has_no_foreign(used) and @has_none_dropped(used) and not (is_shared and @is_count_dropped(used))
+}
+
+spec fn Original.is_first_foreign(self, found: Placeholder, used: [Placeholder]) -> Bool {
+  @is_foreign(found) and any at, placeholder in used {
+    placeholder == found and every before in 0..at { not @is_foreign(used[before]) }
+  }
+}
+
+spec fn lacks_argument(among: [Placeholder], found: Placeholder) -> Bool {
+  every other in among { other.argument != found.argument }
+}
+
+// Whether the misfit is true of the form, and is the first of its misfits.
+pub spec fn Original.has_first(self, misfit: Misfit, used: [Placeholder]) -> Bool {
+  match misfit {
+    :other_sort(found, expected) => @is_first_foreign(found, used)
+      and expected.argument == found.argument
+      and (@plural.has(expected) or (lacks_argument(@plural, found) and @singular.has(expected)))
+    :unknown(found) => @is_first_foreign(found, used)
+      and lacks_argument(@plural, found)
+      and lacks_argument(@singular, found)
+    :left_out(needed) => @has_no_foreign(used)
+      and @is_dropped(needed, used)
+      and any at, placeholder in @plural {
+        placeholder == needed and every before in 0..at { not @is_dropped(@plural[before], used) }
+      }
+    :no_count(_) => @has_no_foreign(used) and @has_none_dropped(used) and @is_count_dropped(used)
+  }
+}
+
 // `used` is a form's placeholders, from left to right. `pair` is none if fewer than two counts
 // choose the form, which can then do without the count.
 pub fn Original.misfit(self, used: [Placeholder], pair: CountPair?) -> Misfit? {
+  claim (result is none) == @is_met_by(used, pair is not none)
+  claim if result is some(misfit) { @has_first(misfit, used) }
+  claim if result is some(:no_count(given)) { pair == given }
+
   if used.first_where(placeholder => not @provides(placeholder)) is some(found) {
     expected = @first_taking(found.argument) else return :unknown(found)
     return :other_sort(found, expected)
@@ -82,6 +153,11 @@ fn Original.has_match(self, among: [Placeholder], placeholder: Placeholder) -> B
 
 // Returns what follows "Form 1 of the message on line 7".
 pub fn Misfit.text(self) -> Text {
+  claim if self is :no_count(pair) {
+    result.starts_with("leaves out the count")
+      and result.ends_with(signed_decimal(pair.first) + " and " + signed_decimal(pair.second) + ".")
+  }
+
   match self {
     :other_sort(found, expected) =>
       "has {found.spelling} where the original has {expected.spelling}."

@@ -17,9 +17,40 @@ pub spec fn is_sound(catalog: Catalog, survey: Survey) -> Bool {
   not lacks_needed_rule(catalog)
     and every chosen in survey.forms { chosen is not none }
     and every form in 0..survey.form_count { not is_unseen(form, survey) }
-    and every message in catalog.messages {
-      every form in 0..survey.form_count { message.has_text(form) }
-        and every form, _ in message.translations { form < survey.form_count }
+    and every message in catalog.messages { is_faultless(message, survey) }
+}
+
+pub spec fn is_faultless(message: Message, survey: Survey) -> Bool {
+  every form in 0..survey.form_count {
+    message.has_text(form) and not is_unfit(message, form, survey)
+  } and every form, _ in message.translations { form < survey.form_count }
+}
+
+// Whether the form is there, isn't accepted, and doesn't fit its original.
+pub spec fn is_unfit(message: Message, form: Int, survey: Survey) -> Bool {
+  original = Original.of(message)
+  message.has_text(form)
+    and not message.accepted_forms.has(form)
+    and message.translations.get(form) is some(text)
+    and not original.is_met_by(placeholders.find_all(text, original.syntax), survey.is_shared(form))
+}
+
+pub spec fn has_misfit(message: Message, form: Int, misfit: Misfit, survey: Survey) -> Bool {
+  original = Original.of(message)
+  is_unfit(message, form, survey)
+    and message.translations.get(form) is some(text)
+    and original.has_first(misfit, placeholders.find_all(text, original.syntax))
+    and if misfit is :no_count(pair) { survey.is_smallest_pair(pair, form) }
+}
+
+// Whether the plural shows the count, and nothing in the form takes the count's argument.
+pub spec fn hides_count(message: Message, form: Int) -> Bool {
+  original = Original.of(message)
+  original.count is some(count)
+    and original.plural.has(count)
+    and message.translations.get(form) is some(text)
+    and every found in placeholders.find_all(text, original.syntax) {
+      found.argument != count.argument
     }
 }
 
@@ -38,17 +69,24 @@ pub spec fn Problem.is_real(self, catalog: Catalog, survey: Survey) -> Bool {
     :no_rule => lacks_needed_rule(catalog)
     :broken_rule(breakage) => survey.breakage == breakage
     :unseen_form(form) => is_unseen(form, survey)
-    :missing_forms(line, forms) => forms.size > 0 and any message in catalog.messages {
-      message.line == line
-        and every form in forms { 0 <= form < survey.form_count and not message.has_text(form) }
-    }
-    :undeclared_forms(line, forms) => forms.size > 0 and any message in catalog.messages {
-      message.line == line
-        and every form in forms { form >= survey.form_count and message.translations.has(form) }
-    }
-    :misfit(line, form, _) => 0 <= form < survey.form_count and any message in catalog.messages {
-      message.line == line and message.has_text(form) and not message.accepted_forms.has(form)
-    }
+    :missing_forms(_, _)
+      | :undeclared_forms(_, _)
+      | :misfit(_, _, _) => any message in catalog.messages { @is_real_of(message, survey) }
+  }
+}
+
+pub spec fn Problem.is_real_of(self, message: Message, survey: Survey) -> Bool {
+  match self {
+    :no_rule | :broken_rule(_) | :unseen_form(_) => false
+    :missing_forms(line, forms) => message.line == line
+      and forms.size > 0
+      and every form in forms { 0 <= form < survey.form_count and not message.has_text(form) }
+    :undeclared_forms(line, forms) => message.line == line
+      and forms.size > 0
+      and every form in forms { form >= survey.form_count and message.translations.has(form) }
+    :misfit(line, form, misfit) => message.line == line
+      and 0 <= form < survey.form_count
+      and has_misfit(message, form, misfit, survey)
   }
 }
 
@@ -66,6 +104,12 @@ pub spec fn warn_of(problems: [Problem], message: Message, form_count: Int) -> B
     }
 }
 
+pub spec fn name_misfit(problems: [Problem], message: Message, form: Int) -> Bool {
+  any problem in problems {
+    problem is :misfit(line, named, _) and line == message.line and named == form
+  }
+}
+
 // Returns the rule's problems first.
 pub fn find(catalog: Catalog, survey: Survey) -> List<Problem> {
   // Nothing is left out.
@@ -76,6 +120,20 @@ pub fn find(catalog: Catalog, survey: Survey) -> List<Problem> {
   }
 
   claim every message in catalog.messages { warn_of(result, message, survey.form_count) }
+  claim every message in catalog.messages {
+    every form in 0..survey.form_count {
+      if is_unfit(message, form, survey) { name_misfit(result, message, form) }
+    }
+  }
+
+  // Two counts never read the same without a warning, unless the translator meant them to.
+  claim every message in catalog.messages {
+    every form in 0..survey.form_count {
+      if message.has_text(form) and hides_count(message, form) and survey.is_shared(form) {
+        message.accepted_forms.has(form) or name_misfit(result, message, form)
+      }
+    }
+  }
 
   // Nothing is made up.
   claim every problem in result { problem.is_real(catalog, survey) }
@@ -98,6 +156,12 @@ pub fn find(catalog: Catalog, survey: Survey) -> List<Problem> {
 
 // Returns the positions of the messages that have a problem of their own.
 pub fn faulty_messages(catalog: Catalog, survey: Survey) -> List<Int> {
+  claim every at in result { 0 <= at < catalog.messages.size }
+  claim every place in 1..result.size { result[place - 1] < result[place] }
+  claim every at, message in catalog.messages {
+    result.has(at) == not is_faultless(message, survey)
+  }
+
   pairs = survey.smallest_pairs()
   var faulty = List<Int>()
   for at, message in catalog.messages {
@@ -109,6 +173,15 @@ pub fn faulty_messages(catalog: Catalog, survey: Survey) -> List<Int> {
 
 // `pairs` has each form's smallest pair, which takes too long to find again for every message.
 fn of_message(message: Message, survey: Survey, pairs: [CountPair?]) -> List<Problem> {
+  proved require survey.has_pairs(pairs)
+  claim result.is_empty() == is_faultless(message, survey)
+  claim warn_of(result, message, survey.form_count)
+  claim every form in 0..survey.form_count {
+    if is_unfit(message, form, survey) { name_misfit(result, message, form) }
+  }
+
+  claim every problem in result { problem.is_real_of(message, survey) }
+
   var problems = List<Problem>()
   missing = message.missing_forms(survey.form_count)
   if not missing.is_empty() { problems.push(:missing_forms(message.line, missing)) }
@@ -118,14 +191,19 @@ fn of_message(message: Message, survey: Survey, pairs: [CountPair?]) -> List<Pro
 
   original = Original.of(message)
   for form in 0..survey.form_count {
+    invariant every problem in problems { problem.is_real_of(message, survey) }
+
     if message.accepted_forms.has(form) { continue }
     translation = message.translation(form) else continue
     used = placeholders.find_all(translation, original.syntax)
+    prove (pairs[form] is not none) == survey.is_shared(form)
     if original.misfit(used, pairs[form]) is some(misfit) {
+      prove has_misfit(message, form, misfit, survey)
       problems.push(:misfit(message.line, form, misfit))
     }
   }
 
+  prove if not problems.is_empty() { problems[0].is_real_of(message, survey) }
   problems
 }
 

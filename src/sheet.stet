@@ -157,6 +157,19 @@ fn contents(catalog: Catalog, survey: Survey, problems_only: Bool) -> Contents {
 
 // Returns the positions of the messages that get a section.
 fn shown_messages(catalog: Catalog, survey: Survey, problems_only: Bool) -> List<Int> {
+  // They keep their order, and none is shown twice.
+  claim every at in result { 0 <= at < catalog.messages.size }
+  claim every place in 1..result.size { result[place - 1] < result[place] }
+
+  claim every at, message in catalog.messages {
+    result.has(at) == not (problems_only and problems.is_faultless(message, survey))
+  }
+
+  // A message that lacks a form is always shown, whatever it accepts.
+  claim every at, message in catalog.messages {
+    every form in 0..survey.form_count { message.has_text(form) or result.has(at) }
+  }
+
   if problems_only { return problems.faulty_messages(catalog, survey) }
   List.filled_by(catalog.messages.size, at => at)
 }

@@ -103,11 +103,42 @@ pub fn Survey.smallest_count(self, form: Form) -> Size? {
 // The two smallest searched counts that choose a form.
 pub data CountPair { first: Size, second: Size }
 
+// Whether two or more searched counts choose the form.
+pub spec fn Survey.is_shared(self, form: Int) -> Bool {
+  any second in 0..@forms.size {
+    @forms[second] == form and any first in 0..second { @forms[first] == form }
+  }
+}
+
+pub spec fn Survey.is_smallest_pair(self, pair: CountPair, form: Int) -> Bool {
+  pair.first < pair.second < @forms.size
+    and @forms[pair.first] == form
+    and @forms[pair.second] == form
+    and every count in 0..pair.second { count == pair.first or @forms[count] != form }
+}
+
+pub spec fn Survey.has_pairs(self, pairs: [CountPair?]) -> Bool {
+  pairs.size == @form_count and every form, found in pairs {
+    if found is some(pair) { @is_smallest_pair(pair, form) } else { not @is_shared(form) }
+  }
+}
+
 // Returns each declared form's pair, or none if fewer than two searched counts choose the form.
 pub fn Survey.smallest_pairs(self) -> List<CountPair?> {
+  claim @has_pairs(result)
+
   var firsts = List<Size?>.filled(@form_count, none)
   var pairs = List<CountPair?>.filled(@form_count, none)
   for count, chosen in @forms {
+    invariant every form in 0..@form_count {
+      if pairs[form] is some(pair) {
+        @is_smallest_pair(pair, form)
+      } else {
+        every earlier in 0..count { (@forms[earlier] == form) == (firsts[form] == earlier) }
+          and if firsts[form] is some(first) { first < count }
+      }
+    }
+
     form = chosen else continue
     if pairs[form] is not none { continue }
     match firsts[form] {
