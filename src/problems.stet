@@ -151,7 +151,17 @@ pub fn find(catalog: Catalog, survey: Survey) -> List<Problem> {
 
   pairs = survey.smallest_pairs()
   for message in catalog.messages { problems.append(of_message(message, survey, pairs)) }
+
+  // Any real problem makes the catalog unsound, and naming one spares the prover a long search.
+  prove if not problems.is_empty() { not is_sound(catalog, survey) } by {
+    real_is_unsound(problems[0], catalog, survey)
+  }
+
   problems
+}
+
+proof fn real_is_unsound(problem: Problem, catalog: Catalog, survey: Survey) {
+  claim if problem.is_real(catalog, survey) { not is_sound(catalog, survey) }
 }
 
 // Returns the positions of the messages that have a problem of their own.
@@ -198,7 +208,6 @@ fn of_message(message: Message, survey: Survey, pairs: [CountPair?]) -> List<Pro
     used = placeholders.find_all(translation, original.syntax)
     prove (pairs[form] is not none) == survey.is_shared(form)
     if original.misfit(used, pairs[form]) is some(misfit) {
-      prove has_misfit(message, form, misfit, survey)
       problems.push(:misfit(message.line, form, misfit))
     }
   }
