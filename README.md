@@ -1,6 +1,6 @@
 # plurals
 
-Prints a proofreading sheet for the plural messages in a gettext catalog (a PO file). The sheet says which counts choose each form, fills telling counts into every form, and warns about a broken rule and about forms that are missing or never chosen. Python 3.11's `gettext` module evaluates the rule, in a sandbox.
+Prints a proofreading sheet for the plural messages in a gettext catalog (a PO file). The sheet says which counts choose each form, fills telling counts into every form, and warns about a broken rule, about forms that are missing or never chosen, and about sentences that don't fit their counts. Python 3.11's `gettext` module evaluates the rule, in a sandbox.
 
 ## Running it
 Building needs Python 3.11 and a C compiler. Keep `tmp/main.foreign` beside the program.
@@ -53,6 +53,58 @@ The search covers every count from 0 to 3,000,000, which takes about a second, a
 
 The exit code is 0 if the sheet lists no problems, 1 if it lists some, and 2 if the sheet couldn't be made or written.
 
+## Sentences that don't fit
+Each declared form that isn't missing is compared with the English original, also in a fuzzy message. `--problems-only` leaves out the messages that have no problems, and says how many they are. The rest of the sheet and the exit code stay the same.
+
+    tmp/main --problems-only samples/unfit.po
+
+After the heading and the forms' counts, that prints:
+
+```text
+Line 8: "%d page was added" / "%d pages were added"
+  form 0  0  Une page a été ajoutée
+          1  Une page a été ajoutée
+  form 1  2  2 pages ont été ajoutées
+
+Line 13: "%d file in %s" / "%d files in %s"
+  form 0  0  0 fichier
+          1  1 fichier
+  form 1  2  %s : %d fichiers
+
+Line 18: "bit" / "bits"
+  form 0  0  bit
+          1  bit
+  form 1  2  %u bits
+
+Left out: 1 message with no problems.
+
+4 problems
+  - Form 0 of the message on line 8 leaves out the count, so it reads the same for 0 and 1.
+  - Form 0 of the message on line 13 leaves out %s.
+  - Form 1 of the message on line 13 has %s where the original has %d.
+  - Form 1 of the message on line 18 has %u, which the original doesn't.
+```
+
+A form gets only the first of these warnings that applies, which names the leftmost placeholder.
+1. It has a placeholder that matches neither the count's nor any in either original.
+2. It leaves out a placeholder that both originals have, other than the count's.
+3. It leaves out the count, though the plural original shows it and two or more searched counts choose the form. The two smallest are given. A form that one count chooses, or none, may do without.
+
+Two placeholders match if they take the same argument, by position or name. Unnamed ones in the `%d` style must also be of one sort: whole numbers (`d`, `i`, `u`), text (`s`, `@`), or the rest. Widths and sizes don't matter.
+
+A message's syntax is the one that its flag settles, or else that of the count's placeholder. With neither, it's the first of the `%d`, `%{n}`, `{n}` and `%1` styles that the plural original uses, or else `%d`'s.
+
+**These warnings rest on the guess** at where the count goes, which the next section describes. If it picks the wrong placeholder or none, a warning may be wrong, or a form that leaves out the count may get none.
+
+If you mean a form to differ, as "several files" does, accept it in a comment above its message:
+
+```text
+# plurals: accept 1
+msgid "%d file was changed"
+```
+
+The line takes one or more form numbers, with spaces between them, as in `# plurals: accept 0 2`, and several lines add up. It turns off these three warnings for those forms, in that message alone. Their sentences are still shown, and a form that's missing is still reported. A number that isn't a declared form is ignored, and a comment of any other shape means nothing.
+
 ## Where the count goes
 The count is filled into placeholders such as `%d`, `%2$lu`, `%(count)s`, `{n}`, `%{count}` and `%1`. A catalog seldom says which placeholder takes the count, so that's a guess from the English original, which can pick the wrong one or none. It doesn't fill `{{count}}`, and in "%s files in %d seconds" it takes the `%d` for the count. The count that's printed beside each sentence doesn't depend on the guess.
 
@@ -65,6 +117,7 @@ These flags settle a message's syntax, and nothing else in it is then a placehol
 - Python's gettext alone judges a rule, though GNU gettext reads a few odd ones differently, such as `!n == 2` and `n - 5 < 0`. If a header has several Plural-Forms, the last is the one used.
 - Every listed problem gives exit code 1. That includes a form that's only for fractions, which no whole count chooses.
 - Checking a catalog for repeated messages, or for forms out of order, is msgfmt's job. A `domain` line is refused.
+- Only placeholders that the program knows are compared. `{user.name}`, `{0!r}` and `%m` are plain text to it.
 - A line lists 12 runs at most, and a form has 24 examples at most.
 
 ## What's proved
@@ -77,7 +130,8 @@ The proofs start from the catalog as it was read and the indexes that Python ret
 **The examples and sentences**
 - Every form that a searched count chooses gets an example, and every example chooses its form.
 - Zero is an example unless it breaks the rule. So are 1, 2, and the edges of runs and of exceptions that NOTES.md describes, unless their form already has 24 smaller examples. Finding the exceptions is only tested.
-- Every message has a row for every declared form, under that form's label. A sentence is that form's translation, and if a count is filled in, it's the one beside it, which chooses that form. Splitting the translation at its placeholders, and choosing which to fill, is only tested.
+- Every message gets a section, in order. With `--problems-only`, exactly those with a problem of their own do, which includes any that lacks a form, and the number left out is right.
+- Every section has a row for every declared form, under that form's label. A sentence is that form's translation, and if a count is filled in, it's the one beside it, which chooses that form. Splitting the translation at its placeholders, and choosing which to fill, is only tested.
 - A form that's absent, or has only spaces and invisible characters, is marked `(missing)`, and a `-` stands for the count exactly when no searched count chose the form.
 
 **The pattern**
@@ -88,16 +142,20 @@ The proofs start from the catalog as it was read and the indexes that Python ret
 - If any searched count fails or gives an undeclared form, that's listed, with the smallest such count, the index that it gave or that it failed, and how many counts break the rule. The reason for a failure is the first that Python gave.
 - A declared form that no searched count chose is listed, with the range searched.
 - Each form that a message lacks, or that it has beyond those declared, is listed with the message's line.
+- A declared form that's neither missing nor accepted gets a warning exactly when one of the three under "Sentences that don't fit" applies. It's the first that applies, and is about the leftmost such placeholder. So if the plural shows the count, and a form that two searched counts choose leaves it out, that form is warned of unless it's accepted. This starts from the message's syntax, its placeholders and the guess at the count, and finding those is only tested.
+- The two counts in a warning are the smallest that choose its form.
+- Neither accepting a form nor `--problems-only` keeps a missing form off the list, and the option changes neither the list nor the exit code.
 - A missing Plural-Forms is listed exactly when the catalog has a plural message. The heading's Rule line ends with `(gettext's default)` exactly when Plural-Forms is missing.
 - Nothing is listed that isn't so.
 - Once the sheet is written, the exit code is 1 if there's any such problem, and otherwise 0. If it can't be made or written, the code is 2.
 
 ## What's only tested
 - That a valid catalog gets a sheet at all, and that one with no Plural-Forms gets English's rule.
-- Reading and decoding the catalog, including which messages are plural and which bytes are in comments.
+- Reading and decoding the catalog, including which messages are plural, which bytes are in comments and which forms a comment accepts.
 - The Python that evaluates the rule, including that its reason is for a batch's first failure. That Python returns one answer for each count is checked on every call.
 - That a cycle is found when there is one, and that it's the simplest. That the lines go by last digit first, which is what makes the teens an exception.
-- Which syntax a message's flags settle, finding its placeholders, and guessing which takes the count.
+- Which syntax a message has, finding its placeholders, and guessing which takes the count.
+- The order of the problems, that a form is warned of only once, and which of an original's spellings is quoted. These are compared with a plain model, for drawn messages in the `%d` style. So is that `--problems-only` leaves the rest of the sheet as it is.
 - Lining the cells up in columns, which a library does. The tests read the printed sheet back, for drawn rules and catalogs.
 - Escaping text that has direction marks, or control characters other than line breaks. Any other sentence or problem is proved to be shown as it is, but with `\\` for each backslash and `\n` for each line break. That the titles and the heading are escaped too is only tested.
 - Each message's title, the heading's "Language" line, the rest of its "Rule" line, and the words of a problem beyond the facts above.
