@@ -1,5 +1,8 @@
 # Notes
 
+## Open questions
+- What should a form show if none of the `--counts` chooses it, but some other searched count does? The ticket has my counts take the place of the usual examples, which would leave that form with none. But SPEC.md has every form that's reached appear "beside a count that really selects it", and a `-` would pass it off as never chosen (rules 1, 2 and 4). So it keeps one example, its smallest count, which the Counts line doesn't list.
+
 ## What must always hold
 1. Every form that a searched count chooses is on my sheet.
 2. The count beside a form really chooses that form.
@@ -13,6 +16,8 @@
 10. If the plural original shows the count, and a form that two searched counts choose leaves it out, I'm warned about that form, unless I accepted it.
 11. The two counts in such a warning really choose that form.
 12. Neither accepting a form nor `--problems-only` hides that a form is missing.
+13. Each of my `--counts` that chooses a form is shown under that form, in every section where the form isn't missing.
+14. When there's a sheet, `--counts` changes neither its problems nor the exit code.
 
 ## Other rules
 - The catalog is one PO file. Only its plural messages are shown. Fuzzy ones are shown and marked, and obsolete ones (`#~`) are left out.
@@ -24,7 +29,7 @@
 - The search goes on past a count that breaks the rule, so the forms that other counts choose are still shown.
 - A translation that's only whitespace and invisible characters, such as direction marks, is missing. An untranslated message is missing every form.
 - A pattern is only reported if it's seen twice in full, and covers the upper half of the search. Otherwise each form's runs are listed. A line lists 12 runs, and counts the rest.
-- The examples are 0, 1 and 2, the edges of each exception, and the edges of each run. A run with the same form and length as an earlier one is skipped, unless it's that form's second. The search may have cut its last run short, so only that run's start is shown, and only if it's its form's second or longest. A form shows its smallest 24 examples at most.
+- The usual examples are 0, 1 and 2, the edges of each exception, and the edges of each run. A run with the same form and length as an earlier one is skipped, unless it's that form's second. The search may have cut its last run short, so only that run's start is shown, and only if it's its form's second or longest. A form shows its smallest 24 examples at most.
 - Under a flag that settles the syntax, `%0`, `%01`, `$5` and `${count:-0}` aren't placeholders. An `sh-format` message in which the guess picks no variable is shown as it's written.
 - A count is filled in as plain digits, whatever the placeholder's width or grouping. Other placeholders stay as they're written.
 - Line breaks, control characters and direction overrides are shown as escapes, such as `\n`. Each backslash in the catalog's text is shown doubled, as in `C:\\Temp`. The invisible left-to-right and right-to-left marks are left out.
@@ -32,3 +37,5 @@
 - A placeholder that matches the count's is the count's, so a count that the original has twice is only needed once. A `*` width takes an argument, so `%*d` doesn't match `%d`.
 - A `# plurals: accept` line turns off only those warnings. Like a flag, it has to be on a line of its own above its message, and below any obsolete one. Only spaces separate its words, and a form number is only digits, so a line with a tab between them, or with `-1` or `0,2`, means nothing.
 - `--problems-only` keeps the section of each message that has a problem of its own, even if another message shares its line. A problem with the rule or the header keeps none.
+- With `--counts`, a form's examples are all of my counts that choose it, once each, smallest first. If there are none, it has just its smallest searched count. A count that breaks the rule is only in the heading's Counts line.
+- The `--counts` list is checked before the catalog is read. A list of the wrong shape is refused as that, even if it also has a count past the end of the search. A count may have any number of digits. If the option is given twice, only the last list is read, as with `--up-to`.
