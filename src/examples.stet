@@ -1,5 +1,5 @@
 // Picks the counts that are worth proofreading. `telling_counts` proposes them, and `for_form`
-// decides which form each one is shown beside.
+// decides which form each one is shown beside. The user may request other counts in their place.
 part proofs/examples
 
 import ./pattern { Override, Pattern, Run }
@@ -109,7 +109,25 @@ pub spec fn is_rising(counts: [Int]) -> Bool {
   }
 }
 
-// Returns each declared form's examples, in rising order.
+// Returns each declared form's examples, in rising order. If any counts were requested, they take
+// the place of the usual ones.
+pub fn for_sheet(survey: Survey, pattern: Pattern, requested: [Int]) -> List<List<Int>> {
+  if requested.is_empty() { return pick(survey, pattern) }
+  var examples = List<List<Int>>()
+  for form in 0..survey.form_count { examples.push(requested_for_form(survey, form, requested)) }
+  examples
+}
+
+fn requested_for_form(survey: Survey, form: Form, requested: [Int]) -> List<Int> {
+  counts = requested.filter(count => survey.forms[count] == form)
+  if not counts.is_empty() { return counts }
+
+  // With no example, a form that the search did reach would pass for one that it didn't.
+  smallest = survey.smallest_count(form) else return []
+  [smallest]
+}
+
+// Returns each declared form's usual examples, in rising order.
 pub fn pick(survey: Survey, pattern: Pattern) -> List<List<Int>> {
   claim result.size == survey.form_count
 

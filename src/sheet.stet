@@ -11,11 +11,17 @@ import ./survey { Form, Survey }
 
 pub data Sheet { text: Text, has_problems: Bool }
 
-pub fn write(catalog: Catalog, survey: Survey, problems_only: Bool = false) -> Sheet {
+// `requested` has the user's own counts, smallest first, or is empty for the usual examples.
+pub fn write(
+  catalog: Catalog,
+  survey: Survey,
+  problems_only: Bool = false,
+  requested: [Int] = [],
+) -> Sheet {
   claim result.has_problems == not problems.is_sound(catalog, survey)
-  claim result.text == contents(catalog, survey, problems_only).text()
+  claim result.text == contents(catalog, survey, problems_only, requested).text()
 
-  found = contents(catalog, survey, problems_only)
+  found = contents(catalog, survey, problems_only, requested)
   Sheet { text: found.text(), has_problems: not found.problems.is_empty() }
 }
 
@@ -102,7 +108,7 @@ spec fn has_true_counts(section: Section, survey: Survey) -> Bool {
   }
 }
 
-fn contents(catalog: Catalog, survey: Survey, problems_only: Bool) -> Contents {
+fn contents(catalog: Catalog, survey: Survey, problems_only: Bool, requested: [Int]) -> Contents {
   // The problems that are listed are those that were found.
   claim result.problems.size == problems.find(catalog, survey).size
   claim every at, problem in problems.find(catalog, survey) {
@@ -118,7 +124,7 @@ fn contents(catalog: Catalog, survey: Survey, problems_only: Bool) -> Contents {
 
   // Each form is described by its own clauses, which pattern.clauses_are_true says are true.
   claim result.description.rows_by_form.size == survey.form_count
-  claim every form, counts in examples.pick(survey, Pattern.of(survey.forms)) {
+  claim every form, counts in examples.for_sheet(survey, Pattern.of(survey.forms), requested) {
     rows = result.description.rows_by_form[form]
     if problems.is_unseen(form, survey) {
       says_unchosen(rows)
@@ -136,7 +142,7 @@ fn contents(catalog: Catalog, survey: Survey, problems_only: Bool) -> Contents {
     shows_message(
       result.messages[place],
       catalog.messages[at],
-      examples.pick(survey, Pattern.of(survey.forms)),
+      examples.for_sheet(survey, Pattern.of(survey.forms), requested),
     )
   }
 
@@ -144,10 +150,10 @@ fn contents(catalog: Catalog, survey: Survey, problems_only: Bool) -> Contents {
   claim every section in result.messages { has_true_counts(section, survey) }
 
   pattern = Pattern.of(survey.forms)
-  counts_by_form = examples.pick(survey, pattern)
+  counts_by_form = examples.for_sheet(survey, pattern, requested)
   shown = shown_messages(catalog, survey, problems_only)
   Contents {
-    heading: heading(catalog, survey, pattern.cycle),
+    heading: heading(catalog, survey, pattern.cycle, requested),
     description: form_section(pattern, counts_by_form),
     messages: shown.map(at => message_section(catalog.messages[at], counts_by_form)),
     left_out: catalog.messages.size - shown.size,
@@ -174,7 +180,7 @@ fn shown_messages(catalog: Catalog, survey: Survey, problems_only: Bool) -> List
   List.filled_by(catalog.messages.size, at => at)
 }
 
-fn heading(catalog: Catalog, survey: Survey, found: Cycle?) -> List<List<Text>> {
+fn heading(catalog: Catalog, survey: Survey, found: Cycle?, requested: [Int]) -> List<List<Text>> {
   claim marks_default_rule(result, catalog)
   claim gives_range(result, survey) and gives_cycle(result, found)
 
@@ -185,8 +191,11 @@ fn heading(catalog: Catalog, survey: Survey, found: Cycle?) -> List<List<Text>> 
   rows.push(["Rule", "nplurals={rule.form_count}; plural={visible(rule.expression)};{source}"])
   rows.push(["Searched", "every count from 0 to {survey.last_count().with_commas()}"])
   rows.push(["Pattern", cycle_summary(found)])
+  if not requested.is_empty() { rows.push(["Counts", listed(requested)]) }
   rows
 }
+
+fn listed(counts: [Int]) -> Text { counts.map(count => "{count}").join(", ") }
 
 fn cycle_summary(found: Cycle?) -> Text {
   Cycle { start, period } = found else return "none found"
@@ -210,7 +219,7 @@ fn description_rows(pattern: Pattern, form: Form, counts: [Int]) -> List<Row> {
   if counts.is_empty() { return [Row { lead: "chosen for", text: "none of them" }] }
 
   var rows = description.lines(pattern.clauses(form)).map(((lead, text)) => Row { lead, text })
-  rows.push(Row { lead: "such as", text: counts.map(count => "{count}").join(", ") })
+  rows.push(Row { lead: "such as", text: listed(counts) })
   rows
 }
 
