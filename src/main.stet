@@ -1,4 +1,4 @@
-// plurals [--up-to N] [--problems-only] CATALOG
+// plurals [--up-to N] [--counts LIST] [--problems-only] CATALOG
 //
 // Prints a sheet for proofreading the plural messages of a gettext catalog.
 import cli
@@ -6,6 +6,7 @@ import io
 import system
 import ./catalog { Catalog }
 import ./charsets { Codecs }
+import ./count_list
 import ./evaluator { SearchLimit }
 import ./problems
 import ./sheet
@@ -15,15 +16,33 @@ import ./survey { Survey }
 data Options {
   catalog: cli.File,
   up_to: SearchLimit = 3_000_000,  // search the counts from 0 to N
+  counts: Text?,                   // show these counts as the examples, such as 1,12,1022
   problems_only: Bool,             // leave out the messages that have no problems
 }
 
 Options is cli.Cli {
-  catalog as "CATALOG", up_to as "--up-to N", problems_only as "--problems-only"
+  catalog as "CATALOG",
+  up_to as "--up-to N",
+  counts as "--counts LIST",
+  problems_only as "--problems-only"
 }
 
 // Why there's no sheet, or only part of one.
 type Failure { message: Text }
+
+// Returns no counts if the option wasn't given.
+fn requested_counts(list: Str?, limit: SearchLimit) -> List<Int> {
+  written = list else return []
+  count_list.parse(written, limit) catch refusal {
+    fail Failure {
+      message: match refusal {
+        :malformed => "--counts takes a list such as 1,12,1022, with no spaces or leading zeros"
+        :past_search(digits) =>
+          "--counts has {digits}, but the search ends at {limit} (see --up-to)"
+      },
+    }
+  }
+}
 
 fn read_catalog(file: cli.File) -> Catalog {
   contents = io.read(file.path()) catch e { fail Failure { message: e.unquoted() } }
@@ -45,8 +64,8 @@ fn read_catalog(file: cli.File) -> Catalog {
 
 // Returns whether the sheet lists any problems.
 fn run(options: Options) -> Bool {
-  // All that's printed is the sheet for this catalog, its own rule and the search that was asked
-  // for.
+  // All that's printed is the sheet for this catalog, its own rule, and the search and the counts
+  // that were asked for.
   claim if succeeds {
     any read_catalog(file) returned parsed {
       identical(file, options.catalog)
@@ -54,19 +73,25 @@ fn run(options: Options) -> Bool {
           surveyed = Survey.of(answers, parsed.rule().form_count)
           rule == parsed.rule().expression
             and limit == options.up_to
-            and io.printed() == sheet.write(parsed, surveyed, options.problems_only).text.bytes
+            and any requested_counts(list, _) returned counts {
+              list == options.counts
+                and io.printed()
+                  == sheet.write(parsed, surveyed, options.problems_only, counts).text.bytes
+            }
             and result == not problems.is_sound(parsed, surveyed)
         }
     }
   }
 
+  requested = requested_counts(options.counts, options.up_to)
   parsed = read_catalog(options.catalog)
   rule = parsed.rule()
   answers = evaluator.answers_up_to(rule.expression, options.up_to) catch _ {
     fail Failure { message: "Python didn't finish evaluating the rule" }
   }
 
-  written = sheet.write(parsed, Survey.of(answers, rule.form_count), options.problems_only)
+  written =
+    sheet.write(parsed, Survey.of(answers, rule.form_count), options.problems_only, requested)
   io.write_stdout(written.text) catch e { fail Failure { message: "the sheet is incomplete: {e}" } }
   written.has_problems
 }

@@ -1461,3 +1461,282 @@ test "the warnings are a plain model's, and --problems-only just leaves out the 
       == CommandResult { exit_code: whole.exit_code, stdout: paragraphs.join("\n\n") }
   })
 }
+
+const polish_files = """
+  #, c-format
+  msgid "%d file"
+  msgid_plural "%d files"
+  msgstr[0] "%d plik"
+  msgstr[1] "%d pliki"
+  msgstr[2] "%d plików"
+  """
+
+fn polish_catalog() -> Text {
+  catalog_for("pl", "nplurals=3; plural={languages.polish}", polish_files)
+}
+
+fn check_with(options: Str, contents: [u8]) -> CommandResult {
+  write_file("in.po", contents)
+  run_command("{options} in.po")
+}
+
+test "--counts takes the place of the usual examples" with scenarios {
+  with_tool(() => {
+    expect check_with("--up-to 2000 --counts 1,12,1022", polish_catalog()) == CommandResult {
+      stdout: """
+        Language  pl
+        Rule      nplurals=3; plural=n==1 ? 0 : n%10>=2 && n%10<=4 && (n%100<10 || n%100>=20) ? 1 : 2;
+        Searched  every count from 0 to 2,000
+        Pattern   repeats every 100 counts from 2 on
+        Counts    1, 12, 1022
+
+        Among the counts searched
+          form 0  chosen for  1
+                     such as  1
+          form 1  chosen for  counts ending in 2-4
+                     but not  counts ending in 12-14
+                     such as  1022
+          form 2  chosen for  counts ending in 0-1, 5-9
+                     and for  counts ending in 12-14
+                     but not  1
+                     such as  12
+
+        Line 8: "%d file" / "%d files"
+          form 0     1  1 plik
+          form 1  1022  1022 pliki
+          form 2    12  12 plików
+
+        No problems found.
+
+        """,
+    }
+  })
+}
+
+test "each of the --counts is shown once, smallest first, in every section" with scenarios {
+  contents = catalog_for(
+    "ru",
+    "nplurals=3; plural={languages.russian}",
+    """
+      #, c-format
+      msgid "%d file"
+      msgid_plural "%d files"
+      msgstr[0] "%d файл"
+      msgstr[1] "%d файла"
+      msgstr[2] "%d файлов"
+
+      #, c-format
+      msgid "%d day in %s"
+      msgid_plural "%d days in %s"
+      msgstr[0] "%d день в %s"
+      msgstr[1] "%d дня в %s"
+      msgstr[2] "%d дней в %s"
+      """,
+  )
+
+  with_tool(() => {
+    expect check_with("--up-to 1000 --counts 1000,21,0,111,21,993,101", contents) == CommandResult {
+      stdout: """
+        Language  ru
+        Rule      nplurals=3; plural=n%10==1 && n%100!=11 ? 0 : n%10>=2 && n%10<=4 && (n%100<10 || n%100>=20) ? 1 : 2;
+        Searched  every count from 0 to 1,000
+        Pattern   repeats every 100 counts from 0 on
+        Counts    0, 21, 101, 111, 993, 1000
+
+        Among the counts searched
+          form 0  chosen for  counts ending in 1
+                     but not  counts ending in 11
+                     such as  21, 101
+          form 1  chosen for  counts ending in 2-4
+                     but not  counts ending in 12-14
+                     such as  993
+          form 2  chosen for  counts ending in 0, 5-9
+                     and for  counts ending in 11-14
+                     such as  0, 111, 1000
+
+        Line 8: "%d file" / "%d files"
+          form 0    21  21 файл
+                   101  101 файл
+          form 1   993  993 файла
+          form 2     0  0 файлов
+                   111  111 файлов
+                  1000  1000 файлов
+
+        Line 15: "%d day in %s" / "%d days in %s"
+          form 0    21  21 день в %s
+                   101  101 день в %s
+          form 1   993  993 дня в %s
+          form 2     0  0 дней в %s
+                   111  111 дней в %s
+                  1000  1000 дней в %s
+
+        No problems found.
+
+        """,
+    }
+  })
+}
+
+test "--counts works with --problems-only, and leaves a warning's counts alone" with scenarios {
+  contents = catalog_for(
+    "fr",
+    "nplurals=2; plural=n > 1",
+    """
+      #, c-format
+      msgid "%d page was added"
+      msgid_plural "%d pages were added"
+      msgstr[0] "Une page a été ajoutée"
+      msgstr[1] "%d pages ont été ajoutées"
+
+      #, c-format
+      msgid "%d file"
+      msgid_plural "%d files"
+      msgstr[0] "%d fichier"
+      msgstr[1] "%d fichiers"
+
+      #, c-format
+      msgid "%d day"
+      msgid_plural "%d days"
+      msgstr[0] "%d jour"
+      msgstr[1] ""
+      """,
+  )
+
+  with_tool(() => {
+    expect check_with("--problems-only --up-to 500 --counts 300,1,7", contents) == CommandResult {
+      exit_code: 1,
+      stdout: """
+        Language  fr
+        Rule      nplurals=2; plural=n > 1;
+        Searched  every count from 0 to 500
+        Pattern   no change from 2 on
+        Counts    1, 7, 300
+
+        Among the counts searched
+          form 0  chosen for  0-1
+                     such as  1
+          form 1  chosen for  every count
+                     but not  0-1
+                     such as  7, 300
+
+        Line 8: "%d page was added" / "%d pages were added"
+          form 0    1  Une page a été ajoutée
+          form 1    7  7 pages ont été ajoutées
+                  300  300 pages ont été ajoutées
+
+        Line 20: "%d day" / "%d days"
+          form 0  1  1 jour
+          form 1  7  (missing)
+
+        Left out: 1 message with no problems.
+
+        2 problems
+          - Form 0 of the message on line 8 leaves out the count, so it reads the same for 0 and 1.
+          - The message on line 20 is missing form 1.
+
+        """,
+    }
+  })
+}
+
+test "one of the --counts that breaks the rule is no form's example" with scenarios {
+  contents = catalog_for(
+    "de",
+    "nplurals=2; plural=n%100==22 ? 2 : n != 1",
+    """
+      #, c-format
+      msgid "%d file"
+      msgid_plural "%d files"
+      msgstr[0] "%d Datei"
+      msgstr[1] "%d Dateien"
+      """,
+  )
+
+  with_tool(() => {
+    expect check_with("--up-to 1000 --counts 1,121,122,123", contents) == CommandResult {
+      exit_code: 1,
+      stdout: """
+        Language  de
+        Rule      nplurals=2; plural=n%100==22 ? 2 : n != 1;
+        Searched  every count from 0 to 1,000
+        Pattern   repeats every 100 counts from 2 on
+        Counts    1, 121, 122, 123
+
+        Among the counts searched
+          form 0  chosen for  1
+                     such as  1
+          form 1  chosen for  every count
+                     but not  counts ending in 22
+                     but not  1
+                     such as  121, 123
+
+        Line 8: "%d file" / "%d files"
+          form 0    1  1 Datei
+          form 1  121  121 Dateien
+                  123  123 Dateien
+
+        1 problem
+
+        """
+        + "  - The smallest count that breaks the rule is 22: it gives form 2, but the header only "
+        + "declares forms 0 to 1. It breaks for 10 of the counts searched.\n",
+    }
+  })
+}
+
+test "a form may have more than 24 of the --counts" with scenarios {
+  contents = catalog_for(
+    "ja",
+    "nplurals=1; plural=0",
+    """
+      #, c-format
+      msgid "%d file"
+      msgid_plural "%d files"
+      msgstr[0] "%d 個のファイル"
+      """,
+  )
+
+  counts = List.filled_by(26, at => "{75 + at}")
+  rows = counts.map(count => "{count.pad_start(3)}  {count} 個のファイル").join("\n          ")
+  with_tool(() => {
+    expect check_with("--up-to 100 --counts {counts.join(",")}", contents) == CommandResult {
+      stdout: """
+        Language  ja
+        Rule      nplurals=1; plural=0;
+        Searched  every count from 0 to 100
+        Pattern   no change from 0 on
+        Counts    {counts.join(", ")}
+
+        Among the counts searched
+          form 0  chosen for  every count
+                     such as  {counts.join(", ")}
+
+        Line 8: "%d file" / "%d files"
+          form 0  {rows}
+
+        No problems found.
+
+        """,
+    }
+  })
+}
+
+test "a count past the end of the search means no sheet" with scenarios {
+  (list, smallest) = each(("1,2,5,4000,1022", "1022"), ("1,{"9".repeat(30)}", "9".repeat(30)))
+  with_tool(() => {
+    expect check_with("--up-to 100 --counts {list}", polish_catalog()) == CommandResult {
+      exit_code: 2,
+      stderr: "plurals: --counts has {smallest}, but the search ends at 100 (see --up-to)\n",
+    }
+  })
+}
+
+test "a malformed --counts means no sheet" with scenarios {
+  list = each("1,2,5,1,000", "1,2-4,5", "''", "'1, 2'", "-1")
+  with_tool(() => {
+    expect check_with("--counts {list}", polish_catalog()) == CommandResult {
+      exit_code: 2,
+      stderr: "plurals: --counts takes a list such as 1,12,1022, with no spaces or leading zeros\n",
+    }
+  })
+}
