@@ -1740,3 +1740,72 @@ test "a malformed --counts means no sheet" with scenarios {
     }
   })
 }
+
+test "a form that none of the --counts chooses isn't passed off as never chosen" with scenarios {
+  contents = catalog_with("nplurals=4; plural={languages.polish}", ["", "%d b", "%d c", "%d d"])
+  paragraph = """
+    Line 4: "%d file" / "%d files"
+      form 0     1  (missing)
+      form 1  1022  1022 b
+      form 2     0  0 c
+      form 3     -  %d d
+    """
+
+  with_tool(() => expect_ending(check_with("--up-to 2000 --counts 1022", contents), paragraph, [
+    "No count from 0 to 2,000 chose form 3. "
+      + "A larger count might choose it, so this is no reason to delete it.",
+    "The message on line 4 is missing form 0.",
+  ]))
+}
+
+// Returns the lines that don't come from the examples, with each run of spaces as one.
+fn without_examples(sheet: Str) -> List<Text> {
+  var kept = List<Text>(), is_in_message = false
+  for line in sheet.lines() {
+    if line.is_empty() { is_in_message = false }
+    if not (is_in_message or line.starts_with("Counts ") or line.contains("such as")) {
+      kept.push(line.words().list().join(" "))
+    }
+
+    if line.starts_with("Line ") { is_in_message = true }
+  }
+
+  kept
+}
+
+test "--counts gives a plain model's examples, and leaves the rest of the sheet alone" (
+  indexes: Indexes,
+  messages: DrawnMessages,
+  first: u8,
+  others: List<u8>,
+  problems_only: Bool,
+) with scenarios {
+  written = (others + [first]).map(number => Int(number) % indexes.size)
+  searched = List.filled_by(indexes.size, count => count)
+  mine = searched.filter(count => written.has(count))
+  options = "--up-to {indexes.size - 1} {if problems_only { "--problems-only" } else { "" }}"
+  with_tool(() => {
+    contents = catalog_of(indexes, messages)
+    usual = check_with(options, contents)
+    result = check_with("{options} --counts {written.map(n => "{n}").join(",")}", contents)
+    expect result.exit_code == usual.exit_code and result.stderr == ""
+    expect without_examples(result.stdout) == without_examples(usual.stdout)
+    expect result.stdout.cut_text("\n\n").0
+      == "{usual.stdout.cut_text("\n\n").0}\nCounts    {mine.map(n => "{n}").join(", ")}"
+
+    for form in 0..3 {
+      var counts = mine.filter(count => indexes[count] == form)
+      if counts.is_empty() {
+        counts.extend(reader.examples(usual.stdout, form).first_items(1))
+      }
+
+      expect reader.examples(result.stdout, form) == counts
+      for at, message in messages {
+        title = "Line {10 * at + 10}:"
+        if not usual.stdout.contains(title) { continue }
+        expect reader.rows_of_form(result.stdout, title, form)
+          == expected_rows(at, form, message.translations[form], counts)
+      }
+    }
+  })
+}
