@@ -1,15 +1,37 @@
 // Reads the list that follows --counts.
+import ./examples
 
 // A count that's past the search stays as its digits, since it needn't fit in an Int.
 pub type Refusal = malformed | past_search(digits: Text)
 
+// Whether the counts are just those that the list spells, once each and smallest first.
+pub spec fn spells(list: Str, counts: [Int]) -> Bool {
+  examples.is_rising(counts) and every count: Int {
+    counts.has(count) == any item in list.split(',').list() { value_of_digits(item, 10) == count }
+  }
+}
+
 // Returns the counts once each, smallest first. `limit` is the last count of the search.
 pub fn parse(list: Str, limit: Size) -> List<Int> {
+  claim if succeeds {
+    spells(list, result) and result.size > 0 and every count in result { 0 <= count <= limit }
+  }
+
+  claim succeeds == every item in list.split(',').list() {
+    is_count(item) and value_of_digits(item, 10) <= limit
+  }
+
   items = list.split(',').list()
   if not items.all(item => is_count(item)) { fail Refusal.malformed }
 
   var counts = List<Int>(), too_large = List<Str>()
-  for digits in items {
+  for at, digits in items {
+    invariant too_large.is_empty()
+      == every item in items[..at] { value_of_digits(item, 10) <= limit }
+    invariant not too_large.is_empty()
+      or (counts.size == at
+        and every done, count in counts { count == value_of_digits(items[done], 10) })
+
     if digits.parse_digits(10) is some(count) and count <= limit {
       counts.push(count)
     } else {

@@ -109,9 +109,53 @@ pub spec fn is_rising(counts: [Int]) -> Bool {
   }
 }
 
+// Whether the counts were all searched, and are in rising order.
+pub spec fn can_request(survey: Survey, requested: [Int]) -> Bool {
+  is_rising(requested) and every count in requested { 0 <= count < survey.forms.size }
+}
+
+// Whether the counts are the requested ones that choose the form. If there are none of those, they
+// are just the form's smallest count.
+pub spec fn answers_request(counts: [Int], survey: Survey, form: Int, requested: [Int]) -> Bool {
+  is_requested = any count in requested { survey.forms.get(count) == some(form) }
+  is_rising(counts) and every count: Int {
+    counts.has(count)
+      == (0 <= count < survey.forms.size
+        and survey.forms[count] == form
+        and if is_requested {
+          requested.has(count)
+        } else {
+          every smaller in 0..count { survey.forms[smaller] != form }
+        })
+  }
+}
+
 // Returns each declared form's examples, in rising order. If any counts were requested, they take
 // the place of the usual ones.
 pub fn for_sheet(survey: Survey, pattern: Pattern, requested: [Int]) -> List<List<Int>> {
+  proved require can_request(survey, requested)
+  claim result.size == survey.form_count
+  claim if requested.is_empty() {
+    result == pick(survey, pattern)
+  } else {
+    every form, counts in result { answers_request(counts, survey, form, requested) }
+  }
+
+  claim every count in requested {
+    if survey.forms[count] is some(form) { result[form].has(count) }
+  }
+
+  // Whatever is requested, an example really chooses its form, and a form that's chosen has one.
+  claim every form, counts in result {
+    every count in counts {
+      0 <= count < survey.forms.size and survey.forms[count] == form
+    }
+  }
+
+  claim every chosen in survey.forms {
+    if chosen is some(form) { result[form].size > 0 }
+  }
+
   if requested.is_empty() { return pick(survey, pattern) }
   var examples = List<List<Int>>()
   for form in 0..survey.form_count { examples.push(requested_for_form(survey, form, requested)) }
@@ -119,6 +163,10 @@ pub fn for_sheet(survey: Survey, pattern: Pattern, requested: [Int]) -> List<Lis
 }
 
 fn requested_for_form(survey: Survey, form: Form, requested: [Int]) -> List<Int> {
+  proved require can_request(survey, requested)
+  claim answers_request(result, survey, form, requested)
+  claim result.is_empty() == every chosen in survey.forms { chosen != form }
+
   counts = requested.filter(count => survey.forms[count] == form)
   if not counts.is_empty() { return counts }
 

@@ -32,6 +32,11 @@ type Failure { message: Text }
 
 // Returns no counts if the option wasn't given.
 fn requested_counts(list: Str?, limit: SearchLimit) -> List<Int> {
+  claim if succeeds {
+    every count in result { 0 <= count <= limit }
+      and if list is some(given) { count_list.spells(given, result) } else { result.is_empty() }
+  }
+
   written = list else return []
   count_list.parse(written, limit) catch refusal {
     fail Failure {

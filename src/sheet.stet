@@ -18,6 +18,7 @@ pub fn write(
   problems_only: Bool = false,
   requested: [Int] = [],
 ) -> Sheet {
+  proved require examples.can_request(survey, requested)
   claim result.has_problems == not problems.is_sound(catalog, survey)
   claim result.text == contents(catalog, survey, problems_only, requested).text()
 
@@ -55,6 +56,17 @@ spec fn gives_cycle(rows: [List<Text>], found: Cycle?) -> Bool {
           + " on"
       }
   }
+}
+
+spec fn gives_requested(rows: [List<Text>], requested: [Int]) -> Bool {
+  if requested.is_empty() {
+    return every row in rows { row is [name, _] and name != "Counts" }
+  }
+
+  rows is [.., last]
+    and last is [name, value]
+    and name == "Counts"
+    and value.bytes == requested.map(count => signed_decimal(count)).join(", ")
 }
 
 spec fn says_unchosen(rows: [Row]) -> Bool {
@@ -108,8 +120,15 @@ spec fn has_true_counts(section: Section, survey: Survey) -> Bool {
   }
 }
 
+spec fn shows_count(section: Section, form: Int, count: Int) -> Bool {
+  0 <= form < section.rows_by_form.size
+    and any row in section.rows_by_form[form] { row.lead.bytes == signed_decimal(count) }
+}
+
 fn contents(catalog: Catalog, survey: Survey, problems_only: Bool, requested: [Int]) -> Contents {
-  // The problems that are listed are those that were found.
+  proved require examples.can_request(survey, requested)
+
+  // The problems that are listed are those that were found, whichever counts are requested.
   claim result.problems.size == problems.find(catalog, survey).size
   claim every at, problem in problems.find(catalog, survey) {
     result.problems[at] == visible(problem.text(survey))
@@ -121,6 +140,8 @@ fn contents(catalog: Catalog, survey: Survey, problems_only: Bool, requested: [I
   // The heading gives the range that was searched, and the cycle that was found.
   claim gives_range(result.heading, survey)
     and gives_cycle(result.heading, cycle.find(survey.forms))
+
+  claim gives_requested(result.heading, requested)
 
   // Each form is described by its own clauses, which pattern.clauses_are_true says are true.
   claim result.description.rows_by_form.size == survey.form_count
@@ -148,6 +169,15 @@ fn contents(catalog: Catalog, survey: Survey, problems_only: Bool, requested: [I
 
   // No form is left out of a section, and none is beside a count that doesn't choose it.
   claim every section in result.messages { has_true_counts(section, survey) }
+
+  // No requested count is lost from a section that has the form which it chooses.
+  claim every place, at in positions {
+    every count in requested {
+      if survey.forms[count] is some(form) and catalog.messages[at].has_text(form) {
+        shows_count(result.messages[place], form, count)
+      }
+    }
+  }
 
   pattern = Pattern.of(survey.forms)
   counts_by_form = examples.for_sheet(survey, pattern, requested)
@@ -183,6 +213,7 @@ fn shown_messages(catalog: Catalog, survey: Survey, problems_only: Bool) -> List
 fn heading(catalog: Catalog, survey: Survey, found: Cycle?, requested: [Int]) -> List<List<Text>> {
   claim marks_default_rule(result, catalog)
   claim gives_range(result, survey) and gives_cycle(result, found)
+  claim gives_requested(result, requested)
 
   rule = catalog.rule()
   source = if catalog.declared_rule is none { " (gettext's default)" } else { "" }
@@ -225,6 +256,11 @@ fn description_rows(pattern: Pattern, form: Form, counts: [Int]) -> List<Row> {
 
 fn message_section(message: Message, counts_by_form: [List<Int>]) -> Section {
   claim shows_message(result, message, counts_by_form)
+  claim every form, counts in counts_by_form {
+    if message.has_text(form) {
+      every count in counts { shows_count(result, form, count) }
+    }
+  }
 
   slot = sentences.count_slot(message.singular, message.plural, message.flagged_syntax)
   var rows_by_form = List<List<Row>>()
