@@ -21,9 +21,9 @@ pub fn parse(list: Str, limit: Size) -> List<Int> {
     is_count(item) and value_of_digits(item, 10) <= limit
   }
 
-  items = list.split(',').list()
-  if not items.all(item => is_count(item)) { fail Refusal.malformed }
+  if not is_well_formed(list) { fail Refusal.malformed }
 
+  items = list.split(',').list()
   var counts = List<Int>(), too_large = List<Str>()
   for at, digits in items {
     invariant too_large.is_empty()
@@ -48,6 +48,8 @@ pub fn parse(list: Str, limit: Size) -> List<Int> {
   counts.dedup()
   counts
 }
+
+pub fn is_well_formed(list: Str) -> Bool { list.split(',').list().all(item => is_count(item)) }
 
 fn is_count(item: Str) -> Bool {
   item == "0" or (item.size > 0 and item[0] != '0' and item.bytes.all(byte => byte.is_digit()))

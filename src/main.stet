@@ -30,6 +30,8 @@ Options is cli.Cli {
 // Why there's no sheet, or only part of one.
 type Failure { message: Text }
 
+const counts_usage = "--counts takes a list such as 1,12,1022, with no spaces or leading zeros"
+
 // Returns no counts if the option wasn't given.
 fn requested_counts(list: Str?, limit: SearchLimit) -> List<Int> {
   claim if succeeds {
@@ -41,12 +43,30 @@ fn requested_counts(list: Str?, limit: SearchLimit) -> List<Int> {
   count_list.parse(written, limit) catch refusal {
     fail Failure {
       message: match refusal {
-        :malformed => "--counts takes a list such as 1,12,1022, with no spaces or leading zeros"
+        :malformed => counts_usage
         :past_search(digits) =>
           "--counts has {digits}, but the search ends at {limit} (see --up-to)"
       },
     }
   }
+}
+
+// The shell splits `--counts 1, 12` and drops an empty list, so cli only sees that the number of
+// operands is wrong.
+fn is_due_to_counts(error: cli.Error) -> Bool {
+  if error.reason is not :too_many | :too_few { return false }
+  args = Env.args()
+  for at, arg in args {
+    list: Str? = if at > 0 and args[at - 1] == "--counts" {
+      arg
+    } else {
+      arg.strip_prefix("--counts=")
+    }
+
+    if list is some(written) and not count_list.is_well_formed(written) { return true }
+  }
+
+  false
 }
 
 fn read_catalog(file: cli.File) -> Catalog {
@@ -112,7 +132,14 @@ fn main() -> u8 {
     any cli.read<Options>(_, _, _, _, _) returned asked { identical(asked, given) }
   }
 
-  options = cli.read<Options>("plurals") catch e { return cli.report(e) }
+  options = cli.read<Options>("plurals") catch e {
+    if is_due_to_counts(e) {
+      return io.report(2, "plurals: {system.unquoted_line(counts_usage)}")
+    }
+
+    return cli.report(e)
+  }
+
   has_problems = run(options) catch failure {
     return io.report(2, "plurals: {system.unquoted_line(failure.message)}")
   }

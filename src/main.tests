@@ -1741,6 +1741,22 @@ test "a malformed --counts means no sheet" with scenarios {
   })
 }
 
+test "a list that the shell split or dropped is blamed on --counts, and a sound one isn't"
+    with scenarios {
+  malformed = "--counts takes a list such as 1,12,1022, with no spaces or leading zeros"
+  (options, error) = each(
+    ("--counts 1, 12, 1022", malformed),
+    ("--counts=1, 12", malformed),
+    ("--counts", malformed),
+    ("--counts 1,12 other.po", "too many arguments for CATALOG: expected 1 (see --help)"),
+  )
+
+  with_tool(() => {
+    expect check_with(options, polish_catalog())
+      == CommandResult { exit_code: 2, stderr: "plurals: {error}\n" }
+  })
+}
+
 test "a form that none of the --counts chooses isn't passed off as never chosen" with scenarios {
   contents = catalog_with("nplurals=4; plural={languages.polish}", ["", "%d b", "%d c", "%d d"])
   paragraph = """
