@@ -53,6 +53,43 @@ The search covers every count from 0 to 3,000,000, which takes about a second, a
 
 The exit code is 0 if the sheet lists no problems, 1 if it lists some, and 2 if the sheet couldn't be made or written.
 
+## Choosing the counts
+`--counts` puts your own counts in place of the usual examples, in the "such as" lines and in each message's section.
+
+    tmp/main --counts 1,12,1022 samples/pl.po
+
+```text
+Language  pl
+Rule      nplurals=3; plural=n==1 ? 0 : n%10>=2 && n%10<=4 && (n%100<10 || n%100>=20) ? 1 : 2;
+Searched  every count from 0 to 3,000,000
+Pattern   repeats every 100 counts from 2 on
+Counts    1, 12, 1022
+
+Among the counts searched
+  form 0  chosen for  1
+             such as  1
+  form 1  chosen for  counts ending in 2-4
+             but not  counts ending in 12-14
+             such as  1022
+  form 2  chosen for  counts ending in 0-1, 5-9
+             and for  counts ending in 12-14
+             but not  1
+             such as  12
+
+Line 8: "%d file" / "%d files"
+  form 0     1  1 plik
+  form 1  1022  1022 pliki
+  form 2    12  12 plików
+
+No problems found.
+```
+
+Write one or more counts in plain digits, with commas between them, and no spaces or leading zeros. Any other list, such as `1,000` or `2-4`, means no sheet and exit code 2. So does a count past the end of the search, and the error gives the smallest such count.
+
+Order and repeats don't matter, and a form may have more than 24 of your counts. A count that breaks the rule is only shown in the Counts line. **A form that none of your counts chooses keeps one example,** the smallest searched count that does, so that it isn't taken for a form that's never chosen. With `--counts 1022`, form 0 above is still shown for 1, and form 2 for 0.
+
+The search, the pattern, the "chosen for" lines, the problems and the exit code stay the same. It works together with `--problems-only`.
+
 ## Sentences that don't fit
 Each declared form that isn't missing is compared with the English original, also in a fuzzy message. `--problems-only` leaves out the messages that have no problems, and says how many they are. The rest of the sheet and the exit code stay the same.
 
@@ -118,7 +155,7 @@ These flags settle a message's syntax, and nothing else in it is then a placehol
 - Every listed problem gives exit code 1. That includes a form that's only for fractions, which no whole count chooses.
 - Checking a catalog for repeated messages, or for forms out of order, is msgfmt's job. A `domain` line is refused.
 - Only placeholders that the program knows are compared. `{user.name}`, `{0!r}` and `%m` are plain text to it.
-- A line lists 12 runs at most, and a form has 24 examples at most.
+- A line lists 12 runs at most, and a form has 24 examples at most, unless they're from `--counts`.
 
 ## What's proved
 The proofs start from the catalog as it was read and the indexes that Python returned. They end at the cells of the sheet's tables, its list of problems and the exit code. They cover runs that finish.
@@ -129,7 +166,8 @@ The proofs start from the catalog as it was read and the indexes that Python ret
 
 **The examples and sentences**
 - Every form that a searched count chooses gets an example, and every example chooses its form.
-- Zero is an example unless it breaks the rule. So are 1, 2, and the edges of runs and of exceptions that NOTES.md describes, unless their form already has 24 smaller examples. Finding the exceptions is only tested.
+- Without `--counts`, zero is an example unless it breaks the rule. So are 1, 2, and the edges of runs and of exceptions that NOTES.md describes, unless their form already has 24 smaller examples. Finding the exceptions is only tested.
+- With `--counts`, a form's examples are exactly your counts that choose it, once each and smallest first, or else just its smallest searched count. Each is shown under that form, in every section where the form isn't missing. The heading's last line lists all of your counts, and without the option there's no such line.
 - Every message gets a section, in order. With `--problems-only`, exactly those with a problem of their own do, which includes any that lacks a form, and the number left out is right.
 - Every section has a row for every declared form, under that form's label. A sentence is that form's translation, and if a count is filled in, it's the one beside it, which chooses that form. Splitting the translation at its placeholders, and choosing which to fill, is only tested.
 - A form that's absent, or has only spaces and invisible characters, is marked `(missing)`, and a `-` stands for the count exactly when no searched count chose the form.
@@ -145,6 +183,7 @@ The proofs start from the catalog as it was read and the indexes that Python ret
 - A declared form that's neither missing nor accepted gets a warning exactly when one of the three under "Sentences that don't fit" applies. It's the first that applies, and is about the leftmost such placeholder. So if the plural shows the count, and a form that two searched counts choose leaves it out, that form is warned of unless it's accepted. This starts from the message's syntax, its placeholders and the guess at the count, and finding those is only tested.
 - The two counts in a warning are the smallest that choose its form.
 - Neither accepting a form nor `--problems-only` keeps a missing form off the list, and the option changes neither the list nor the exit code.
+- When there's a sheet, `--counts` changes neither the list nor the exit code. There's no sheet if one of its counts is past the end of the search.
 - A missing Plural-Forms is listed exactly when the catalog has a plural message. The heading's Rule line ends with `(gettext's default)` exactly when Plural-Forms is missing.
 - Nothing is listed that isn't so.
 - Once the sheet is written, the exit code is 1 if there's any such problem, and otherwise 0. If it can't be made or written, the code is 2.
@@ -152,6 +191,7 @@ The proofs start from the catalog as it was read and the indexes that Python ret
 ## What's only tested
 - That a valid catalog gets a sheet at all, and that one with no Plural-Forms gets English's rule.
 - Reading and decoding the catalog, including which messages are plural, which bytes are in comments and which forms a comment accepts.
+- Which `--counts` lists are malformed, and the errors for a list, including which count is the smallest past the search.
 - The Python that evaluates the rule, including that its reason is for a batch's first failure. That Python returns one answer for each count is checked on every call.
 - That a cycle is found when there is one, and that it's the simplest. That the lines go by last digit first, which is what makes the teens an exception.
 - Which syntax a message has, finding its placeholders, and guessing which takes the count.
