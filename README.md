@@ -158,42 +158,46 @@ These flags settle a message's syntax, and nothing else in it is then a placehol
 - A line lists 12 runs at most, and a form has 24 examples at most, unless they're from `--counts`.
 
 ## What's proved
-The proofs start from the catalog as it was read and the indexes that Python returned. They end at the cells of the sheet's tables, its list of problems and the exit code. They cover runs that finish.
+The proofs start from the catalog as it was read, and the form's number that Python gave for each count. They end at the cells of the sheet's tables, its list of problems and the exit code. They cover runs that finish.
+
+**Finding a message's placeholders, and guessing which takes the count, is only tested.** The rules below take both as given. If either is wrong, a sentence can be filled in wrongly, and a warning about it can be false or missing.
 
 **The search**
 - Python is asked about the catalog's own rule, for each count from 0 to the end of the search, and each answer stays with its count.
-- A count is taken to choose a form exactly when its index is that form's, and the header declares that form.
+- A count is taken to choose a form exactly when Python gave that form's number for it, and the header declares that form.
 
 **The examples and sentences**
 - Every form that a searched count chooses gets an example, and every example chooses its form.
-- Without `--counts`, zero is an example unless it breaks the rule. So are 1, 2, and the edges of runs and of exceptions that NOTES.md describes, unless their form already has 24 smaller examples. Finding the exceptions is only tested.
-- With `--counts`, a form's examples are exactly your counts that choose it, once each and smallest first, or else just its smallest searched count. Each is shown under that form, in every section where the form isn't missing. The heading's last line lists all of your counts, and without the option there's no such line.
-- Every message gets a section, in order. With `--problems-only`, exactly those with a problem of their own do, which includes any that lacks a form, and the number left out is right.
-- Every section has a row for every declared form, under that form's label. A sentence is that form's translation, and if a count is filled in, it's the one beside it, which chooses that form. Splitting the translation at its placeholders, and choosing which to fill, is only tested.
+- Without `--counts`, zero is an example unless it breaks the rule. So are 1, 2, and the ends of the runs and exceptions that NOTES.md picks out, unless their form already has 24 smaller examples. A run is a stretch of counts that choose one form. Finding the exceptions, such as the teens, is only tested.
+- With `--counts`, a form's examples are exactly your counts that choose it, once each and smallest first. If none does, its one example is the smallest searched count that does. Each is shown under that form, in every section where the form isn't missing.
+- The heading's last line lists all of your `--counts`. Without the option there's no such line.
+- Every plural message gets a section, in order. With `--problems-only`, exactly those with a problem of their own do, which includes any that lacks a form, and the number left out is right.
+- Every section has a row for every declared form, under that form's label. A sentence is that form's translation, and if a count is filled in, it's the one beside it, which chooses that form.
 - A form that's absent, or has only spaces and invisible characters, is marked `(missing)`, and a `-` stands for the count exactly when no searched count chose the form.
 
 **The pattern**
-- A form's "chosen for", "and for" and "but not" lines cover exactly the searched counts that choose it. Each line spells out its first 12 runs, and says how many more there are. "Ending in" is only said of a power of ten, with a digit for each of its zeros.
-- The heading gives the range that was searched. If it gives a cycle, that holds for every searched count from its start, was seen twice in full, and covers the upper half of the search.
+- A form's "chosen for", "and for" and "but not" lines cover exactly the searched counts that choose it. Each line spells out its first 12 runs, and says how many more there are. "Counts ending in 12-14" means just that: their last two digits are 12 to 14.
+- The heading gives the range that was searched. If it says "repeats every 100 counts from 2 on", that holds to the end of the search. The repeat was seen twice in full, and covers at least the upper half of the search.
 
 **The problems and the exit code**
-- If any searched count fails or gives an undeclared form, that's listed, with the smallest such count, the index that it gave or that it failed, and how many counts break the rule. The reason for a failure is the first that Python gave.
+- If any searched count fails or gives an undeclared form, that's listed, with the smallest such count, what the rule did there, and how many counts break the rule. The reason for a failure is the first that Python gave.
 - A declared form that no searched count chose is listed, with the range searched.
 - Each form that a message lacks, or that it has beyond those declared, is listed with the message's line.
-- A declared form that's neither missing nor accepted gets a warning exactly when one of the three under "Sentences that don't fit" applies. It's the first that applies, and is about the leftmost such placeholder. So if the plural shows the count, and a form that two searched counts choose leaves it out, that form is warned of unless it's accepted. This starts from the message's syntax, its placeholders and the guess at the count, and finding those is only tested.
+- A declared form that's neither missing nor accepted gets a warning exactly when one of the three under "Sentences that don't fit" applies. It gets the first that applies, with the form's number and the message's line. For the first two warnings, the right placeholder is picked, but that the words name it and say what's wrong is only tested.
+- If the plural original shows the count, and a form that two searched counts choose leaves it out, that form is warned of unless it's accepted.
 - The two counts in a warning are the smallest that choose its form.
 - Neither accepting a form nor `--problems-only` keeps a missing form off the list, and the option changes neither the list nor the exit code.
 - When there's a sheet, `--counts` changes neither the list nor the exit code. There's no sheet if one of its counts is past the end of the search.
 - A missing Plural-Forms is listed exactly when the catalog has a plural message. The heading's Rule line ends with `(gettext's default)` exactly when Plural-Forms is missing.
-- Nothing is listed that isn't so.
-- Once the sheet is written, the exit code is 1 if there's any such problem, and otherwise 0. If it can't be made or written, the code is 2.
+- Nothing else is listed.
+- Once the sheet is written, the exit code is 1 if there's any such problem, and otherwise 0. If it can't be made or written, the code is 2. That a command line which can't be read also gives 2 is only tested.
 
 ## What's only tested
 - That a valid catalog gets a sheet at all, and that one with no Plural-Forms gets English's rule.
 - Reading and decoding the catalog, including which messages are plural, which bytes are in comments and which forms a comment accepts.
 - Which `--counts` lists are malformed, and the errors for a list, including which count is the smallest past the search.
-- The Python that evaluates the rule, including that its reason is for a batch's first failure. That Python returns one answer for each count is checked on every call.
-- That a cycle is found when there is one, and that it's the simplest. That the lines go by last digit first, which is what makes the teens an exception.
+- The Python that evaluates the rule, including that the reason it gives for a failure is the one for the smallest count that fails. That Python returns one answer for each count is checked on every call.
+- That a repeat is found when there is one, and that it's the simplest. That the lines go by last digit first, which is what makes the teens an exception.
 - Which syntax a message has, finding its placeholders, and guessing which takes the count.
 - The order of the problems, that a form is warned of only once, and which of an original's spellings is quoted. These are compared with a plain model, for drawn messages in the `%d` style. So is that `--problems-only` leaves the rest of the sheet as it is.
 - Lining the cells up in columns, which a library does. The tests read the printed sheet back, for drawn rules and catalogs.
