@@ -1825,3 +1825,109 @@ test "--counts gives a plain model's examples, and leaves the rest of the sheet 
     }
   })
 }
+
+// The messages start on line 4.
+fn two_forms(rule: Str, messages: Str) -> Text {
+  "msgid \"\"\nmsgstr \"Plural-Forms: nplurals=2; plural={rule};\"\n\n{messages}\n"
+}
+
+fn check_counts(counts: Str, contents: Str) -> CommandResult {
+  check_with("--up-to 100 --counts {counts}", contents)
+}
+
+test "a stray % is warned of, unless another warning applies" with scenarios {
+  contents = two_forms(
+    "n != 1",
+    """
+      #, python-format
+      msgid "%d item at 50%%"
+      msgid_plural "%d items at 50%%"
+      msgstr[0] "%d article à 50 %%"
+      msgstr[1] "%d articles à 50 %"
+
+      #, python-format
+      msgid "%(n)d file"
+      msgid_plural "%(n)d files"
+      msgstr[0] "%(n) archivo"
+      msgstr[1] "%(n)d archivos"
+
+      #, c-format
+      msgid "%d half-price item"
+      msgid_plural "%d half-price items"
+      msgstr[0] "%d artículo al 50 % del precio"
+      msgstr[1] "Artículos al 50 % del precio"
+      """,
+  )
+
+  sections = """
+    Line 5: "%d item at 50%%" / "%d items at 50%%"
+      form 0   1  1 article à 50 %
+      form 1  12  12 articles à 50 %
+
+    Line 11: "%(n)d file" / "%(n)d files"
+      form 0   1  %(n) archivo
+      form 1  12  12 archivos
+
+    Line 17: "%d half-price item" / "%d half-price items"
+      form 0   1  1 artículo al 50 % del precio
+      form 1  12  Artículos al 50 % del precio
+    """
+
+  with_tool(() => expect_ending(check_counts("1,12", contents), sections, [
+    "Form 1 of the message on line 5 has a stray %. A percent sign is written %%.",
+    "Form 0 of the message on line 11 has a stray %. A percent sign is written %%.",
+    "Form 0 of the message on line 17 has a stray %. A percent sign is written %%.",
+    "Form 1 of the message on line 17 leaves out the count, so it reads the same for 0 and 2.",
+  ]))
+}
+
+test "a stray % passes with no flag, if it's accepted, or if the original has one" with scenarios {
+  contents = two_forms(
+    "n != 1",
+    """
+      msgid "%d item at 50%%"
+      msgid_plural "%d items at 50%%"
+      msgstr[0] "%d Artikel zu 50 %"
+      msgstr[1] "%d Artikel zu 50 %"
+
+      #, c-format
+      msgid "%d file failed: %m"
+      msgid_plural "%d files failed: %m"
+      msgstr[0] "%d Datei fehlgeschlagen: %m"
+      msgstr[1] "%d Dateien fehlgeschlagen: %m"
+
+      # plurals: accept 1
+      #, c-format
+      msgid "%d coupon for 50%%"
+      msgid_plural "%d coupons for 50%%"
+      msgstr[0] "%d Gutschein über 50 %%"
+      msgstr[1] "%d Gutscheine über 50 %"
+
+      #, kde-format, c-format
+      msgid "%1 half-price item"
+      msgid_plural "%1 half-price items"
+      msgstr[0] "%1 Artikel zu 50 %"
+      msgstr[1] "%1 Artikel zu 50 %"
+      """,
+  )
+
+  sections = """
+    Line 4: "%d item at 50%%" / "%d items at 50%%"
+      form 0   1  1 Artikel zu 50 %
+      form 1  12  12 Artikel zu 50 %
+
+    Line 10: "%d file failed: %m" / "%d files failed: %m"
+      form 0   1  1 Datei fehlgeschlagen: %m
+      form 1  12  12 Dateien fehlgeschlagen: %m
+
+    Line 17: "%d coupon for 50%%" / "%d coupons for 50%%"
+      form 0   1  1 Gutschein über 50 %
+      form 1  12  12 Gutscheine über 50 %
+
+    Line 23: "%1 half-price item" / "%1 half-price items"
+      form 0   1  1 Artikel zu 50 %
+      form 1  12  12 Artikel zu 50 %
+    """
+
+  with_tool(() => expect_ending(check_counts("1,12", contents), sections, []))
+}
