@@ -705,6 +705,8 @@ table Flag  | text: Str {
   kuit      | "kde-kuit-format"
   shell     | "sh-format"
   c         | "c-format"
+  python    | "python-format"
+  not_c     | "no-c-format"
   qt        | "qt-format"
   not_kde   | "no-kde-format"
   not_shell | "no-sh-format"
@@ -1930,4 +1932,68 @@ test "a stray % passes with no flag, if it's accepted, or if the original has on
     """
 
   with_tool(() => expect_ending(check_counts("1,12", contents), sections, []))
+}
+
+// Something with a percent sign. None of these takes an argument that "%(n)d files" lacks.
+table Percent  | text: Str  | is_stray: Bool {
+  escaped      | "50 %%"    | false
+  twice        | "%%%%"     | false
+  before_word  | "%%d"      | false
+  count        | "%(n)d"    | false
+  padded_count | "%(n)-5lu" | false
+  turkish      | "%%%(n)d"  | false
+  lone         | "50 %"     | true
+  tripled      | "%%%"      | true
+  spaced       | "% d"      | true
+  after_count  | "%(n)d%"   | true
+  no_letter    | "%(n)"     | true
+  unclosed     | "%(n"      | true
+  no_sort      | "%.5"      | true
+  unknown      | "%m"       | true
+  other_syntax | `%{n}`     | true
+  in_braces    | `{n:%}`    | true
+}
+
+type Percents = List<Percent> where it.size <= 4
+type FewFlags = List<Flag> where it.size <= 2
+
+fn percent_text(percents: [Percent]) -> Text { percents.map(part => " ż {part.text}").join("") }
+
+fn listed_problems(result: CommandResult) -> List<Text> {
+  result.stdout.lines().filter_map(line => line.strip_prefix("  - "))
+}
+
+test "a form with any stray % is warned of, exactly where it's checked and has no other warning" (
+  form: Percents,
+  flags: FewFlags,
+  in_original: Percent,
+) with scenarios {
+  (singular, plural) = each(("", ""), (in_original.text, ""), ("", in_original.text))
+  (accept, is_accepted) = each(("# plurals: accept 0", false), ("# plurals: accept 1", true))
+  all_flags = flags + [each(Flag.c, :python, :fuzzy)]
+  is_checked = (all_flags.has(:c) or all_flags.has(:python))
+    and not all_flags.any(flag => flag is :qt_plural | :kde | :kuit | :shell)
+    and not (in_original.is_stray and singular + plural != "")
+    and not is_accepted
+
+  start = """
+    {accept}
+    #, {all_flags.map(flag => flag.text).join(", ")}
+    msgid "%(n)d file {singular}"
+    msgid_plural "%(n)d files {plural}"
+    msgstr[0] "Eine Datei"
+    msgstr[1] "Dateien
+    """
+
+  with_tool(() => {
+    mended = percent_text(form.filter(part => not part.is_stray))
+    var expected = listed_problems(check_to_100(two_forms("n != 1", "{start}{mended}\"")))
+    if expected.is_empty() and is_checked and form.any(part => part.is_stray) {
+      expected.push("Form 1 of the message on line 6 has a stray %. A percent sign is written %%.")
+    }
+
+    result = check_to_100(two_forms("n != 1", "{start}{percent_text(form)}\""))
+    expect listed_problems(result) == expected
+    expect result.exit_code == if expected.is_empty() { 0 } else { 1 }
+  })
 }
