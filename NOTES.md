@@ -33,7 +33,7 @@
 - Under a flag that settles the syntax, `%0`, `%01`, `$5` and `${count:-0}` aren't placeholders. An `sh-format` message in which the guess picks no variable is shown as it's written.
 - A count is filled in as plain digits, whatever the placeholder's width or grouping. Other placeholders stay as they're written.
 - Line breaks, control characters and direction overrides are shown as escapes, such as `\n`. Each backslash in the catalog's text is shown doubled, as in `C:\\Temp`. The invisible left-to-right and right-to-left marks are left out.
-- Each declared form that isn't missing is compared with the original, also in a fuzzy message. It gets one warning at most: for a placeholder that the original lacks, or else for one that it leaves out, or else for leaving out the count. These follow their message's other problems, in order of form.
+- Each declared form that isn't missing is compared with the original, also in a fuzzy message. It gets one warning at most: for a placeholder that the original lacks, or else for one that it leaves out, or else for leaving out the count, or else for a stray `%`. These follow their message's other problems, in order of form.
 - A placeholder that matches the count's is the count's, so a count that the original has twice is only needed once. A `*` width takes an argument, so `%*d` doesn't match `%d`.
 - A `# plurals: accept` line turns off only those warnings. Like a flag, it has to be on a line of its own above its message, and below any obsolete one. Only spaces separate its words, and a form number is only digits, so a line with a tab between them, or with `-1` or `0,2`, means nothing.
 - `--problems-only` keeps the section of each message that has a problem of its own, even if another message shares its line. A problem with the rule or the header keeps none.

@@ -126,6 +126,7 @@ A form gets only the first of these warnings that applies, which names the leftm
 1. It has a placeholder that matches neither the count's nor any in either original.
 2. It leaves out a placeholder that both originals have, other than the count's.
 3. It leaves out the count, though the plural original shows it and two or more searched counts choose the form. The two smallest are given. A form that one count chooses, or none, may do without.
+4. It has a stray `%`, which is part of neither `%%` nor a known placeholder in the `%d` style, as in `50 %` or `%(n) archivo`. This is only checked in a message flagged `c-format` or `python-format`, if no Qt, KDE or shell flag settles its syntax, and neither original has a stray `%`.
 
 Two placeholders match if they take the same argument, by position or name. Unnamed ones in the `%d` style must also be of one sort: whole numbers (`d`, `i`, `u`), text (`s`, `@`), or the rest. Widths and sizes don't matter.
 
@@ -140,7 +141,7 @@ If you mean a form to differ, as "several files" does, accept it in a comment ab
 msgid "%d file was changed"
 ```
 
-The line takes one or more form numbers, with spaces between them, as in `# plurals: accept 0 2`, and several lines add up. It turns off these three warnings for those forms, in that message alone. Their sentences are still shown, and a form that's missing is still reported. A number that isn't a declared form is ignored, and a comment of any other shape means nothing.
+The line takes one or more form numbers, with spaces between them, as in `# plurals: accept 0 2`, and several lines add up. It turns off these four warnings for those forms, in that message alone. Their sentences are still shown, and a form that's missing is still reported. A number that isn't a declared form is ignored, and a comment of any other shape means nothing.
 
 ## Where the count goes
 The count is filled into placeholders such as `%d`, `%2$lu`, `%(count)s`, `{n}`, `%{count}` and `%1`. A catalog seldom says which placeholder takes the count, so that's a guess from the English original, which can pick the wrong one or none. It doesn't fill `{{count}}`, and in "%s files in %d seconds" it takes the `%d` for the count. The count that's printed beside each sentence doesn't depend on the guess.
@@ -160,7 +161,7 @@ These flags settle a message's syntax, and nothing else in it is then a placehol
 ## What's proved
 The proofs start from the catalog as it was read, and the form's number that Python gave for each count. They end at the cells of the sheet's tables, its list of problems and the exit code. They cover runs that finish.
 
-**Finding a message's placeholders, and guessing which takes the count, is only tested.** The rules below take both as given. If either is wrong, a sentence can be filled in wrongly, and a warning about it can be false or missing.
+**Finding a message's placeholders, guessing which takes the count, and telling whether a `%` is stray and is to be checked, are only tested.** The rules below take those as given. If one is wrong, a sentence can be filled in wrongly, and a warning about it can be false or missing.
 
 **The search**
 - Python is asked about the catalog's own rule, for each count from 0 to the end of the search, and each answer stays with its count.
@@ -183,7 +184,7 @@ The proofs start from the catalog as it was read, and the form's number that Pyt
 - If any searched count fails or gives an undeclared form, that's listed, with the smallest such count, what the rule did there, and how many counts break the rule. The reason for a failure is the first that Python gave.
 - A declared form that no searched count chose is listed, with the range searched.
 - Each form that a message lacks, or that it has beyond those declared, is listed with the message's line.
-- A declared form that's neither missing nor accepted gets a warning exactly when one of the three under "Sentences that don't fit" applies. It gets the first that applies, with the form's number and the message's line. For the first two warnings, the right placeholder is picked, but that the words name it and say what's wrong is only tested.
+- A declared form that's neither missing nor accepted gets a warning exactly when one of the four under "Sentences that don't fit" applies. It gets the first that applies, with the form's number and the message's line. For the first two warnings, the right placeholder is picked, but that the words name it and say what's wrong is only tested.
 - If the plural original shows the count, and a form that two searched counts choose leaves it out, that form is warned of unless it's accepted.
 - The two counts in a warning are the smallest that choose its form.
 - Neither accepting a form nor `--problems-only` keeps a missing form off the list, and the option changes neither the list nor the exit code.
@@ -199,6 +200,7 @@ The proofs start from the catalog as it was read, and the form's number that Pyt
 - The Python that evaluates the rule, including that the reason it gives for a failure is the one for the smallest count that fails. That Python returns one answer for each count is checked on every call.
 - That a repeat is found when there is one, and that it's the simplest. That the lines go by last digit first, which is what makes the teens an exception.
 - Which syntax a message has, finding its placeholders, and guessing which takes the count.
+- Which `%` is stray, which messages are checked for one, and the words of that warning.
 - The order of the problems, that a form is warned of only once, and which of an original's spellings is quoted. These are compared with a plain model, for drawn messages in the `%d` style. So is that `--problems-only` leaves the rest of the sheet as it is.
 - Lining the cells up in columns, which a library does. The tests read the printed sheet back, for drawn rules and catalogs.
 - Escaping text that has direction marks, or control characters other than line breaks. Any other sentence or problem is proved to be shown as it is, but with `\\` for each backslash and `\n` for each line break. That the titles and the heading are escaped too is only tested.

@@ -11,6 +11,7 @@ pub data Message {
   line: Int,
   is_fuzzy: Bool = false,
   flagged_syntax: Syntax? = none,
+  has_printf_flag: Bool = false,
   accepted_forms: List<Int> = [],  // these may differ from the original, and needn't be declared
   context: Text? = none,
   singular: Text,
@@ -33,6 +34,7 @@ pub fn parse(text: Str, charset: Str = "UTF-8") -> Catalog {
         line,
         is_fuzzy: entry.flags.has("fuzzy"),
         flagged_syntax: placeholders.flagged_syntax(entry.flags),
+        has_printf_flag: entry.flags.has("c-format") or entry.flags.has("python-format"),
         accepted_forms: entry.notes.flat_map(note => forms_accepted_by(note)),
         context: entry.context,
         singular: entry.id,

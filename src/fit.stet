@@ -10,6 +10,7 @@ pub data Original {
   count: Placeholder?,
   singular: List<Placeholder>,
   plural: List<Placeholder>,
+  forbids_stray_percent: Bool,
 }
 
 pub type Misfit =
@@ -17,6 +18,7 @@ pub type Misfit =
   | unknown(Placeholder)
   | left_out(Placeholder)
   | no_count(CountPair)
+  | stray_percent
 
 pub fn Original.of(message: Message) -> Original {
   slot = sentences.count_slot(message.singular, message.plural, message.flagged_syntax)
@@ -26,6 +28,13 @@ pub fn Original.of(message: Message) -> Original {
     count: slot?.placeholder,
     singular: placeholders.find_all(message.singular, syntax),
     plural: placeholders.find_all(message.plural, syntax),
+
+    // An original's own stray "%" may be a placeholder that this program doesn't know, such as
+    // "%m".
+    forbids_stray_percent: message.has_printf_flag
+      and message.flagged_syntax is none
+      and not placeholders.has_stray_percent(message.singular)
+      and not placeholders.has_stray_percent(message.plural),
   }
 }
 
@@ -71,9 +80,18 @@ spec fn Original.has_none_dropped(self, used: [Placeholder]) -> Bool {
   every needed in @plural { not @is_dropped(needed, used) }
 }
 
-// Whether there's nothing to say of a form that has these placeholders.
-pub spec fn Original.is_met_by(self, used: [Placeholder], is_shared: Bool) -> Bool {
+spec fn Original.is_matched_by(self, used: [Placeholder], is_shared: Bool) -> Bool {
   @has_no_foreign(used) and @has_none_dropped(used) and not (is_shared and @is_count_dropped(used))
+}
+
+spec fn Original.has_forbidden_percent(self, translation: Str) -> Bool {
+  @forbids_stray_percent and placeholders.has_stray_percent(translation)
+}
+
+// Whether there's nothing to say of a form that has this translation.
+pub spec fn Original.is_met_by(self, translation: Str, is_shared: Bool) -> Bool {
+  @is_matched_by(placeholders.find_all(translation, @syntax), is_shared)
+    and not @has_forbidden_percent(translation)
 }
 
 spec fn Original.is_first_foreign(self, found: Placeholder, used: [Placeholder]) -> Bool {
@@ -87,7 +105,8 @@ spec fn lacks_argument(among: [Placeholder], found: Placeholder) -> Bool {
 }
 
 // Whether the misfit is true of the form, and is the first of its misfits.
-pub spec fn Original.has_first(self, misfit: Misfit, used: [Placeholder]) -> Bool {
+pub spec fn Original.has_first(self, misfit: Misfit, translation: Str, is_shared: Bool) -> Bool {
+  used = placeholders.find_all(translation, @syntax)
   match misfit {
     :other_sort(found, expected) => @is_first_foreign(found, used)
       and expected.argument == found.argument
@@ -101,16 +120,17 @@ pub spec fn Original.has_first(self, misfit: Misfit, used: [Placeholder]) -> Boo
         placeholder == needed and every before in 0..at { not @is_dropped(@plural[before], used) }
       }
     :no_count(_) => @has_no_foreign(used) and @has_none_dropped(used) and @is_count_dropped(used)
+    :stray_percent => @is_matched_by(used, is_shared) and @has_forbidden_percent(translation)
   }
 }
 
-// `used` is a form's placeholders, from left to right. `pair` is none if fewer than two counts
-// choose the form, which can then do without the count.
-pub fn Original.misfit(self, used: [Placeholder], pair: CountPair?) -> Misfit? {
-  claim (result is none) == @is_met_by(used, pair is not none)
-  claim if result is some(misfit) { @has_first(misfit, used) }
+// `pair` is none if fewer than two counts choose the form, which can then do without the count.
+pub fn Original.misfit(self, translation: Str, pair: CountPair?) -> Misfit? {
+  claim (result is none) == @is_met_by(translation, pair is not none)
+  claim if result is some(misfit) { @has_first(misfit, translation, pair is not none) }
   claim if result is some(:no_count(given)) { pair == given }
 
+  used = placeholders.find_all(translation, @syntax)
   if used.first_where(placeholder => not @provides(placeholder)) is some(found) {
     expected = @first_taking(found.argument) else return :unknown(found)
     return :other_sort(found, expected)
@@ -121,9 +141,15 @@ pub fn Original.misfit(self, used: [Placeholder], pair: CountPair?) -> Misfit? {
     return :left_out(needed)
   }
 
-  count = try @count
-  if @has_match(@plural, count) and not @has_match(used, count) {
-    :no_count(try pair)
+  if @count is some(count)
+      and pair is some(counts)
+      and @has_match(@plural, count)
+      and not @has_match(used, count) {
+    return :no_count(counts)
+  }
+
+  if @forbids_stray_percent and placeholders.has_stray_percent(translation) {
+    :stray_percent
   } else {
     none
   }
@@ -165,5 +191,6 @@ pub fn Misfit.text(self) -> Text {
     :left_out(needed) => "leaves out {needed.spelling}."
     :no_count(pair) =>
       "leaves out the count, so it reads the same for {pair.first} and {pair.second}."
+    :stray_percent => "has a stray %. A percent sign is written %%."
   }
 }

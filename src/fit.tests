@@ -6,9 +6,7 @@ fn verdict(
   pair: CountPair? = none,
 ) -> Text {
   message = Message { line: 1, flagged_syntax: flagged, singular, plural, translations: Map() }
-  original = Original.of(message)
-  misfit = original.misfit(placeholders.find_all(translation, original.syntax), pair)
-  misfit?.text() else "fits"
+  Original.of(message).misfit(translation, pair)?.text() else "fits"
 }
 
 test "unnamed placeholders in printf's style match if they're of one sort, whatever their size" {

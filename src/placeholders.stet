@@ -67,6 +67,16 @@ pub fn find_all(message: Str, syntax: Syntax) -> List<Placeholder> {
     .filter_map(piece => if piece is :placeholder(found) { found } else { none })
 }
 
+// Whether some "%" is part of neither "%%" nor one of printf's placeholders.
+pub fn has_stray_percent(message: Str) -> Bool {
+  var reader = Reader { scanner: scan.new(message) }
+  loop {
+    _ = reader.scanner.eat_until('%')
+    if reader.scanner.is_at_end() { return false }
+    if reader.escape(:printf) is none and reader.placeholder(:printf) is none { return true }
+  }
+}
+
 // `next_position` is the argument that a placeholder gets if it doesn't name one.
 type Reader { scanner: Scanner, next_position: Int = 0 }
 

@@ -32,14 +32,14 @@ pub spec fn is_unfit(message: Message, form: Int, survey: Survey) -> Bool {
   message.has_text(form)
     and not message.accepted_forms.has(form)
     and message.translations.get(form) is some(text)
-    and not original.is_met_by(placeholders.find_all(text, original.syntax), survey.is_shared(form))
+    and not original.is_met_by(text, survey.is_shared(form))
 }
 
 pub spec fn has_misfit(message: Message, form: Int, misfit: Misfit, survey: Survey) -> Bool {
   original = Original.of(message)
   is_unfit(message, form, survey)
     and message.translations.get(form) is some(text)
-    and original.has_first(misfit, placeholders.find_all(text, original.syntax))
+    and original.has_first(misfit, text, survey.is_shared(form))
     and if misfit is :no_count(pair) { survey.is_smallest_pair(pair, form) }
 }
 
@@ -205,9 +205,8 @@ fn of_message(message: Message, survey: Survey, pairs: [CountPair?]) -> List<Pro
 
     if message.accepted_forms.has(form) { continue }
     translation = message.translation(form) else continue
-    used = placeholders.find_all(translation, original.syntax)
     prove (pairs[form] is not none) == survey.is_shared(form)
-    if original.misfit(used, pairs[form]) is some(misfit) {
+    if original.misfit(translation, pairs[form]) is some(misfit) {
       problems.push(:misfit(message.line, form, misfit))
     }
   }
