@@ -1997,3 +1997,56 @@ test "a form with any stray % is warned of, exactly where it's checked and has n
     expect result.exit_code == if expected.is_empty() { 0 } else { 1 }
   })
 }
+
+test "the count stays out of a date, which doesn't stand in for it" with scenarios {
+  contents = two_forms(
+    "n > 1",
+    """
+      #, python-brace-format
+      msgid "\{0} file since \{1:%d %b}"
+      msgid_plural "\{0} files since \{1:%d %b}"
+      msgstr[0] "\{0} fichier depuis \{1:%d %b}"
+      msgstr[1] "Des fichiers depuis \{1:%d %b}"
+      """,
+  )
+
+  sections = """
+    Line 5: "\{0} file since \{1:%d %b}" / "\{0} files since \{1:%d %b}"
+      form 0   1  1 fichier depuis \{1:%d %b}
+      form 1  12  Des fichiers depuis \{1:%d %b}
+    """
+
+  with_tool(() => expect_ending(check_counts("1,12", contents), sections, [
+    "Form 1 of the message on line 5 leaves out the count, so it reads the same for 2 and 3.",
+  ]))
+}
+
+test "a form may change a date's format" with scenarios {
+  contents = two_forms(
+    "n > 1",
+    """
+      #, python-brace-format
+      msgid "\{0} file since \{1:%d %b}"
+      msgid_plural "\{0} files since \{1:%d %b}"
+      msgstr[0] "\{0} fichier depuis \{1:%x}"
+      msgstr[1] "\{0} fichiers depuis \{1:%x}"
+
+      msgid "\{0} visit since \{1:%Y-%m-%d}"
+      msgid_plural "\{0} visits since \{1:%Y-%m-%d}"
+      msgstr[0] "\{0} visite depuis le \{1:%d/%m/%Y}"
+      msgstr[1] "\{0} visites depuis le \{1:%Y-%m-%d}"
+      """,
+  )
+
+  sections = """
+    Line 5: "\{0} file since \{1:%d %b}" / "\{0} files since \{1:%d %b}"
+      form 0   1  1 fichier depuis \{1:%x}
+      form 1  12  12 fichiers depuis \{1:%x}
+
+    Line 10: "\{0} visit since \{1:%Y-%m-%d}" / "\{0} visits since \{1:%Y-%m-%d}"
+      form 0   1  1 visite depuis le \{1:%d/%m/%Y}
+      form 1  12  12 visites depuis le \{1:%Y-%m-%d}
+    """
+
+  with_tool(() => expect_ending(check_counts("1,12", contents), sections, []))
+}
