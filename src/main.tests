@@ -2050,3 +2050,73 @@ test "a form may change a date's format" with scenarios {
 
   with_tool(() => expect_ending(check_counts("1,12", contents), sections, []))
 }
+
+// The sentence for 12 and the problems, where form 1 is this translation and form 0 is accepted.
+fn judged(flags: Str, singular: Str, plural: Str, translation: Str) -> (Text, List<Text>) {
+  result = check_counts(
+    "12",
+    two_forms(
+      "n != 1",
+      """
+        # plurals: accept 0
+        #, {flags}
+        msgid "{singular}"
+        msgid_plural "{plural}"
+        msgstr[0] "x"
+        msgstr[1] "{translation}"
+        """,
+    ),
+  )
+
+  (reader.rows_of_form(result.stdout, "Line 6", 1)[0].trim_prefix("12  "), listed_problems(result))
+}
+
+const without_count =
+  "Form 1 of the message on line 6 leaves out the count, so it reads the same for 0 and 2."
+
+table DatePart | text: Str {
+  day          | "%d"
+  bare_day     | "%-d"
+  weekday      | "%u"
+  month        | "%b"
+  year         | "%Y"
+  local        | "%x"
+  seconds      | "%s"
+  fraction     | "%3f"
+  percent      | "%%"
+  dash         | "-"
+  space        | " "
+  word         | " days"
+}
+
+type DateParts = List<DatePart> where it.size <= 4
+
+// Every format has a day, with these parts around it.
+data DateFormat { before: DateParts, after: DateParts }
+
+fn DateFormat.field(self, name: Str) -> Text {
+  format = (@before + [DatePart.day] + @after).map(part => part.text).join("")
+  "\{{name}:{format}}"
+}
+
+test "a date stays as it's written, whatever its format, and is never taken for the count" (
+  original_format: DateFormat,
+  form_format: DateFormat,
+  is_date_first: Bool,
+) with scenarios {
+  (count, name) = each((`{0}`, "1"), (`{n:d}`, "day"), (`%{n}`, "day"), ("%d", "0"), ("%1", "0"))
+  flags = each("fuzzy", "python-brace-format")
+  (original, date) = (original_format.field(name), form_format.field(name))
+  plural = if is_date_first {
+    "{original}: {count} files"
+  } else {
+    "{count} files since {original}"
+  }
+
+  singular = plural.replace("files", "file")
+  with_tool(() => {
+    expect judged(flags, singular, plural, "{date}: {count} Dateien") == ("{date}: 12 Dateien", [])
+    expect judged(flags, singular, plural, "Seit {date}") == ("Seit {date}", [without_count])
+    expect judged(flags, "File of {original}", "Files of {original}", date) == (date, [])
+  })
+}
