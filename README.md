@@ -146,6 +146,8 @@ The line takes one or more form numbers, with spaces between them, as in `# plur
 ## Where the count goes
 The count is filled into placeholders such as `%d`, `%2$lu`, `%(count)s`, `{n}`, `%{count}` and `%1`. A catalog seldom says which placeholder takes the count, so that's a guess from the English original, which can pick the wrong one or none. It doesn't fill `{{count}}`, and in "%s files in %d seconds" it takes the `%d` for the count. The count that's printed beside each sentence doesn't depend on the guess.
 
+Where text can be read as either of two placeholders, **the longer one wins,** in the original and in each form, with or without a flag such as `c-format`. So the `%d` in `{1:%d %b}` isn't a placeholder. A `{…}` whose format has a `%` is a date or a percentage, and never takes the count. The rule's limit is that C's `{size:%d}` is read that way too, so its `%d` is neither filled nor compared.
+
 These flags settle a message's syntax, and nothing else in it is then a placeholder or an escape. If a message has several, the first in this list wins.
 - `qt-plural-format`: the count goes into each `%n` and `%Ln`.
 - `kde-format` or `kde-kuit-format`: the guess picks among `%1`, `%2` and so on. If it picks none, the count goes into `%1`.

@@ -27,7 +27,8 @@ pub data Placeholder { spelling: Text, argument: Argument, kind: Kind }
 // Positions start at 0, however the syntax writes them.
 pub type Argument = position(Int) | name(Text)
 
-// Hexadecimal numbers, floats and the like are `other`, since a count isn't printed that way.
+// Hexadecimal numbers, floats, dates and the like are `other`, since a count isn't printed that
+// way.
 pub type Kind = integer | anything | other
 
 // printf reads an unnamed argument as its placeholder's kind, so another kind would garble it.
@@ -49,6 +50,8 @@ pub fn split(message: Str, syntax: Syntax) -> List<Piece> {
   while not reader.scanner.is_at_end() {
     if reader.escape(syntax) is some(char) {
       literal.push_char(char)
+    } else if reader.other_syntax(syntax) is some(text) {
+      literal.add(text)
     } else if reader.placeholder(syntax) is some(found) {
       if not literal.is_empty() { pieces.push(:literal(replace(edit literal, ""))) }
       pieces.push(:placeholder(found))
@@ -87,6 +90,21 @@ fn Reader.escape(edit self, syntax: Syntax) -> Char? {
     :braces if @scanner.eat(`}}`) => '}'
     else => none
   }
+}
+
+// Reads text that belongs to another syntax, though part of it may look like this one's
+// placeholder, as the "%d" of "{1:%d %b}" does. It takes none of this syntax's arguments.
+fn Reader.other_syntax(edit self, syntax: Syntax) -> Text? {
+  other: Syntax = match (syntax, @scanner.peek_byte()) {
+    (:printf | :percent_braces | :numbered, some('{')) => :braces
+    else => return none
+  }
+
+  var ahead = copy self
+  if ahead.escape(other) is none and ahead.placeholder(other) is none { return none }
+  text: Text = ahead.scanner.text_since(@scanner.offset())
+  @scanner = ahead.scanner
+  text
 }
 
 // Consumes nothing unless a whole placeholder comes next.
@@ -164,8 +182,9 @@ fn Reader.braces(edit self) -> (Argument, Kind)? {
   if not @scanner.eat(`}`) { return none }
 
   kind: Kind = match format.bytes.last() {
+    _ if format.has('%') => :other  // a percentage, or a date such as "%Y-%m-%d"
     some('d' | 'n' | ',') => :integer
-    some('b' | 'c' | 'e' | 'f' | 'g' | 'o' | 'x' | 'X' | '%') => :other
+    some('b' | 'c' | 'e' | 'f' | 'g' | 'o' | 'x' | 'X') => :other
     else => :anything
   }
 

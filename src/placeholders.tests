@@ -31,6 +31,14 @@ test "braces are counted, numbered or named" {
   expect outline(`{n} %{count} %%{n}`, :percent_braces) == `{n} <count anything> %{n}`
 }
 
+test "what's in a field's format isn't a placeholder, unless the braces are escaped" {
+  expect outline(`{:%d} {0:%1 %%} %s`, :printf) == `{:%d} {0:%1 %%} <0 anything>`
+  expect outline(`{0:%1} %2`, :numbered) == `{0:%1} <1 anything>`
+  expect outline(`{0:%Y-%m-%d} {1:%B} {2:.1%}`, :braces) == "<0 other> <1 other> <2 other>"
+  expect outline(`{{a:%d}} {%d} {a b:%d}`, :printf)
+    == `{{a:<0 integer>}} {<1 integer>} {a b:<2 integer>}`
+}
+
 expect outline("%<PRIu64 files", :printf) == "%<PRIu64 files"
 expect outline("%2 of %1, 5%", :numbered) == "<1 anything> of <0 anything>, 5%"
 
