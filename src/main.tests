@@ -2120,3 +2120,62 @@ test "a date stays as it's written, whatever its format, and is never taken for 
     expect judged(flags, "File of {original}", "Files of {original}", date) == (date, [])
   })
 }
+
+test "the count doesn't overwrite the start of a placeholder" with scenarios {
+  contents = two_forms(
+    "n != 1",
+    """
+      #, c-format
+      msgid "One hour"
+      msgid_plural "%0.1f hours"
+      msgstr[0] "Eine Stunde"
+      msgstr[1] "%0.1f Stunden"
+
+      #, c-format
+      msgid "One day"
+      msgid_plural "%5.1f days"
+      msgstr[0] "Ein Tag"
+      msgstr[1] "%.1f Tage"
+
+      msgid "One byte"
+      msgid_plural "0x%02x bytes"
+      msgstr[0] "Ein Byte"
+      msgstr[1] "0x%02x Bytes"
+
+      #, kde-format
+      msgid "Once"
+      msgid_plural "%1x"
+      msgstr[0] "Einmal"
+      msgstr[1] "%1x"
+
+      msgid "One file"
+      msgid_plural "%1 files"
+      msgstr[0] "Eine Datei"
+      msgstr[1] "%1 Dateien"
+      """,
+  )
+
+  sections = """
+    Line 5: "One hour" / "%0.1f hours"
+      form 0   1  Eine Stunde
+      form 1  12  %0.1f Stunden
+
+    Line 11: "One day" / "%5.1f days"
+      form 0   1  Ein Tag
+      form 1  12  %.1f Tage
+
+    Line 16: "One byte" / "0x%02x bytes"
+      form 0   1  Ein Byte
+      form 1  12  0x%02x Bytes
+
+    Line 22: "Once" / "%1x"
+      form 0   1  Einmal
+      form 1  12  12x
+
+    Line 27: "One file" / "%1 files"
+      form 0   1  Eine Datei
+      form 1  12  12 Dateien
+    """
+
+  with_tool(() => expect_ending(check_counts("1,12", contents), sections, []))
+}
