@@ -2179,3 +2179,42 @@ test "the count doesn't overwrite the start of a placeholder" with scenarios {
 
   with_tool(() => expect_ending(check_counts("1,12", contents), sections, []))
 }
+
+table Padding  | text: Str {
+  unpadded     | ""
+  narrow       | "1"
+  wide         | "12"
+  zeros        | "01"
+  only_zero    | "0"
+  left         | "-5"
+  first        | "1$"
+  first_padded | "1$02"
+}
+
+// A placeholder in printf's style, for the first argument.
+data Conversion { padding: Padding, has_precision: Bool, is_long: Bool }
+
+fn Conversion.text(self, letter: Str) -> Text {
+  precision = if @has_precision { ".1" } else { "" }
+  "%{@padding.text}{precision}{if @is_long { "l" } else { "" }}{letter}"
+}
+
+test "the count replaces all of a placeholder in printf's style, or none of it" (
+  in_original: Conversion,
+  in_form: Conversion,
+) with scenarios {
+  (letter, takes_count) = each(("d", true), ("s", true), ("f", false), ("x", false))
+  flags = each("fuzzy", "c-format")
+  (original, found) = (in_original.text(letter), in_form.text(letter))
+  with_tool(() => {
+    for singular in ["One hour", "{original} hour"] {
+      expect judged(flags, singular, "{original} hours", "<{found}>")
+        == ("<{if takes_count { "12" } else { found }}>", [])
+    }
+
+    // In a message of another syntax, it's never filled.
+    for count in ["%1", `{0}`, `%{n}`] {
+      expect judged(flags, "One hour", "{count} hours", "{count} <{found}>").0 == "12 <{found}>"
+    }
+  })
+}
