@@ -18,6 +18,7 @@
 12. Neither accepting a form nor `--problems-only` hides that a form is missing.
 13. Each of my `--counts` that chooses a form is shown under that form, in every section where the form isn't missing.
 14. When there's a sheet, `--counts` changes neither its problems nor the exit code.
+15. A count never replaces just part of a placeholder that the program knows. README.md says how text is read if it can be read either way.
 
 ## Other rules
 - The catalog is one PO file. Only its plural messages are shown. Fuzzy ones are shown and marked, and obsolete ones (`#~`) are left out.

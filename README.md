@@ -146,7 +146,9 @@ The line takes one or more form numbers, with spaces between them, as in `# plur
 ## Where the count goes
 The count is filled into placeholders such as `%d`, `%2$lu`, `%(count)s`, `{n}`, `%{count}` and `%1`. A catalog seldom says which placeholder takes the count, so that's a guess from the English original, which can pick the wrong one or none. It doesn't fill `{{count}}`, and in "%s files in %d seconds" it takes the `%d` for the count. The count that's printed beside each sentence doesn't depend on the guess.
 
-Where text can be read as either of two placeholders, **the longer one wins,** in the original and in each form, with or without a flag such as `c-format`. So the `%d` in `{1:%d %b}` isn't a placeholder. A `{…}` whose format has a `%` is a date or a percentage, and never takes the count. The rule's limit is that C's `{size:%d}` is read that way too, so its `%d` is neither filled nor compared.
+Where text can be read as either of two placeholders, **the count never goes into the shorter one,** in the original or in a form, with or without a flag such as `c-format`. So it goes into neither the `%d` of `{1:%d %b}` nor the `%0` of `%0.1f`. A `{…}` whose format has a `%` is a date or a percentage, which doesn't take the count either, and nothing inside it is compared.
+- The rule's limit is that the shorter one may be meant. The `%d` of C's `{size:%d}` is neither filled nor compared. In a message of the `%1` style with no KDE flag, the `%1` of `%1d` or `%1x` is compared, but isn't filled.
+- Its one exception is `%{n}` in a message of the `{n}` style. That's a percent sign and then `{n}`, as Turkish writes it.
 
 These flags settle a message's syntax, and nothing else in it is then a placeholder or an escape. If a message has several, the first in this list wins.
 - `qt-plural-format`: the count goes into each `%n` and `%Ln`.

@@ -63,6 +63,11 @@ test "the syntax is the flag's, or else the count's, or else the plural's first,
     == "has {found}, which the original doesn't."
 }
 
+test "a %1 that's also the start of printf's placeholder is still compared" {
+  expect verdict("%1 day, %2 second", "%1 days, %2 seconds", "%1d %2s", pair: far_apart) == "fits"
+  expect verdict("%1 day", "%1 days", "%1 %2s") == "has %2, which the original doesn't."
+}
+
 test "the singular has no say in the syntax" {
   expect verdict(`{user}'s file`, "files", `{x}`) == "fits"
 }

@@ -50,7 +50,7 @@ pub fn split(message: Str, syntax: Syntax) -> List<Piece> {
   while not reader.scanner.is_at_end() {
     if reader.escape(syntax) is some(char) {
       literal.push_char(char)
-    } else if reader.other_syntax(syntax) is some(text) {
+    } else if reader.braced_text(syntax) is some(text) {
       literal.add(text)
     } else if reader.placeholder(syntax) is some(found) {
       if not literal.is_empty() { pieces.push(:literal(replace(edit literal, ""))) }
@@ -92,16 +92,13 @@ fn Reader.escape(edit self, syntax: Syntax) -> Char? {
   }
 }
 
-// Reads text that belongs to another syntax, though part of it may look like this one's
-// placeholder, as the "%d" of "{1:%d %b}" does. It takes none of this syntax's arguments.
-fn Reader.other_syntax(edit self, syntax: Syntax) -> Text? {
-  other: Syntax = match (syntax, @scanner.peek_byte()) {
-    (:printf | :percent_braces | :numbered, some('{')) => :braces
-    else => return none
-  }
-
+// Reads the braces syntax's placeholder or escape as another syntax's plain text, so that nothing
+// is found inside "{1:%d %b}". It takes none of that syntax's arguments.
+fn Reader.braced_text(edit self, syntax: Syntax) -> Text? {
+  if syntax is not :printf | :percent_braces | :numbered { return none }
+  if @scanner.peek_byte() != '{' { return none }
   var ahead = copy self
-  if ahead.escape(other) is none and ahead.placeholder(other) is none { return none }
+  if ahead.escape(:braces) is none and ahead.placeholder(:braces) is none { return none }
   text: Text = ahead.scanner.text_since(@scanner.offset())
   @scanner = ahead.scanner
   text
@@ -114,7 +111,7 @@ fn Reader.placeholder(edit self, syntax: Syntax) -> Placeholder? {
     :printf => ahead.printf()
     :percent_braces => if ahead.scanner.eat("%") { ahead.braces() } else { none }
     :braces => ahead.braces()
-    :numbered => ahead.numbered()
+    :numbered => ahead.unflagged_numbered()
     :qt_plural => ahead.qt_plural()
     :kde => if ahead.scanner.rest.starts_with("%0") { none } else { ahead.numbered() }
     :shell => ahead.shell()
@@ -196,6 +193,13 @@ fn Reader.numbered(edit self) -> (Argument, Kind)? {
   if not @scanner.eat("%") { return none }
   number = try @scanner.eat_while(digits).to_int()
   (:position(number - 1), :anything)
+}
+
+// The "%5" of "%5.1f" may only be the start of printf's placeholder, so it can't take the count.
+fn Reader.unflagged_numbered(edit self) -> (Argument, Kind)? {
+  var as_printf = copy self
+  (argument, kind) = try @numbered()
+  if as_printf.printf() is none { (argument, kind) } else { (argument, :other) }
 }
 
 fn Reader.qt_plural(edit self) -> (Argument, Kind)? {

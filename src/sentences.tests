@@ -155,4 +155,6 @@ test "without its flag, a syntax isn't guessed" {
 test "the guess has the limits that README.md gives" {
   expect with_12(`{{count}} file`, `{{count}} files`, `{{count}}`) == "no slot"
   expect with_12("%s file in %d seconds", "%s files in %d seconds", "%s, %d") == "%s, 12"
+  expect with_12("%1 day", "%1 days", "%1d, %1h, %1.") == "%1d, 12h, 12."
+  expect with_12(`%d file`, `%d files`, `{size:%d} %d`) == `{size:%d} 12`
 }
