@@ -2218,3 +2218,79 @@ test "the count replaces all of a placeholder in printf's style, or none of it" 
     }
   })
 }
+
+test "a form that hides the count reads without it, and is warned of" with scenarios {
+  contents = two_forms(
+    "n > 1",
+    """
+      #, python-format
+      msgid "%s file"
+      msgid_plural "%s files"
+      msgstr[0] "Un fichier%.0s"
+      msgstr[1] "%s fichiers"
+
+      #, python-format
+      msgid "%(count)s page"
+      msgid_plural "%(count)s pages"
+      msgstr[0] "%(count).0sUne page"
+      msgstr[1] "%(count)s pages"
+
+      #, python-format
+      msgid "%d line"
+      msgid_plural "%d lines"
+      msgstr[0] "Une ligne%.0s"
+      msgstr[1] "%d lignes"
+      """,
+  )
+
+  sections = """
+    Line 5: "%s file" / "%s files"
+      form 0   1  Un fichier
+      form 1  12  12 fichiers
+
+    Line 11: "%(count)s page" / "%(count)s pages"
+      form 0   1  Une page
+      form 1  12  12 pages
+
+    Line 17: "%d line" / "%d lines"
+      form 0   1  Une ligne
+      form 1  12  12 lignes
+    """
+
+  with_tool(() => expect_ending(check_counts("1,12", contents), sections, [
+    "Form 0 of the message on line 5 leaves out the count, so it reads the same for 0 and 1.",
+    "Form 0 of the message on line 11 leaves out the count, so it reads the same for 0 and 1.",
+    "Form 0 of the message on line 17 leaves out the count, so it reads the same for 0 and 1.",
+  ]))
+}
+
+test "a form that one count chooses may hide it, and other arguments aren't hidden" with scenarios {
+  contents = two_forms(
+    "n != 1",
+    """
+      #, python-format
+      msgid "%d file"
+      msgid_plural "%d files"
+      msgstr[0] "Eine Datei%.0s"
+      msgstr[1] "%d Dateien"
+
+      #, python-format
+      msgid "%d file in %s"
+      msgid_plural "%d files in %s"
+      msgstr[0] "%.0sEine Datei in %s"
+      msgstr[1] "%d Dateien hier%.0s"
+      """,
+  )
+
+  sections = """
+    Line 5: "%d file" / "%d files"
+      form 0   1  Eine Datei
+      form 1  12  12 Dateien
+
+    Line 11: "%d file in %s" / "%d files in %s"
+      form 0   1  Eine Datei in %s
+      form 1  12  12 Dateien hier%.0s
+    """
+
+  with_tool(() => expect_ending(check_counts("1,12", contents), sections, []))
+}
