@@ -2294,3 +2294,55 @@ test "a form that one count chooses may hide it, and other arguments aren't hidd
 
   with_tool(() => expect_ending(check_counts("1,12", contents), sections, []))
 }
+
+// An original's count, and how a placeholder for its argument is written around a format.
+table Counted | text: Str   | start: Str | end: Str {
+  number      | "%d"        | "%"        | ""
+  string      | "%s"        | "%"        | ""
+  numbered    | "%1$lu"     | "%1$"      | ""
+  named       | "%(count)d" | "%(count)" | ""
+  named_text  | "%(n)s"     | "%(n)"     | ""
+  braced      | `{n}`       | `{n:`      | `}`
+}
+
+table Hiding | format: Str {
+  zero       | ".0s"
+  zeros      | ".00s"
+  no_digits  | ".s"
+  padded     | "-5.0s"
+  wide       | ".0ls"
+}
+
+// Each has its own argument, whatever comes before it.
+table Beside | text: Str {
+  word       | "Datei"
+  percent    | "50%%"
+  stray      | "50 %"
+  count      | "%1$d"
+  named      | "%(count)s"
+  second     | "%2$s"
+  hidden     | "%2$.0s"
+  third      | "%3$d"
+  braced     | `{n}`
+  other      | `{dir:.0s}`
+}
+
+type Besides = List<Beside> where it.size <= 3
+
+test "a form or an original that hides the count is judged like one that leaves it out" (
+  hiding: Hiding,
+  beside: Besides,
+  has_second: Bool,
+) with scenarios {
+  counted = each(Counted.all)
+  flags = each("fuzzy", "python-format")
+  hidden = "{counted.start}{hiding.format}{counted.end}"
+  place = if has_second { " in %2$s" } else { "" }
+  (singular, plural) = ("One file{place}", "{counted.text} files{place}")
+  rest = beside.map(part => ", {part.text}").join("")
+  with_tool(() => {
+    left_out = judged(flags, singular, plural, "x{rest}")
+    expect judged(flags, singular, plural, "x{hidden}{rest}") == left_out
+    expect judged(flags, singular + hidden, plural, "x{rest}") == left_out
+  })
+}
