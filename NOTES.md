@@ -19,6 +19,7 @@
 13. Each of my `--counts` that chooses a form is shown under that form, in every section where the form isn't missing.
 14. When there's a sheet, `--counts` changes neither its problems nor the exit code.
 15. A count never replaces just part of a placeholder that the program knows. README.md says how text is read if it can be read either way.
+16. A form that hides the count is judged like one that leaves it out.
 
 ## Other rules
 - The catalog is one PO file. Only its plural messages are shown. Fuzzy ones are shown and marked, and obsolete ones (`#~`) are left out.
@@ -33,6 +34,7 @@
 - The usual examples are 0, 1 and 2, the edges of each exception, and the edges of each run. A run with the same form and length as an earlier one is skipped, unless it's that form's second. The search may have cut its last run short, so only that run's start is shown, and only if it's its form's second or longest. A form shows its smallest 24 examples at most.
 - Under a flag that settles the syntax, `%0`, `%01`, `$5` and `${count:-0}` aren't placeholders. An `sh-format` message in which the guess picks no variable is shown as it's written.
 - A count is filled in as plain digits, whatever the placeholder's width or grouping. Other placeholders stay as they're written.
+- A placeholder that hides the count is shown as nothing, whatever its width, and counts as left out in an original too. A form that no count chooses is shown as it's written, with any such placeholder.
 - Line breaks, control characters and direction overrides are shown as escapes, such as `\n`. Each backslash in the catalog's text is shown doubled, as in `C:\\Temp`. The invisible left-to-right and right-to-left marks are left out.
 - Each declared form that isn't missing is compared with the original, also in a fuzzy message. It gets one warning at most: for a placeholder that the original lacks, or else for one that it leaves out, or else for leaving out the count, or else for a stray `%`. These follow their message's other problems, in order of form.
 - A placeholder that matches the count's is the count's, so a count that the original has twice is only needed once. A `*` width takes an argument, so `%*d` doesn't match `%d`.

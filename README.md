@@ -128,6 +128,8 @@ A form gets only the first of these warnings that applies, which names the leftm
 3. It leaves out the count, though the plural original shows it and two or more searched counts choose the form. The two smallest are given. A form that one count chooses, or none, may do without.
 4. It has a stray `%`, which is part of neither `%%` nor a known placeholder in the `%d` style, as in `50 %` or `%(n) archivo`. This is only checked in a message flagged `c-format` or `python-format`, if no Qt, KDE or shell flag settles its syntax, and neither original has a stray `%`.
 
+A form that hides the count is judged like one that leaves it out. It's hidden by any `s` placeholder with a precision of zero that takes the count's argument, such as `%.0s`, `%(count).0s` or `{n:.0s}`, even where the original has `%d`. That's shown as nothing, so `Un fichier%.0s` reads `Un fichier`.
+
 Two placeholders match if they take the same argument, by position or name. Unnamed ones in the `%d` style must also be of one sort: whole numbers (`d`, `i`, `u`), text (`s`, `@`), or the rest. Widths and sizes don't matter.
 
 A message's syntax is the one that its flag settles, or else that of the count's placeholder. With neither, it's the first of the `%d`, `%{n}`, `{n}` and `%1` styles that the plural original uses, or else `%d`'s.
@@ -165,7 +167,7 @@ These flags settle a message's syntax, and nothing else in it is then a placehol
 ## What's proved
 The proofs start from the catalog as it was read, and the form's number that Python gave for each count. They end at the cells of the sheet's tables, its list of problems and the exit code. They cover runs that finish.
 
-**Finding a message's placeholders, guessing which takes the count, and telling whether a `%` is stray and is to be checked, are only tested.** The rules below take those as given. If one is wrong, a sentence can be filled in wrongly, and a warning about it can be false or missing.
+**Finding a message's placeholders, guessing which takes the count, and telling whether a placeholder prints nothing, or a `%` is stray and is to be checked, are only tested.** The rules below take those as given. If one is wrong, a sentence can be filled in wrongly, and a warning about it can be false or missing.
 
 **The search**
 - Python is asked about the catalog's own rule, for each count from 0 to the end of the search, and each answer stays with its count.
@@ -189,7 +191,7 @@ The proofs start from the catalog as it was read, and the form's number that Pyt
 - A declared form that no searched count chose is listed, with the range searched.
 - Each form that a message lacks, or that it has beyond those declared, is listed with the message's line.
 - A declared form that's neither missing nor accepted gets a warning exactly when one of the four under "Sentences that don't fit" applies. It gets the first that applies, with the form's number and the message's line. For the first two warnings, the right placeholder is picked, but that the words name it and say what's wrong is only tested.
-- If the plural original shows the count, and a form that two searched counts choose leaves it out, that form is warned of unless it's accepted.
+- If the plural original shows the count, and a form that two searched counts choose leaves it out or hides it, that form is warned of unless it's accepted.
 - The two counts in a warning are the smallest that choose its form.
 - Neither accepting a form nor `--problems-only` keeps a missing form off the list, and the option changes neither the list nor the exit code.
 - When there's a sheet, `--counts` changes neither the list nor the exit code. There's no sheet if one of its counts is past the end of the search.
@@ -203,7 +205,7 @@ The proofs start from the catalog as it was read, and the form's number that Pyt
 - Which `--counts` lists are malformed, and the errors for a list, including which count is the smallest past the search.
 - The Python that evaluates the rule, including that the reason it gives for a failure is the one for the smallest count that fails. That Python returns one answer for each count is checked on every call.
 - That a repeat is found when there is one, and that it's the simplest. That the lines go by last digit first, which is what makes the teens an exception.
-- Which syntax a message has, finding its placeholders, and guessing which takes the count.
+- Which syntax a message has, finding its placeholders and which of them print nothing, and guessing which takes the count.
 - Which `%` is stray, which messages are checked for one, and the words of that warning.
 - The order of the problems, that a form is warned of only once, and which of an original's spellings is quoted. These are compared with a plain model, for drawn messages in the `%d` style. So is that `--problems-only` leaves the rest of the sheet as it is.
 - Lining the cells up in columns, which a library does. The tests read the printed sheet back, for drawn rules and catalogs.

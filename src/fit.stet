@@ -23,11 +23,12 @@ pub type Misfit =
 pub fn Original.of(message: Message) -> Original {
   slot = sentences.count_slot(message.singular, message.plural, message.flagged_syntax)
   syntax = message.flagged_syntax else slot?.syntax else first_syntax_in(message.plural)
+  count = slot?.placeholder
   Original {
     syntax,
-    count: slot?.placeholder,
-    singular: placeholders.find_all(message.singular, syntax),
-    plural: placeholders.find_all(message.plural, syntax),
+    count,
+    singular: compared_in(message.singular, syntax, count),
+    plural: compared_in(message.plural, syntax, count),
 
     // An original's own stray "%" may be a placeholder that this program doesn't know, such as
     // "%m".
@@ -36,6 +37,12 @@ pub fn Original.of(message: Message) -> Original {
       and not placeholders.has_stray_percent(message.singular)
       and not placeholders.has_stray_percent(message.plural),
   }
+}
+
+// Returns the placeholders from left to right. Any that hides the count is as good as left out.
+fn compared_in(text: Str, syntax: Syntax, count: Placeholder?) -> List<Placeholder> {
+  placeholders.find_all(text, syntax)
+    .filter(found => not (count is some(hidden) and found.hides(hidden)))
 }
 
 fn first_syntax_in(plural: Str) -> Syntax {
@@ -90,7 +97,7 @@ spec fn Original.has_forbidden_percent(self, translation: Str) -> Bool {
 
 // Whether there's nothing to say of a form that has this translation.
 pub spec fn Original.is_met_by(self, translation: Str, is_shared: Bool) -> Bool {
-  @is_matched_by(placeholders.find_all(translation, @syntax), is_shared)
+  @is_matched_by(compared_in(translation, @syntax, @count), is_shared)
     and not @has_forbidden_percent(translation)
 }
 
@@ -106,7 +113,7 @@ spec fn lacks_argument(among: [Placeholder], found: Placeholder) -> Bool {
 
 // Whether the misfit is true of the form, and is the first of its misfits.
 pub spec fn Original.has_first(self, misfit: Misfit, translation: Str, is_shared: Bool) -> Bool {
-  used = placeholders.find_all(translation, @syntax)
+  used = compared_in(translation, @syntax, @count)
   match misfit {
     :other_sort(found, expected) => @is_first_foreign(found, used)
       and expected.argument == found.argument
@@ -130,7 +137,7 @@ pub fn Original.misfit(self, translation: Str, pair: CountPair?) -> Misfit? {
   claim if result is some(misfit) { @has_first(misfit, translation, pair is not none) }
   claim if result is some(:no_count(given)) { pair == given }
 
-  used = placeholders.find_all(translation, @syntax)
+  used = compared_in(translation, @syntax, @count)
   if used.first_where(placeholder => not @provides(placeholder)) is some(found) {
     expected = @first_taking(found.argument) else return :unknown(found)
     return :other_sort(found, expected)

@@ -121,6 +121,15 @@ test "an escape or another syntax doesn't show the count" {
     == reads_the_same
 }
 
+test "a plural that hides the count doesn't show it" {
+  expect verdict("File", "Files%.0s", each("Dateien", "Dateien%.0s"), pair: far_apart) == "fits"
+}
+
+test "a placeholder that hides another argument is compared like any other" {
+  expect verdict("%d file", "%d files", "%d%.0s") == "has %.0s, which the original doesn't."
+  expect verdict("%d file%.0s", "%d files%.0s", "%d") == "leaves out %.0s."
+}
+
 test "any other misfit is named before the count" {
   expect verdict("%d file", "%d files", "%s", pair: far_apart)
     == "has %s where the original has %d."

@@ -37,6 +37,18 @@ pub fn Placeholder.matches(self, other: Placeholder, syntax: Syntax) -> Bool {
   @argument == other.argument and (@kind == other.kind or not needs_kind)
 }
 
+// Whether it's text with a precision of zero, as "%.0s", "%.s" and "{n:.0s}" are.
+pub fn Placeholder.prints_nothing(self) -> Bool {
+  (_, some(precision)) = @spelling.cut_last('.') else return false
+  after_zeros = precision[precision.skip(0, "0")..].trim_suffix(`}`)
+  @kind == :anything and after_zeros.trim_chars(sizes) == "s"
+}
+
+// Python refuses an unused argument, so "%.0s" is how a translator leaves the count out.
+pub fn Placeholder.hides(self, count: Placeholder) -> Bool {
+  @argument == count.argument and @prints_nothing()
+}
+
 const digits = ascii_set("0123456789")
 const name_letters = ascii_set_where(c => c is 'a'..='z' | 'A'..='Z' | '0'..='9' | '_')
 const sizes = ascii_set("hlLqjzt")

@@ -39,6 +39,24 @@ test "what's in a field's format isn't a placeholder, unless the braces are esca
     == `{{a:<0 integer>}} {<1 integer>} {a b:<2 integer>}`
 }
 
+test "only an s with a precision of zero prints nothing" {
+  (spelling, syntax, is_silent) = each(
+    ("%.0s", Syntax.printf, true),
+    ("%*.s", Syntax.printf, true),
+    (`{:>4.0s}`, Syntax.braces, true),
+    ("%0s", Syntax.printf, false),
+    ("%.10s", Syntax.printf, false),
+    ("%.01s", Syntax.printf, false),
+    ("%.*s", Syntax.printf, false),
+    ("%.0d", Syntax.printf, false),
+    ("%.0@", Syntax.printf, false),
+    (`{:.<0s}`, Syntax.braces, false),
+    (`{:%M.0s}`, Syntax.braces, false),
+  )
+
+  expect find_all(spelling, syntax).map(found => found.prints_nothing()) == [is_silent]
+}
+
 expect outline("%<PRIu64 files", :printf) == "%<PRIu64 files"
 expect outline("%2 of %1, 5%", :numbered) == "<1 anything> of <0 anything>, 5%"
 

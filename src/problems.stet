@@ -43,14 +43,14 @@ pub spec fn has_misfit(message: Message, form: Int, misfit: Misfit, survey: Surv
     and if misfit is :no_count(pair) { survey.is_smallest_pair(pair, form) }
 }
 
-// Whether the plural shows the count, and nothing in the form takes the count's argument.
+// Whether the plural shows the count, and nothing in the form prints the count's argument.
 pub spec fn hides_count(message: Message, form: Int) -> Bool {
   original = Original.of(message)
   original.count is some(count)
     and original.plural.has(count)
     and message.translations.get(form) is some(text)
     and every found in placeholders.find_all(text, original.syntax) {
-      found.argument != count.argument
+      found.argument != count.argument or found.prints_nothing()
     }
 }
 

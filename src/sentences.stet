@@ -108,7 +108,9 @@ fn prose(text: Str) -> Text {
 pub fn CountSlot.fill(self, translation: Str, count: Int) -> Text {
   claim result == placeholders.split(translation, @syntax).flat_map(piece => match piece {
     :literal(text) => text.bytes
-    :placeholder(found) => if @is_filled_by(found) {
+    :placeholder(found) => if found.argument == @placeholder.argument and found.prints_nothing() {
+      []
+    } else if @is_filled_by(found) {
       signed_decimal(count)
     } else {
       found.spelling.bytes
@@ -119,6 +121,7 @@ pub fn CountSlot.fill(self, translation: Str, count: Int) -> Text {
   for piece in placeholders.split(translation, @syntax) {
     match piece {
       :literal(text) => sentence.add(text)
+      :placeholder(found) if found.hides(@placeholder) => {}
       :placeholder(found) if @is_filled_by(found) => sentence.add_int(count)
       :placeholder(found) => sentence.add(found.spelling)
     }
