@@ -1,5 +1,6 @@
 // These tests run the real main, and the real Python, on a simulated machine.
 import codec
+import sim
 import server/scenarios { CommandResult, run_command, write_file }
 import ./languages
 import ./reader
@@ -2345,4 +2346,62 @@ test "a form or an original that hides the count is judged like one that leaves 
     expect judged(flags, singular, plural, "x{hidden}{rest}") == left_out
     expect judged(flags, singular + hidden, plural, "x{rest}") == left_out
   })
+}
+
+// A call panics if its library's process dies. This one dies once the search reaches a count.
+shared type DyingPython { fatal_count: Int }
+
+DyingPython is evaluator.Gettext {
+  fn evaluate(self, _rule: Str, start: Int, end: Int) -> evaluator.Gettext.evaluate {
+    if end > @fatal_count { panic("Python died") }
+    :ok(evaluator.Answers { indexes: List<Int?>.filled(end - start, 0) })
+  }
+}
+
+type FatalCount = Int where 0 <= it <= 250_000
+
+test "wherever Python dies in the search, there's no sheet, and the exit code is 2" (
+  fatal_count: FatalCount,
+) with scenarios {
+  sim.allow_panics(1)
+  with evaluator.Gettext = DyingPython { fatal_count } {
+    with_tool(() => {
+      expect check_with("--up-to 250000", catalog_with("nplurals=1; plural=0", ["%d a"]))
+        == CommandResult {
+          exit_code: 2,
+          stderr: "plurals: the rule couldn't be evaluated, because Python stopped\n",
+        }
+    })
+  }
+}
+
+shared type DyingCodecs { fatal_text: Text }
+
+DyingCodecs is Codecs {
+  fn decode(self, contents: [u8], _charset: Str) -> Text fails charsets.Undecodable {
+    if contents == @fatal_text.bytes { panic("Python died") }
+    contents.utf8() else fail charsets.Undecodable.invalid_bytes
+  }
+
+  fn decode_around_strays(self, _contents: [u8], _charset: Str) -> List<Text> {
+    panic("Python died")
+  }
+}
+
+test "wherever Python dies in decoding, there's no sheet, and the exit code is 2" with scenarios {
+  // It's asked about the whole file, about one that has stray bytes, and about escaped bytes.
+  (contents, fatal_text) = each(
+    (concat(["# all"]), "# all"),
+    (concat(["# ", [0xf3]]), ""),
+    (catalog_in("UTF-8", `\305\274`), "ż"),
+  )
+
+  sim.allow_panics(1)
+  with Codecs = DyingCodecs { fatal_text } {
+    with_tool(() => {
+      result = check(contents)
+      expect result.exit_code == 2 and result.stdout == "" and result.stderr.lines().size == 1
+      expect result.stderr.starts_with("plurals: the sheet couldn't be made")
+    })
+  }
 }
