@@ -1,4 +1,5 @@
 // Has Python's gettext module evaluate a plural rule. evaluator.py answers the port.
+import tasks
 
 // What a rule gave for each of some consecutive counts. The indexes haven't been checked against
 // the number of forms.
@@ -57,7 +58,9 @@ pub fn answers_up_to(rule: Str, limit: SearchLimit) -> Answers {
 
     start = answers.indexes.size
     end = min(start + batch_size, limit + 1)
-    :ok(batch) = Gettext.evaluate(rule, start, end) else fail NoAnswer {}
+
+    // If Python dies, the call panics, and `isolated` turns that into a failure.
+    :ok(batch) = tasks.isolated(() => Gettext.evaluate(rule, start, end)) else fail NoAnswer {}
 
     // A batch of the wrong size would pair every later answer with the wrong count.
     if batch.indexes.size != end - start { fail NoAnswer {} }

@@ -3,13 +3,15 @@
 // Prints a sheet for proofreading the plural messages of a gettext catalog.
 import cli
 import io
+import runtime
 import system
+import tasks
 import ./catalog { Catalog }
 import ./charsets { Codecs }
 import ./count_list
 import ./evaluator { SearchLimit }
 import ./problems
-import ./sheet
+import ./sheet { Sheet }
 import ./survey { Survey }
 
 // Shows which counts choose each plural form of a PO file, with sample sentences.
@@ -87,6 +89,28 @@ fn read_catalog(file: cli.File) -> Catalog {
   }
 }
 
+fn make_sheet(options: Options) -> Sheet {
+  requested = requested_counts(options.counts, options.up_to)
+  parsed = read_catalog(options.catalog)
+  rule = parsed.rule()
+  answers = evaluator.answers_up_to(rule.expression, options.up_to) catch e {
+    fail Failure {
+      message: match e {
+        NoAnswer(_) => "Python didn't finish evaluating the rule"
+        tasks.StopReport(_) => "the rule couldn't be evaluated, because Python stopped"
+      },
+    }
+  }
+
+  sheet.write(parsed, Survey.of(answers, rule.form_count), options.problems_only, requested)
+}
+
+// Says where the latest isolated call was stopped.
+fn stopped(report: tasks.StopReport) -> Failure {
+  place = runtime.last_stop().map(stop => " at {stop.file}:{stop.line} {stop.message}") else ""
+  Failure { message: "the sheet couldn't be made: {report}{place}" }
+}
+
 // Returns whether the sheet lists any problems.
 fn run(options: Options) -> Bool {
   // All that's printed is the sheet for this catalog, its own rule, and the search and the counts
@@ -108,15 +132,11 @@ fn run(options: Options) -> Bool {
     }
   }
 
-  requested = requested_counts(options.counts, options.up_to)
-  parsed = read_catalog(options.catalog)
-  rule = parsed.rule()
-  answers = evaluator.answers_up_to(rule.expression, options.up_to) catch _ {
-    fail Failure { message: "Python didn't finish evaluating the rule" }
+  // Python also decodes the catalog, and may die there too.
+  written = tasks.isolated(() => make_sheet(options)) catch tasks.StopReport(report) {
+    fail stopped(report)
   }
 
-  written =
-    sheet.write(parsed, Survey.of(answers, rule.form_count), options.problems_only, requested)
   io.write_stdout(written.text) catch e { fail Failure { message: "the sheet is incomplete: {e}" } }
   written.has_problems
 }
