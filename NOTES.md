@@ -20,12 +20,14 @@
 14. When there's a sheet, `--counts` changes neither its problems nor the exit code.
 15. A count never replaces just part of a placeholder that the program knows. README.md says how text is read if it can be read either way.
 16. A form that hides the count is judged like one that leaves it out.
+17. If the rule's evaluation is cut short, I get no sheet, and exit code 2.
 
 ## Other rules
 - The catalog is one PO file. Only its plural messages are shown. Fuzzy ones are shown and marked, and obsolete ones (`#~`) are left out.
 - It's decoded by the charset in its header's Content-Type, or as UTF-8 if it declares none. Bytes that are written as escapes, such as `\363`, are in that charset too. If they aren't, that's a syntax error on the line where their string starts.
 - A comment or an obsolete message may have bytes that aren't in the charset. The flags around them count, but a word that has them isn't a flag. Anywhere else they mean that there's no sheet, and the error gives the first line that has them, even if there's a syntax error above it.
 - A syntax error, a second header, or a Plural-Forms that isn't `nplurals=N; plural=RULE` with N from 1 to 100, means that there's no sheet.
+- Any other stop in making the sheet, such as Python's death as it decodes the catalog, running out of memory or a bug in the program, also gives exit code 2 and a one-line error.
 - A catalog with no Plural-Forms gets `n != 1`, and its Rule line ends with ` (gettext's default)`. That's a problem only if it has a plural message. A fuzzy or untranslated one counts, and an obsolete one doesn't.
 - A rule that Python can't compile breaks at every count, so it's reported at 0. A negative index breaks a rule too, and a result beyond 64 bits counts as a failure.
 - The search goes on past a count that breaks the rule, so the forms that other counts choose are still shown.

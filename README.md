@@ -51,7 +51,7 @@ samples/ also has Russian, Arabic, French, and a Czech catalog with mistakes in 
 
 The search covers every count from 0 to 3,000,000, which takes about a second, and is enough to see French's form for millions come round again. `--up-to` moves its end, as far as 10,000,000.
 
-The exit code is 0 if the sheet lists no problems, 1 if it lists some, and 2 if the sheet couldn't be made or written.
+The exit code is 0 if the sheet lists no problems, 1 if it lists some, and 2 if the sheet couldn't be made or written. If the search is cut short, as when its Python is killed or stalls, there's a one-line error and no sheet.
 
 ## Choosing the counts
 `--counts` puts your own counts in place of the usual examples, in the "such as" lines and in each message's section.
@@ -204,6 +204,7 @@ The proofs start from the catalog as it was read, and the form's number that Pyt
 - Reading and decoding the catalog, including which messages are plural, which bytes are in comments and which forms a comment accepts.
 - Which `--counts` lists are malformed, and the errors for a list, including which count is the smallest past the search.
 - The Python that evaluates the rule, including that the reason it gives for a failure is the one for the smallest count that fails. That Python returns one answer for each count is checked on every call.
+- That Python's death, in the search or in decoding, gives a one-line error, no sheet and exit code 2.
 - That a repeat is found when there is one, and that it's the simplest. That the lines go by last digit first, which is what makes the teens an exception.
 - Which syntax a message has, finding its placeholders and which of them print nothing, and guessing which takes the count.
 - Which `%` is stray, which messages are checked for one, and the words of that warning.

@@ -9,6 +9,7 @@ import tasks
 import ./catalog { Catalog }
 import ./charsets { Codecs }
 import ./count_list
+import ./errors
 import ./evaluator { SearchLimit }
 import ./problems
 import ./sheet { Sheet }
@@ -105,10 +106,14 @@ fn make_sheet(options: Options) -> Sheet {
   sheet.write(parsed, Survey.of(answers, rule.form_count), options.problems_only, requested)
 }
 
-// Says where the latest isolated call was stopped.
+// Says why the latest isolated call was stopped, and where if that's known.
 fn stopped(report: tasks.StopReport) -> Failure {
-  place = runtime.last_stop().map(stop => " at {stop.file}:{stop.line} {stop.message}") else ""
-  Failure { message: "the sheet couldn't be made: {report}{place}" }
+  var message = "the sheet couldn't be made: {report}"
+  if runtime.last_stop() is some(stop) and not stop.file.is_empty() {
+    message += " ({stop.kind} at {stop.file}:{stop.line})"
+  }
+
+  Failure { message }
 }
 
 // Returns whether the sheet lists any problems.
@@ -132,7 +137,7 @@ fn run(options: Options) -> Bool {
     }
   }
 
-  // Python also decodes the catalog, and may die there too.
+  // Python may also die as it decodes the catalog. That or any other panic is only reported here.
   written = tasks.isolated(() => make_sheet(options)) catch tasks.StopReport(report) {
     fail stopped(report)
   }
@@ -160,8 +165,9 @@ fn main() -> u8 {
     return cli.report(e)
   }
 
+  stderr = errors.take_over()
   has_problems = run(options) catch failure {
-    return io.report(2, "plurals: {system.unquoted_line(failure.message)}")
+    return stderr.report(2, "plurals: {system.unquoted_line(failure.message)}")
   }
 
   if has_problems { 1 } else { 0 }
