@@ -56,6 +56,9 @@ const sizes = ascii_set("hlLqjzt")
 // The space flag is left out, or "100% done" would have a placeholder.
 const flags = ascii_set("-+#0'I")
 
+// Every placeholder and escape begins with one of these.
+const openers = ascii_set(`%{}$`)
+
 // No two literals are adjacent, and their escapes, such as "%%", have been undone.
 pub fn split(message: Str, syntax: Syntax) -> List<Piece> {
   var pieces = List<Piece>(), literal = "", reader = Reader { scanner: scan.new(message) }
@@ -69,6 +72,7 @@ pub fn split(message: Str, syntax: Syntax) -> List<Piece> {
       pieces.push(:placeholder(found))
     } else if reader.scanner.next() is some(char) {
       literal.push_char(char)
+      literal.add(reader.scanner.eat_until_one_of(openers))
     }
   }
 
