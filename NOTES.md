@@ -1,8 +1,5 @@
 # Notes
 
-## Open questions
-- What should a form show if none of the `--counts` chooses it, but some other searched count does? The ticket has my counts take the place of the usual examples, which would leave that form with none. But SPEC.md has every form that's reached appear "beside a count that really selects it", and a `-` would pass it off as never chosen (rules 1, 2 and 4). So it keeps one example, its smallest count, which the Counts line doesn't list.
-
 ## What must always hold
 1. Every form that a searched count chooses is on my sheet.
 2. The count beside a form really chooses that form.

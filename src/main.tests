@@ -2405,3 +2405,24 @@ test "wherever Python dies in decoding, there's no sheet, and the exit code is 2
     })
   }
 }
+
+test "a form that none of the --counts chooses keeps its smallest searched count" with scenarios {
+  contents = two_forms(
+    "n > 1",
+    """
+      #, c-format
+      msgid "%d file"
+      msgid_plural "%d files"
+      msgstr[0] "%d fichier"
+      msgstr[1] "%d fichiers"
+      """,
+  )
+
+  sections = """
+    Line 5: "%d file" / "%d files"
+      form 0   0  0 fichier
+      form 1  12  12 fichiers
+    """
+
+  with_tool(() => expect_ending(check_counts("12", contents), sections, []))
+}
