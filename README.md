@@ -158,11 +158,27 @@ These flags settle a message's syntax, and nothing else in it is then a placehol
 - `sh-format`: the guess picks among the variables. `$name` and `${name}` are the same, and a name runs as far as a shell would read it.
 
 ## Limits
-- Python's gettext alone judges a rule, though GNU gettext reads a few odd ones differently, such as `!n == 2` and `n - 5 < 0`. If a header has several Plural-Forms, the last is the one used.
+**The rule and the examples**
+- Python's gettext alone judges a rule, though GNU gettext reads a few odd ones differently, such as `!n == 2` and `n - 5 < 0`. If a header has several Plural-Forms, the last is the one used, where GNU's uses the first. The sheet doesn't say when the two differ.
 - Every listed problem gives exit code 1. That includes a form that's only for fractions, which no whole count chooses.
+- A line lists 12 runs at most, and a form has 24 examples at most, unless they're from `--counts`. Cornish's real rule goes past both, so use `--counts` to see 40000, 60000 and 80000.
+- A second `--counts` silently replaces the first.
+
+**The catalog**
 - Checking a catalog for repeated messages, or for forms out of order, is msgfmt's job. A `domain` line is refused.
-- Only placeholders that the program knows are compared. `{user.name}`, `{0!r}` and `%m` are plain text to it.
-- A line lists 12 runs at most, and a form has 24 examples at most, unless they're from `--counts`.
+- A file from which no message is read exits with 0, and its sheet says that there are no plural messages. That's so for an empty one, and for one that begins with a comment and ends its lines with bare carriage returns.
+- A charset that Python lacks, such as EUC-TW, VISCII or GEORGIAN-PS, means no sheet.
+- msgmerge copies an accept line to a changed message, where it still turns the warnings off.
+
+**The sentences**
+- Only placeholders that the program knows are compared. `{user.name}`, `{0!r}`, `{número}` and `%m` are plain text to it. So a mistyped one passes in a form that only one count chooses, unless it has a stray `%` that's checked.
+- An unknown placeholder, such as `%S`, `%qD` or `% d`, takes no argument, so those after it are misnumbered. For "%S has %d files", the valid `%2$d Dateien in %1$S` is warned of, and the swapped `%d Dateien in %S` passes.
+- The count may overwrite part of an unknown placeholder. Drupal's `%user` can be shown as `12ser`, and `${count}` with no `sh-format` flag as `$12`.
+- A plain percent sign can be taken for a placeholder, even under `no-c-format`, so Hungarian `10%-os` is said to have `%-o`.
+- A sentence with a stray `%` looks like one with `%%`, so it goes unseen wherever the fourth warning isn't checked.
+- Mixing numbered and unnumbered placeholders, as in `{1}: {}` or `%2$s : %d`, passes, though Python or msgfmt refuses it.
+- Under `qt-plural-format`, `%1` and `%2` aren't compared.
+- If the guess picks no count, a form that leaves it out isn't warned of for "{{count}} files", and a sound one "leaves out %s" for "%s left" / "%s left". Nor is `%.0s` then taken to hide the count.
 
 ## What's proved
 The proofs start from the catalog as it was read, and the form's number that Python gave for each count. They end at the cells of the sheet's tables, its list of problems and the exit code. They cover runs that finish.
