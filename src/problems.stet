@@ -175,6 +175,12 @@ pub fn faulty_messages(catalog: Catalog, survey: Survey) -> List<Int> {
   pairs = survey.smallest_pairs()
   var faulty = List<Int>()
   for at, message in catalog.messages {
+    // These spare the prover a long search.
+    invariant every position in faulty { 0 <= position < at }
+    invariant every earlier in 0..at {
+      faulty.has(earlier) == not is_faultless(catalog.messages[earlier], survey)
+    }
+
     if not of_message(message, survey, pairs).is_empty() { faulty.push(at) }
   }
 
