@@ -183,7 +183,7 @@ These flags settle a message's syntax, and nothing else in it is then a placehol
 ## What's proved
 The proofs start from the catalog as it was read, and the form's number that Python gave for each count. They end at the cells of the sheet's tables, its list of problems and the exit code. They cover runs that finish.
 
-**Finding a message's placeholders, guessing which takes the count, and telling whether a placeholder prints nothing, or a `%` is stray and is to be checked, are only tested.** The rules below take those as given. If one is wrong, a sentence can be filled in wrongly, and a warning about it can be false or missing.
+**Finding a message's placeholders, guessing which takes the count, and telling whether a placeholder hides the count, or a `%` is stray and is to be checked, are only tested.** The rules below take those as given. If one is wrong, a sentence can be filled in wrongly, and a warning about it can be false or missing.
 
 **The search**
 - Python is asked about the catalog's own rule, for each count from 0 to the end of the search, and each answer stays with its count.
@@ -222,7 +222,7 @@ The proofs start from the catalog as it was read, and the form's number that Pyt
 - The Python that evaluates the rule, including that the reason it gives for a failure is the one for the smallest count that fails. That Python returns one answer for each count is checked on every call.
 - That Python's death, in the search or in decoding, gives a one-line error, no sheet and exit code 2.
 - That a repeat is found when there is one, and that it's the simplest. That the lines go by last digit first, which is what makes the teens an exception.
-- Which syntax a message has, finding its placeholders and which of them print nothing, and guessing which takes the count.
+- Which syntax a message has, finding its placeholders, guessing which takes the count, and telling which hide it. That the count never replaces just part of a known placeholder.
 - Which `%` is stray, which messages are checked for one, and the words of that warning.
 - The order of the problems, that a form is warned of only once, and which of an original's spellings is quoted. These are compared with a plain model, for drawn messages in the `%d` style. So is that `--problems-only` leaves the rest of the sheet as it is.
 - Lining the cells up in columns, which a library does. The tests read the printed sheet back, for drawn rules and catalogs.
