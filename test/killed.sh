@@ -2,7 +2,10 @@
 # Kills the Python that's evaluating the rule, as a machine that's out of memory might.
 set -eu
 project=$(dirname "$0")/..
-[ -r /proc/self/stat ] || { echo "there's no /proc" > "$SKIP_FILE"; exit 0; }
+if [ ! -r /proc/self/stat ] || ! command -v pgrep > /dev/null; then
+  echo "it needs /proc and pgrep" > "$SKIP_FILE"
+  exit 0
+fi
 
 # Prints a process's children, and theirs.
 descendants() {
@@ -19,7 +22,7 @@ busy_python() {
 "$PROGRAM" --up-to 10000000 "$project/samples/ar.po" > sheet 2> errors &
 program=$!
 python=
-while [ -z "$python" ] && [ ! -s sheet ] && [ ! -s errors ]; do
+while [ -z "$python" ] && kill -0 "$program"; do
   sleep 0.05
   python=$(busy_python "$program")
 done
