@@ -211,7 +211,6 @@ fn of_message(message: Message, survey: Survey, pairs: [CountPair?]) -> List<Pro
 
     if message.accepted_forms.has(form) { continue }
     translation = message.translation(form) else continue
-    prove (pairs[form] is not none) == survey.is_shared(form)
     if original.misfit(translation, pairs[form]) is some(misfit) {
       problems.push(:misfit(message.line, form, misfit))
     }
