@@ -1935,30 +1935,29 @@ test "a stray % passes with no flag, if it's accepted, or if the original has on
   with_tool(() => expect_ending(check_counts("1,12", contents), sections, []))
 }
 
-// Something with a percent sign. None of these takes an argument that "%(n)d files" lacks.
-table Percent  | text: Str  | is_stray: Bool {
-  escaped      | "50 %%"    | false
-  twice        | "%%%%"     | false
-  before_word  | "%%d"      | false
-  count        | "%(n)d"    | false
-  padded_count | "%(n)-5lu" | false
-  turkish      | "%%%(n)d"  | false
-  lone         | "50 %"     | true
-  tripled      | "%%%"      | true
-  spaced       | "% d"      | true
-  after_count  | "%(n)d%"   | true
-  no_letter    | "%(n)"     | true
-  unclosed     | "%(n"      | true
-  no_sort      | "%.5"      | true
-  unknown      | "%m"       | true
-  other_syntax | `%{n}`     | true
-  in_braces    | `{n:%}`    | true
+// Something with a percent sign, and how it should be written if that's stray. None of these takes
+// an argument that "%(n)d files" lacks.
+table Percent  | text: Str  | mended: Str? {
+  escaped      | "50 %%"    | none
+  twice        | "%%%%"     | none
+  before_word  | "%%d"      | none
+  count        | "%(n)d"    | none
+  padded_count | "%(n)-5lu" | none
+  turkish      | "%%%(n)d"  | none
+  lone         | "50 %"     | "50 %%"
+  tripled      | "%%%"      | "%%%%"
+  spaced       | "% d"      | "%% d"
+  after_count  | "%(n)d%"   | "%(n)d%%"
+  no_letter    | "%(n)"     | "%%(n)"
+  unclosed     | "%(n"      | "%%(n"
+  no_sort      | "%.5"      | "%%.5"
+  unknown      | "%m"       | "%%m"
+  other_syntax | `%{n}`     | `%%{n}`
+  in_braces    | `{n:%}`    | `{n:%%}`
 }
 
 type Percents = List<Percent> where it.size <= 4
 type FewFlags = List<Flag> where it.size <= 2
-
-fn percent_text(percents: [Percent]) -> Text { percents.map(part => " ż {part.text}").join("") }
 
 fn listed_problems(result: CommandResult) -> List<Text> {
   result.stdout.lines().filter_map(line => line.strip_prefix("  - "))
@@ -1974,7 +1973,7 @@ test "a form with any stray % is warned of, exactly where it's checked and has n
   all_flags = flags + [each(Flag.c, :python, :fuzzy)]
   is_checked = (all_flags.has(:c) or all_flags.has(:python))
     and not all_flags.any(flag => flag is :qt_plural | :kde | :kuit | :shell)
-    and not (in_original.is_stray and singular + plural != "")
+    and not (in_original.mended is not none and singular + plural != "")
     and not is_accepted
 
   start = """
@@ -1987,13 +1986,14 @@ test "a form with any stray % is warned of, exactly where it's checked and has n
     """
 
   with_tool(() => {
-    mended = percent_text(form.filter(part => not part.is_stray))
+    written = form.map(part => " ż {part.text}").join("")
+    mended = form.map(part => " ż {part.mended else part.text}").join("")
     var expected = listed_problems(check_to_100(two_forms("n != 1", "{start}{mended}\"")))
-    if expected.is_empty() and is_checked and form.any(part => part.is_stray) {
+    if expected.is_empty() and is_checked and written != mended {
       expected.push("Form 1 of the message on line 6 has a stray %. A percent sign is written %%.")
     }
 
-    result = check_to_100(two_forms("n != 1", "{start}{percent_text(form)}\""))
+    result = check_to_100(two_forms("n != 1", "{start}{written}\""))
     expect listed_problems(result) == expected
     expect result.exit_code == if expected.is_empty() { 0 } else { 1 }
   })
