@@ -1,4 +1,4 @@
-import ./languages { arabic, french, polish, russian, surveyed }
+import ./testing/languages { arabic, french, polish, russian, surveyed }
 
 test "real rules' cycles are found" {
   expect find(surveyed("0", 1).forms) == Cycle { start: 0, period: 1 }

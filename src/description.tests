@@ -1,4 +1,4 @@
-import ./languages { arabic, polish, surveyed }
+import ./testing/languages { arabic, polish, surveyed }
 import ./pattern { Pattern }
 import ./survey { Form }
 

@@ -1,5 +1,5 @@
 import ./evaluator { Answers }
-import ./languages { arabic, polish, russian, surveyed }
+import ./testing/languages { arabic, polish, russian, surveyed }
 
 fn picked(survey: Survey) -> List<List<Int>> { pick(survey, Pattern.of(survey.forms)) }
 

@@ -1,11 +1,10 @@
 // These tests run the real main, and the real Python, on a simulated machine.
 import codec
 import sim
-import server/scenarios { CommandResult, run_command, write_file }
-import ./languages
-import ./reader
-
-fn with_tool(scene: fn()) { scenarios.run(main, autostart: false, scene) }
+import server/scenarios { CommandResult, run_command }
+import ./testing/languages
+import ./testing/reader
+import ./testing/tool { check, with_tool }
 
 // A catalog with one message, on line 4.
 fn catalog_with(rule: Str, translations: [Str]) -> Text {
@@ -15,14 +14,12 @@ fn catalog_with(rule: Str, translations: [Str]) -> Text {
   text
 }
 
-fn check(contents: [u8]) -> CommandResult {
-  write_file("in.po", contents)
-  run_command("--up-to 1000 in.po")
-}
-
 test "a sound catalog gets a sheet, and exits with 0" with scenarios {
   with_tool(() => {
-    expect check(catalog_with("nplurals=2; plural=n != 1", ["%d Datei", "%d Dateien"]))
+    expect check(
+      catalog_with("nplurals=2; plural=n != 1", ["%d Datei", "%d Dateien"]),
+      "--up-to 1000",
+    )
       == CommandResult {
         stdout: """
           Rule      nplurals=2; plural=n != 1;
@@ -95,8 +92,10 @@ fn rule_giving(indexes: [NearbyIndex?]) -> Text {
 // Reads the printed sheet, and compares it with a rule that's a plain list.
 test "the sheet is true of any rule" (indexes: Indexes) with scenarios {
   with_tool(() => {
-    write_file("in.po", catalog_with(rule_giving(indexes), ["@0 %d", "@1 %d", "@2 %d"]))
-    sheet = run_command("--up-to {indexes.size - 1} in.po").stdout
+    sheet = check(
+      catalog_with(rule_giving(indexes), ["@0 %d", "@1 %d", "@2 %d"]),
+      "--up-to {indexes.size - 1}",
+    ).stdout
     for form in 0..3 {
       shown = sheet.lines().filter_map(line => line.cut_text("@{form} ").1?.to_int())
       expect shown.all(count => indexes[count] == form)
@@ -186,8 +185,7 @@ fn expected_problems(indexes: [NearbyIndex?], messages: [DrawnMessage]) -> List<
 
 // This covers what the claims take as given: the catalog's text, Python and the printed tables.
 fn expect_true_sheet(indexes: [NearbyIndex?], messages: [DrawnMessage]) {
-  write_file("in.po", catalog_of(indexes, messages))
-  result = run_command("--up-to {indexes.size - 1} in.po")
+  result = check(catalog_of(indexes, messages), "--up-to {indexes.size - 1}")
   for form in 0..3 {
     counts = reader.examples(result.stdout, form)
     expect counts.all(count => indexes[count] == form)
@@ -243,7 +241,7 @@ test "one mistake alone is enough for exit code 1" with scenarios {
 }
 
 fn expect_problems(contents: Str, problems: [Str]) {
-  result = check(contents)
+  result = check(contents, "--up-to 1000")
   listed = result.stdout.lines().filter_map(line => line.strip_prefix("  - "))
   expect listed == problems
   expect result.exit_code == 1 and result.stderr == ""
@@ -468,11 +466,6 @@ const english_pattern = """
                such as  0, 2
   """
 
-fn check_to_100(contents: [u8]) -> CommandResult {
-  write_file("in.po", contents)
-  run_command("--up-to 100 in.po")
-}
-
 fn header_without_rule(language: Str, charset: Str = "UTF-8") -> Text {
   "msgid \"\"\nmsgstr \"\"\n\"Language: {language}\\n\"\n"
     + "\"Content-Type: text/plain; charset={charset}\\n\"\n"
@@ -497,7 +490,7 @@ test "a catalog with no plural messages needs no Plural-Forms" with scenarios {
     """
 
   with_tool(() => {
-    expect check_to_100("{header_without_rule("pl")}\n{messages}\n") == CommandResult {
+    expect check("{header_without_rule("pl")}\n{messages}\n") == CommandResult {
       stdout: """
         Language  pl
         Rule      nplurals=2; plural=n != 1; (gettext's default)
@@ -514,7 +507,7 @@ test "a catalog with no plural messages needs no Plural-Forms" with scenarios {
 
 test "a catalog with a plural message does need Plural-Forms" with scenarios {
   with_tool(() => {
-    expect check_to_100("{header_without_rule("de")}\n{german_files}\n") == CommandResult {
+    expect check("{header_without_rule("de")}\n{german_files}\n") == CommandResult {
       exit_code: 1,
       stdout: """
         Language  de
@@ -573,7 +566,7 @@ fn listing(problems: [Str]) -> Text {
 
 // Expects a whole sheet that has these sections for its messages, and just these problems.
 fn expect_german_sheet(contents: [u8], sections: Str, problems: [Str] = []) {
-  expect check_to_100(contents) == CommandResult {
+  expect check(contents) == CommandResult {
     exit_code: if problems.is_empty() { 0 } else { 1 },
     stdout: "Language  de\nRule      nplurals=2; plural=n != 1;\n{english_pattern}\n\n"
       + "{sections}\n\n{listing(problems)}",
@@ -741,7 +734,7 @@ const fragments: [Str] = [
 
 // Returns the sentence for a count of 2, in a message whose original has a count in every syntax.
 fn sentence_for_2(comments: Str, translation: Str) -> Text {
-  sheet = check_to_100(german_catalog("""
+  sheet = check(german_catalog("""
     #, sh-format
     msgid "Open"
     msgstr "Öffnen"
@@ -874,7 +867,7 @@ test "a translation that isn't in the charset is refused with its line" with sce
     """
 
   with_tool(() => {
-    expect check_to_100("# Józef\n{german_catalog(messages, "ASCII")}")
+    expect check("# Józef\n{german_catalog(messages, "ASCII")}")
       == CommandResult { exit_code: 2, stderr: "plurals: in.po:11: it isn't a PO file in ASCII\n" }
   })
 }
@@ -1096,9 +1089,8 @@ test "a form needs the count once the search reaches its second count" with scen
   )
 
   with_tool(() => {
-    write_file("ru.po", contents)
     expect_ending(
-      run_command("--up-to 20 ru.po"),
+      check(contents, "--up-to 20"),
       """
         Line 7: "One file" / "%d files"
           form 0  1  Один файл
@@ -1110,7 +1102,7 @@ test "a form needs the count once the search reaches its second count" with scen
       [],
     )
 
-    result = run_command("--up-to {each(21, 300)} ru.po")
+    result = check(contents, "--up-to {each(21, 300)}")
     expect reader.rows_of_form(result.stdout, "Line 7", 0) == ["1  Один файл", "21  Один файл"]
     expect result.exit_code == 1 and result.stdout.ends_with(listing([
       "Form 0 of the message on line 7 leaves out the count, so it reads the same for 1 and 21.",
@@ -1149,7 +1141,7 @@ test "a form that no count chooses needs no count, but is still compared" with s
       form 2  -  %s Seiten
     """
 
-  with_tool(() => expect_ending(check_to_100(contents), sections, [
+  with_tool(() => expect_ending(check(contents), sections, [
     "The smallest count that breaks the rule is 0: it gives form 5, but the header only declares "
       + "forms 0 to 2. It breaks for 1 of the counts searched.",
     "No count from 0 to 100 chose form 2. A larger count, or the mended rule, might choose it, so "
@@ -1213,16 +1205,11 @@ test "an accepted form is still shown, and still reported if it's missing" with 
       form 1  2  (missing)
     """
 
-  with_tool(() => expect_ending(check_to_100(contents), sections, [
+  with_tool(() => expect_ending(check(contents), sections, [
     "Form 0 of the message on line 15 leaves out the count, so it reads the same for 0 and 1.",
     "Form 0 of the message on line 21 leaves out the count, so it reads the same for 0 and 1.",
     "The message on line 27 is missing form 1.",
   ]))
-}
-
-fn check_problems_only(contents: [u8]) -> CommandResult {
-  write_file("in.po", contents)
-  run_command("--problems-only --up-to 100 in.po")
 }
 
 test "--problems-only shows just the messages that a problem names" with scenarios {
@@ -1275,7 +1262,7 @@ test "--problems-only shows just the messages that a problem names" with scenari
     Left out: 2 messages with no problems.
     """
 
-  with_tool(() => expect_ending(check_problems_only(contents), paragraphs, [
+  with_tool(() => expect_ending(check(contents, "--problems-only --up-to 100"), paragraphs, [
     "The message on line 12 is missing form 1.",
     "The message on line 12 has form 2, but the header only declares forms 0 to 1.",
     "Form 0 of the message on line 12 leaves out the count, so it reads the same for 0 and 1.",
@@ -1293,10 +1280,11 @@ test "--problems-only counts what it leaves out, and doesn't pass that off as no
 
   message = german_files.replace("\"%d Datei\"", "\"Eine Datei\"")
   with_tool(() => {
-    expect check_problems_only(german_catalog("{message}\n".repeat(copies))) == CommandResult {
-      stdout: "Language  de\nRule      nplurals=2; plural=n != 1;\n{english_pattern}\n\n"
-        + "{paragraph}\n\nNo problems found.\n",
-    }
+    expect check(german_catalog("{message}\n".repeat(copies)), "--problems-only --up-to 100")
+      == CommandResult {
+        stdout: "Language  de\nRule      nplurals=2; plural=n != 1;\n{english_pattern}\n\n"
+          + "{paragraph}\n\nNo problems found.\n",
+      }
   })
 }
 
@@ -1310,7 +1298,7 @@ test "a message isn't shown for the header's problem, or for another's on its li
     Left out: 1 message with no problems.
     """
 
-  with_tool(() => expect_ending(check_problems_only(contents), paragraphs, [
+  with_tool(() => expect_ending(check(contents, "--problems-only --up-to 100"), paragraphs, [
     "The header has no Plural-Forms, so gettext uses English's rule.",
     "The message on line 1 is missing forms 0, 1.",
   ]))
@@ -1443,8 +1431,7 @@ test "the warnings are a plain model's, and --problems-only just leaves out the 
   }
 
   with_tool(() => {
-    write_file("in.po", contents)
-    whole = run_command("--up-to {indexes.size - 1} in.po")
+    whole = check(contents, "--up-to {indexes.size - 1}")
     listed = whole.stdout.lines().filter_map(line => line.strip_prefix("  - "))
     expect listed.filter(problem => problem.contains(" message on line ")).join("\n")
       == expected.join("\n")
@@ -1460,7 +1447,7 @@ test "the warnings are a plain model's, and --problems-only just leaves out the 
       )
     }
 
-    expect run_command("--problems-only --up-to {indexes.size - 1} in.po")
+    expect check(contents, "--problems-only --up-to {indexes.size - 1}")
       == CommandResult { exit_code: whole.exit_code, stdout: paragraphs.join("\n\n") }
   })
 }
@@ -1478,14 +1465,9 @@ fn polish_catalog() -> Text {
   catalog_for("pl", "nplurals=3; plural={languages.polish}", polish_files)
 }
 
-fn check_with(options: Str, contents: [u8]) -> CommandResult {
-  write_file("in.po", contents)
-  run_command("{options} in.po")
-}
-
 test "--counts takes the place of the usual examples" with scenarios {
   with_tool(() => {
-    expect check_with("--up-to 2000 --counts 1,12,1022", polish_catalog()) == CommandResult {
+    expect check(polish_catalog(), "--up-to 2000 --counts 1,12,1022") == CommandResult {
       stdout: """
         Language  pl
         Rule      nplurals=3; plural=n==1 ? 0 : n%10>=2 && n%10<=4 && (n%100<10 || n%100>=20) ? 1 : 2;
@@ -1538,7 +1520,7 @@ test "each of the --counts is shown once, smallest first, in every section" with
   )
 
   with_tool(() => {
-    expect check_with("--up-to 1000 --counts 1000,21,0,111,21,993,101", contents) == CommandResult {
+    expect check(contents, "--up-to 1000 --counts 1000,21,0,111,21,993,101") == CommandResult {
       stdout: """
         Language  ru
         Rule      nplurals=3; plural=n%10==1 && n%100!=11 ? 0 : n%10>=2 && n%10<=4 && (n%100<10 || n%100>=20) ? 1 : 2;
@@ -1606,7 +1588,7 @@ test "--counts works with --problems-only, and leaves a warning's counts alone" 
   )
 
   with_tool(() => {
-    expect check_with("--problems-only --up-to 500 --counts 300,1,7", contents) == CommandResult {
+    expect check(contents, "--problems-only --up-to 500 --counts 300,1,7") == CommandResult {
       exit_code: 1,
       stdout: """
         Language  fr
@@ -1656,7 +1638,7 @@ test "one of the --counts that breaks the rule is no form's example" with scenar
   )
 
   with_tool(() => {
-    expect check_with("--up-to 1000 --counts 1,121,122,123", contents) == CommandResult {
+    expect check(contents, "--up-to 1000 --counts 1,121,122,123") == CommandResult {
       exit_code: 1,
       stdout: """
         Language  de
@@ -1702,7 +1684,7 @@ test "a form may have more than 24 of the --counts" with scenarios {
   counts = List.filled_by(26, at => "{75 + at}")
   rows = counts.map(count => "{count.pad_start(3)}  {count} 個のファイル").join("\n          ")
   with_tool(() => {
-    expect check_with("--up-to 100 --counts {counts.join(",")}", contents) == CommandResult {
+    expect check(contents, "--up-to 100 --counts {counts.join(",")}") == CommandResult {
       stdout: """
         Language  ja
         Rule      nplurals=1; plural=0;
@@ -1727,7 +1709,7 @@ test "a form may have more than 24 of the --counts" with scenarios {
 test "a count past the end of the search means no sheet" with scenarios {
   (list, smallest) = each(("1,2,5,4000,1022", "1022"), ("1,{"9".repeat(30)}", "9".repeat(30)))
   with_tool(() => {
-    expect check_with("--up-to 100 --counts {list}", polish_catalog()) == CommandResult {
+    expect check(polish_catalog(), "--up-to 100 --counts {list}") == CommandResult {
       exit_code: 2,
       stderr: "plurals: --counts has {smallest}, but the search ends at 100 (see --up-to)\n",
     }
@@ -1737,7 +1719,7 @@ test "a count past the end of the search means no sheet" with scenarios {
 test "a malformed --counts means no sheet" with scenarios {
   list = each("1,2,5,1,000", "1,2-4,5", "''", "'1, 2'", "-1")
   with_tool(() => {
-    expect check_with("--counts {list}", polish_catalog()) == CommandResult {
+    expect check(polish_catalog(), "--counts {list}") == CommandResult {
       exit_code: 2,
       stderr: "plurals: --counts takes a list such as 1,12,1022, with no spaces or leading zeros\n",
     }
@@ -1755,7 +1737,7 @@ test "a list that the shell split or dropped is blamed on --counts, and a sound 
   )
 
   with_tool(() => {
-    expect check_with(options, polish_catalog())
+    expect check(polish_catalog(), options)
       == CommandResult { exit_code: 2, stderr: "plurals: {error}\n" }
   })
 }
@@ -1770,7 +1752,7 @@ test "a form that none of the --counts chooses isn't passed off as never chosen"
       form 3     -  %d d
     """
 
-  with_tool(() => expect_ending(check_with("--up-to 2000 --counts 1022", contents), paragraph, [
+  with_tool(() => expect_ending(check(contents, "--up-to 2000 --counts 1022"), paragraph, [
     "No count from 0 to 2,000 chose form 3. "
       + "A larger count might choose it, so this is no reason to delete it.",
     "The message on line 4 is missing form 0.",
@@ -1805,8 +1787,8 @@ test "--counts gives a plain model's examples, and leaves the rest of the sheet 
   options = "--up-to {indexes.size - 1} {if problems_only { "--problems-only" } else { "" }}"
   with_tool(() => {
     contents = catalog_of(indexes, messages)
-    usual = check_with(options, contents)
-    result = check_with("{options} --counts {written.map(n => "{n}").join(",")}", contents)
+    usual = check(contents, options)
+    result = check(contents, "{options} --counts {written.map(n => "{n}").join(",")}")
     expect result.exit_code == usual.exit_code and result.stderr == ""
     expect without_examples(result.stdout) == without_examples(usual.stdout)
     expect result.stdout.cut_text("\n\n").0
@@ -1832,10 +1814,6 @@ test "--counts gives a plain model's examples, and leaves the rest of the sheet 
 // The messages start on line 4.
 fn two_forms(rule: Str, messages: Str) -> Text {
   "msgid \"\"\nmsgstr \"Plural-Forms: nplurals=2; plural={rule};\"\n\n{messages}\n"
-}
-
-fn check_counts(counts: Str, contents: Str) -> CommandResult {
-  check_with("--up-to 100 --counts {counts}", contents)
 }
 
 test "a stray % is warned of, unless another warning applies" with scenarios {
@@ -1876,7 +1854,7 @@ test "a stray % is warned of, unless another warning applies" with scenarios {
       form 1  12  Artículos al 50 % del precio
     """
 
-  with_tool(() => expect_ending(check_counts("1,12", contents), sections, [
+  with_tool(() => expect_ending(check(contents, "--up-to 100 --counts 1,12"), sections, [
     "Form 1 of the message on line 5 has a stray %. A percent sign is written %%.",
     "Form 0 of the message on line 11 has a stray %. A percent sign is written %%.",
     "Form 0 of the message on line 17 has a stray %. A percent sign is written %%.",
@@ -1932,7 +1910,7 @@ test "a stray % passes with no flag, if it's accepted, or if the original has on
       form 1  12  12 Artikel zu 50 %
     """
 
-  with_tool(() => expect_ending(check_counts("1,12", contents), sections, []))
+  with_tool(() => expect_ending(check(contents, "--up-to 100 --counts 1,12"), sections, []))
 }
 
 // Something with a percent sign, and how it should be written if that's stray. None of these takes
@@ -1988,12 +1966,12 @@ test "a form with any stray % is warned of, exactly where it's checked and has n
   with_tool(() => {
     written = form.map(part => " ż {part.text}").join("")
     mended = form.map(part => " ż {part.mended else part.text}").join("")
-    var expected = listed_problems(check_to_100(two_forms("n != 1", "{start}{mended}\"")))
+    var expected = listed_problems(check(two_forms("n != 1", "{start}{mended}\"")))
     if expected.is_empty() and is_checked and written != mended {
       expected.push("Form 1 of the message on line 6 has a stray %. A percent sign is written %%.")
     }
 
-    result = check_to_100(two_forms("n != 1", "{start}{written}\""))
+    result = check(two_forms("n != 1", "{start}{written}\""))
     expect listed_problems(result) == expected
     expect result.exit_code == if expected.is_empty() { 0 } else { 1 }
   })
@@ -2017,7 +1995,7 @@ test "the count stays out of a date, which doesn't stand in for it" with scenari
       form 1  12  Des fichiers depuis \{1:%d %b}
     """
 
-  with_tool(() => expect_ending(check_counts("1,12", contents), sections, [
+  with_tool(() => expect_ending(check(contents, "--up-to 100 --counts 1,12"), sections, [
     "Form 1 of the message on line 5 leaves out the count, so it reads the same for 2 and 3.",
   ]))
 }
@@ -2049,26 +2027,24 @@ test "a form may change a date's format" with scenarios {
       form 1  12  12 visites depuis le \{1:%Y-%m-%d}
     """
 
-  with_tool(() => expect_ending(check_counts("1,12", contents), sections, []))
+  with_tool(() => expect_ending(check(contents, "--up-to 100 --counts 1,12"), sections, []))
 }
 
 // The sentence for 12 and the problems, where form 1 is this translation and form 0 is accepted.
 fn judged(flags: Str, singular: Str, plural: Str, translation: Str) -> (Text, List<Text>) {
-  result = check_counts(
-    "12",
-    two_forms(
-      "n != 1",
-      """
-        # plurals: accept 0
-        #, {flags}
-        msgid "{singular}"
-        msgid_plural "{plural}"
-        msgstr[0] "x"
-        msgstr[1] "{translation}"
-        """,
-    ),
+  contents = two_forms(
+    "n != 1",
+    """
+      # plurals: accept 0
+      #, {flags}
+      msgid "{singular}"
+      msgid_plural "{plural}"
+      msgstr[0] "x"
+      msgstr[1] "{translation}"
+      """,
   )
 
+  result = check(contents, "--up-to 100 --counts 12")
   (reader.rows_of_form(result.stdout, "Line 6", 1)[0].trim_prefix("12  "), listed_problems(result))
 }
 
@@ -2178,7 +2154,7 @@ test "the count doesn't overwrite the start of a placeholder" with scenarios {
       form 1  12  12 Dateien
     """
 
-  with_tool(() => expect_ending(check_counts("1,12", contents), sections, []))
+  with_tool(() => expect_ending(check(contents, "--up-to 100 --counts 1,12"), sections, []))
 }
 
 table Padding  | text: Str {
@@ -2258,7 +2234,7 @@ test "a form that hides the count reads without it, and is warned of" with scena
       form 1  12  12 lignes
     """
 
-  with_tool(() => expect_ending(check_counts("1,12", contents), sections, [
+  with_tool(() => expect_ending(check(contents, "--up-to 100 --counts 1,12"), sections, [
     "Form 0 of the message on line 5 leaves out the count, so it reads the same for 0 and 1.",
     "Form 0 of the message on line 11 leaves out the count, so it reads the same for 0 and 1.",
     "Form 0 of the message on line 17 leaves out the count, so it reads the same for 0 and 1.",
@@ -2293,7 +2269,7 @@ test "a form that one count chooses may hide it, and other arguments aren't hidd
       form 1  12  12 Dateien hier%.0s
     """
 
-  with_tool(() => expect_ending(check_counts("1,12", contents), sections, []))
+  with_tool(() => expect_ending(check(contents, "--up-to 100 --counts 1,12"), sections, []))
 }
 
 // An original's count, and how a placeholder for its argument is written around a format.
@@ -2366,7 +2342,7 @@ test "wherever Python dies in the search, there's no sheet, and the exit code is
   sim.allow_panics(1)
   with evaluator.Gettext = DyingPython { fatal_count } {
     with_tool(() => {
-      expect check_with("--up-to 250000", catalog_with("nplurals=1; plural=0", ["%d a"]))
+      expect check(catalog_with("nplurals=1; plural=0", ["%d a"]), "--up-to 250000")
         == CommandResult {
           exit_code: 2,
           stderr: "plurals: the rule couldn't be evaluated, because Python stopped\n",
@@ -2424,5 +2400,5 @@ test "a form that none of the --counts chooses keeps its smallest searched count
       form 1  12  12 fichiers
     """
 
-  with_tool(() => expect_ending(check_counts("12", contents), sections, []))
+  with_tool(() => expect_ending(check(contents, "--up-to 100 --counts 12"), sections, []))
 }

@@ -1,4 +1,4 @@
-import ./languages { polish, surveyed }
+import ./testing/languages { polish, surveyed }
 
 fn clause(is_chosen: Bool, modulus: Int?, runs: [(Int, Int)]) -> Clause {
   Clause { is_chosen, modulus, runs: runs.map(((first, last)) => Run { first, last }) }

@@ -1,6 +1,6 @@
 // These tests read the printed sheet back, and compare it with a rule that's a plain list.
 import ./evaluator { Answers }
-import ./reader
+import ./testing/reader
 
 const no_messages = Catalog {
   language: none,

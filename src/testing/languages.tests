@@ -1,6 +1,6 @@
 // Real languages' rules, for other tests to use.
-import ./evaluator { SearchLimit }
-import ./survey { FormCount, Survey }
+import ../evaluator { SearchLimit }
+import ../survey { FormCount, Survey }
 
 pub const polish = "n==1 ? 0 : n%10>=2 && n%10<=4 && (n%100<10 || n%100>=20) ? 1 : 2"
 
