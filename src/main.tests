@@ -4,22 +4,11 @@ import sim
 import server/scenarios { CommandResult, run_command }
 import ./testing/languages
 import ./testing/reader
-import ./testing/tool { check, with_tool }
-
-// A catalog with one message, on line 4.
-fn catalog_with(rule: Str, translations: [Str]) -> Text {
-  var text = "msgid \"\"\nmsgstr \"Plural-Forms: {rule};\"\n\n"
-  text += "msgid \"%d file\"\nmsgid_plural \"%d files\"\n"
-  for form, translation in translations { text += "msgstr[{form}] \"{translation}\"\n" }
-  text
-}
+import ./testing/tool { check, file_message, po_header, with_tool }
 
 test "a sound catalog gets a sheet, and exits with 0" with scenarios {
   with_tool(() => {
-    expect check(
-      catalog_with("nplurals=2; plural=n != 1", ["%d Datei", "%d Dateien"]),
-      "--up-to 1000",
-    )
+    expect check(po_header() + file_message(["%d Datei", "%d Dateien"]), "--up-to 1000")
       == CommandResult {
         stdout: """
           Rule      nplurals=2; plural=n != 1;
@@ -47,7 +36,8 @@ test "a sound catalog gets a sheet, and exits with 0" with scenarios {
 
 test "a missing form keeps its count, and an unseen form its text" with scenarios {
   with_tool(() => {
-    sheet = check(catalog_with("nplurals=4; plural=n != 1", ["", "%d b", "%d c"])).stdout
+    sheet =
+      check(po_header("nplurals=4; plural=n != 1") + file_message(["", "%d b", "%d c"])).stdout
     expect sheet.contains("""
       Line 4: "%d file" / "%d files"
         form 0  1  (missing)
@@ -93,7 +83,7 @@ fn rule_giving(indexes: [NearbyIndex?]) -> Text {
 test "the sheet is true of any rule" (indexes: Indexes) with scenarios {
   with_tool(() => {
     sheet = check(
-      catalog_with(rule_giving(indexes), ["@0 %d", "@1 %d", "@2 %d"]),
+      po_header(rule_giving(indexes)) + file_message(["@0 %d", "@1 %d", "@2 %d"]),
       "--up-to {indexes.size - 1}",
     ).stdout
     for form in 0..3 {
@@ -116,7 +106,7 @@ type DrawnMessages = List<DrawnMessage> where it.size <= 3
 
 // Each takes ten lines, so that the first starts on line 10 and the second on line 20.
 fn catalog_of(indexes: [NearbyIndex?], messages: [DrawnMessage]) -> Text {
-  var lines: List<Text> = [`msgid ""`, "msgstr \"Plural-Forms: {rule_giving(indexes)};\""]
+  var lines = po_header(rule_giving(indexes)).lines().map(line => "{line}")
   for at, message in messages {
     lines.grow_to(10 * at + 9, "")
     prefix = if message.is_obsolete { "#~ " } else { "" }
@@ -250,19 +240,19 @@ fn expect_problems(contents: Str, problems: [Str]) {
 test "a rule that breaks is reported with its smallest count" with scenarios {
   with_tool(() => {
     expect_problems(
-      catalog_with("nplurals=2; plural=n % 100 == 22 ? 2 : n != 1", ["%d a", "%d b"]),
+      po_header("nplurals=2; plural=n % 100 == 22 ? 2 : n != 1") + file_message(["%d a", "%d b"]),
       [
         "The smallest count that breaks the rule is 22: it gives form 2, but the header only "
           + "declares forms 0 to 1. It breaks for 10 of the counts searched.",
       ],
     )
 
-    expect_problems(catalog_with("nplurals=1; plural=0 / (n - 7)", ["%d a"]), [
+    expect_problems(po_header("nplurals=1; plural=0 / (n - 7)") + file_message(["%d a"]), [
       "The smallest count that breaks the rule is 7: it fails (integer division or modulo by "
         + "zero). It breaks for 1 of the counts searched.",
     ])
 
-    expect_problems(catalog_with("nplurals=1; plural=n = 1", ["%d a"]), [
+    expect_problems(po_header("nplurals=1; plural=n = 1") + file_message(["%d a"]), [
       "The smallest count that breaks the rule is 0: it fails (invalid token in plural form: =). "
         + "It breaks for 1,001 of the counts searched.",
       "No count from 0 to 1,000 chose form 0. A larger count, or the mended rule, might choose "
@@ -273,7 +263,7 @@ test "a rule that breaks is reported with its smallest count" with scenarios {
 
 test "a form that never turned up is described with the range searched" with scenarios {
   with_tool(() => {
-    expect_problems(catalog_with("nplurals=2; plural=n > 1000", ["%d a", "%d b"]), [
+    expect_problems(po_header("nplurals=2; plural=n > 1000") + file_message(["%d a", "%d b"]), [
       "No count from 0 to 1,000 chose form 1. A larger count might choose it, so this is no "
         + "reason to delete it.",
     ])
@@ -284,11 +274,11 @@ test "a form that never turned up is described with the range searched" with sce
 
 test "missing and undeclared forms, and a missing rule, are warned of" with scenarios {
   with_tool(() => {
-    expect_problems(catalog_with("nplurals=3; plural=n % 3", ["%d a", ""]), [
+    expect_problems(po_header("nplurals=3; plural=n % 3") + file_message(["%d a", ""]), [
       "The message on line 4 is missing forms 1, 2.",
     ])
 
-    expect_problems(catalog_with("nplurals=1; plural=0", ["%d a", "%d b"]), [
+    expect_problems(po_header("nplurals=1; plural=0") + file_message(["%d a", "%d b"]), [
       "The message on line 4 has form 1, but the header only declares form 0.",
     ])
 
@@ -311,7 +301,7 @@ test "without a sheet, the exit code is 2" with scenarios {
 test "a search that doesn't finish prints no sheet" with scenarios {
   with_tool(() => {
     evaluator.Gettext.evaluate.answer_next(:timed_out)
-    expect check(catalog_with("nplurals=1; plural=0", ["a"])) == CommandResult {
+    expect check(po_header("nplurals=1; plural=0") + file_message(["a"])) == CommandResult {
       exit_code: 2,
       stderr: "plurals: Python didn't finish evaluating the rule\n",
     }
@@ -335,27 +325,26 @@ test "a catalog is read in the charset that it declares" with scenarios {
   })
 }
 
-fn catalog_in(charset: Str, translation: [u8]) -> List<u8> {
-  concat([
-    "msgid \"\"\nmsgstr \"Content-Type: text/plain; charset={charset}\\n\"\n",
-    "\"Plural-Forms: nplurals=1; plural=0;\\n\"\n\n",
-    "msgid \"file\"\nmsgid_plural \"files\"\nmsgstr[0] \"",
-    translation,
-    "\"\n",
-  ])
+const one_form = "nplurals=1; plural=0"
+
+// A message whose one translation needn't be UTF-8.
+fn encoded_message(translation: [u8]) -> List<u8> {
+  concat([`msgid "file" msgid_plural "files" msgstr[0] "`, translation, "\"\n"])
 }
 
-// Returns the first row of that catalog's message.
-fn first_row(contents: [u8]) -> Text {
-  result = check(contents)
+// Returns the first row of the catalog's first plural message, or else the error.
+fn first_row(header: Str, messages: [u8]) -> Text {
+  result = check(concat([header, messages]))
   reader.rows_of_form(result.stdout, "Line ", 0).first() else result.stderr
 }
 
 // `msgcat --escape` writes these.
 test "escaped bytes are in the catalog's charset" with scenarios {
   with_tool(() => {
-    expect first_row(catalog_in("GB2312", `\304\277\302\274`)) == "0  目录"
-    expect first_row(catalog_in("ISO-8859-2", `plik\363w`)) == "0  plików"
+    expect first_row(po_header(one_form, charset: "GB2312"), encoded_message(`\304\277\302\274`))
+      == "0  目录"
+    expect first_row(po_header(one_form, charset: "ISO-8859-2"), encoded_message(`plik\363w`))
+      == "0  plików"
   })
 }
 
@@ -395,17 +384,21 @@ test "a translation reads the same however its bytes are spelled, in any charset
     meant.add(if is_letter { letter.text } else { "w" })
   }
 
-  with_tool(() => expect first_row(catalog_in(letter.charset, written)) == "0  {meant}")
+  with_tool(
+    () => expect first_row(po_header(one_form, charset: letter.charset), encoded_message(written))
+      == "0  {meant}"
+  )
 }
 
 test "a message about Content-Type doesn't choose the charset" with scenarios {
   with_tool(() => {
-    undeclared = catalog_with("nplurals=1; plural=0", ["plików"])
+    undeclared = po_header(one_form, charset: none)
     after = "\nmsgid \"Content-Type: text/html; charset=ISO-8859-1\"\nmsgstr \"\"\n"
-    expect first_row(undeclared + after) == "0  plików"
+    expect first_row(undeclared, file_message(["plików"]) + after) == "0  plików"
 
     before = "msgid \"Bad Content-Type: %s\"\nmsgstr \"\"\n\n"
-    expect first_row(concat([before, catalog_in("ISO-8859-2", [0xf3])])) == "0  ó"
+    expect first_row(before + po_header(one_form, charset: "ISO-8859-2"), encoded_message([0xf3]))
+      == "0  ó"
   })
 }
 
@@ -447,7 +440,7 @@ test "a catalog reads the same wherever and however its strings are wrapped" (
 
 test "a translation that's only a direction mark is missing" with scenarios {
   with_tool(() => {
-    expect_problems(catalog_with("nplurals=2; plural=n != 1", ["a", "\u{200f}"]), [
+    expect_problems(po_header() + file_message(["a", "\u{200f}"]), [
       "The message on line 4 is missing form 1.",
     ])
   })
@@ -466,17 +459,7 @@ const english_pattern = """
                such as  0, 2
   """
 
-fn header_without_rule(language: Str, charset: Str = "UTF-8") -> Text {
-  "msgid \"\"\nmsgstr \"\"\n\"Language: {language}\\n\"\n"
-    + "\"Content-Type: text/plain; charset={charset}\\n\"\n"
-}
-
-const german_files = """
-  msgid "%d file"
-  msgid_plural "%d files"
-  msgstr[0] "%d Datei"
-  msgstr[1] "%d Dateien"
-  """
+const german_files = file_message(["%d Datei", "%d Dateien"])
 
 test "a catalog with no plural messages needs no Plural-Forms" with scenarios {
   messages = """
@@ -490,7 +473,7 @@ test "a catalog with no plural messages needs no Plural-Forms" with scenarios {
     """
 
   with_tool(() => {
-    expect check("{header_without_rule("pl")}\n{messages}\n") == CommandResult {
+    expect check(po_header(none, "pl") + messages) == CommandResult {
       stdout: """
         Language  pl
         Rule      nplurals=2; plural=n != 1; (gettext's default)
@@ -507,14 +490,14 @@ test "a catalog with no plural messages needs no Plural-Forms" with scenarios {
 
 test "a catalog with a plural message does need Plural-Forms" with scenarios {
   with_tool(() => {
-    expect check("{header_without_rule("de")}\n{german_files}\n") == CommandResult {
+    expect check(po_header(none, "de") + german_files) == CommandResult {
       exit_code: 1,
       stdout: """
         Language  de
         Rule      nplurals=2; plural=n != 1; (gettext's default)
         {english_pattern}
 
-        Line 6: "%d file" / "%d files"
+        Line 4: "%d file" / "%d files"
           form 0  1  1 Datei
           form 1  0  0 Dateien
                   2  2 Dateien
@@ -541,7 +524,7 @@ test "a missing Plural-Forms is a problem exactly when some message is plural" (
   has_header: Bool,
   entries: List<Entry>,
 ) with scenarios {
-  header = if has_header { header_without_rule("de") } else { "" }
+  header = if has_header { po_header(none, "de") } else { "" }
   is_needed = entries.any(entry => entry.is_plural)
   with_tool(() => {
     result = check(header + entries.map(entry => entry.text).join("\n\n"))
@@ -549,12 +532,6 @@ test "a missing Plural-Forms is a problem exactly when some message is plural" (
     expect result.stdout.contains("plural=n != 1; (gettext's default)\n")
     expect result.exit_code == if is_needed { 1 } else { 0 }
   })
-}
-
-// The messages start on line 7.
-fn german_catalog(messages: Str, charset: Str = "UTF-8") -> Text {
-  header_without_rule("de", charset)
-    + "\"Plural-Forms: nplurals=2; plural=n != 1;\\n\"\n\n{messages}\n"
 }
 
 // How a sheet ends if it lists these problems.
@@ -574,7 +551,7 @@ fn expect_german_sheet(contents: [u8], sections: Str, problems: [Str] = []) {
 }
 
 test "KDE's flags make %1 a placeholder, whatever follows it" with scenarios {
-  contents = german_catalog("""
+  contents = po_header(language: "de") + """
     #, kde-format
     msgid "%1d"
     msgid_plural "%1d"
@@ -592,20 +569,20 @@ test "KDE's flags make %1 a placeholder, whatever follows it" with scenarios {
     msgid_plural "%1: %2 files"
     msgstr[0] "%1: eine Datei"
     msgstr[1] "%1: %2 Dateien"
-    """)
+    """
 
   with_tool(() => expect_german_sheet(contents, """
-    Line 8: "%1d" / "%1d"
+    Line 5: "%1d" / "%1d"
       form 0  1  1T
       form 1  0  0d
               2  2d
 
-    Line 14: "%1 selected" / "%1 selected"
+    Line 11: "%1 selected" / "%1 selected"
       form 0  1  1 gewählt
       form 1  0  0 gewählt
               2  2 gewählt
 
-    Line 20: "%1: one file" / "%1: %2 files"
+    Line 17: "%1: one file" / "%1: %2 files"
       form 0  1  %1: eine Datei
       form 1  0  %1: 0 Dateien
               2  %1: 2 Dateien
@@ -613,7 +590,7 @@ test "KDE's flags make %1 a placeholder, whatever follows it" with scenarios {
 }
 
 test "the shell's flag makes a variable a placeholder, with or without braces" with scenarios {
-  contents = german_catalog("""
+  contents = po_header(language: "de") + """
     #, sh-format
     msgid "$dir: $\{count} file"
     msgid_plural "$dir: $\{count} files"
@@ -625,38 +602,38 @@ test "the shell's flag makes a variable a placeholder, with or without braces" w
     msgid_plural "Rebase onto $onto ($todocount commands)"
     msgstr[0] "Auf $onto ($todocount Befehl)"
     msgstr[1] "Auf $onto ($todocount Befehle, $todocounts)"
-    """)
+    """
 
   with_tool(
     () => expect_german_sheet(
       contents,
       """
-        Line 8: "$dir: $\{count} file" / "$dir: $\{count} files"
+        Line 5: "$dir: $\{count} file" / "$dir: $\{count} files"
           form 0  1  $dir: 1 Datei
           form 1  0  $dir: 0 Dateien
                   2  $dir: 2 Dateien
 
-        Line 14: "Rebase onto $onto ($todocount command)" / "Rebase onto $onto ($todocount commands)"
+        Line 11: "Rebase onto $onto ($todocount command)" / "Rebase onto $onto ($todocount commands)"
           form 0  1  Auf $onto (1 Befehl)
           form 1  0  Auf $onto (0 Befehle, $todocounts)
                   2  Auf $onto (2 Befehle, $todocounts)
         """,
-      ["Form 1 of the message on line 14 has $todocounts, which the original doesn't."],
+      ["Form 1 of the message on line 11 has $todocounts, which the original doesn't."],
     )
   )
 }
 
 test "Qt's flag puts the count in %n and %Ln, and wins over KDE's" with scenarios {
-  contents = german_catalog("""
+  contents = po_header(language: "de") + """
     #, kde-format, qt-plural-format
     msgid "%n file in %1 folders"
     msgid_plural "%n files in %1 folders"
     msgstr[0] "%n Datei in %1 Ordnern"
     msgstr[1] "%Ln Dateien in %1 Ordnern"
-    """)
+    """
 
   with_tool(() => expect_german_sheet(contents, """
-    Line 8: "%n file in %1 folders" / "%n files in %1 folders"
+    Line 5: "%n file in %1 folders" / "%n files in %1 folders"
       form 0  1  1 Datei in %1 Ordnern
       form 1  0  0 Dateien in %1 Ordnern
               2  2 Dateien in %1 Ordnern
@@ -734,16 +711,18 @@ const fragments: [Str] = [
 
 // Returns the sentence for a count of 2, in a message whose original has a count in every syntax.
 fn sentence_for_2(comments: Str, translation: Str) -> Text {
-  sheet = check(german_catalog("""
-    #, sh-format
-    msgid "Open"
-    msgstr "Öffnen"
+  sheet = check(
+    po_header(language: "de") + """
+      #, sh-format
+      msgid "Open"
+      msgstr "Öffnen"
 
-    {comments}
-    msgid "%d file, %n link, %1 folder, $count disk"
-    msgid_plural "%d files, %n links, %1 folders, $count disks"
-    msgstr[1] "{translation}"
-    """)).stdout
+      {comments}
+      msgid "%d file, %n link, %1 folder, $count disk"
+      msgid_plural "%d files, %n links, %1 folders, $count disks"
+      msgstr[1] "{translation}"
+      """
+  ).stdout
 
   reader.rows_of_form(sheet, "Line ", 1)[1].trim_prefix("2  ")
 }
@@ -779,13 +758,15 @@ test "a mistyped line break doesn't look like one" with scenarios {
   ]
 
   section: [Str] = [
-    `Line 7: "%d file in C:\\Temp\nDelete?" / "%d files in C:\\Temp\nDelete?"`,
+    `Line 4: "%d file in C:\\Temp\nDelete?" / "%d files in C:\\Temp\nDelete?"`,
     `  form 0  1  1 Datei in C:\\Temp\\nLöschen?`,
     `  form 1  0  0 Dateien in C:\\Temp\nLöschen?`,
     `          2  2 Dateien in C:\\Temp\nLöschen?`,
   ]
 
-  with_tool(() => expect_german_sheet(german_catalog(messages.join("\n")), section.join("\n")))
+  with_tool(
+    () => expect_german_sheet(po_header(language: "de") + messages.join("\n"), section.join("\n"))
+  )
 }
 
 // A piece of a string, as the catalog writes it and as the sheet has to show it.
@@ -825,7 +806,8 @@ test "a backslash is doubled, and an escape isn't, wherever the catalog's text i
     expect reader.rows_of_form(sheet, title, 0) == ["1  1 {shown}"]
     expect reader.rows_of_form(sheet, "Line 4", 0) == ["1  {shown}"]
 
-    broken = check(catalog_with("nplurals=1; plural=\\\\{field_written}", [written])).stdout
+    broken =
+      check(po_header("nplurals=1; plural=\\\\{field_written}") + file_message([written])).stdout
     expect broken.starts_with("Rule      nplurals=1; plural=\\\\{field_shown};\n")
     expect reader.rows_of_form(broken, "Line 4", 0) == ["-  {shown}"]
 
@@ -842,16 +824,16 @@ test "a backslash is doubled, and an escape isn't, wherever the catalog's text i
 }
 
 const german_files_section = """
-  Line 8: "%d file" / "%d files"
+  Line 5: "%d file" / "%d files"
     form 0  1  1 Datei
     form 1  0  0 Dateien
             2  2 Dateien
   """
 
 test "a comment or an obsolete message needn't be in the catalog's charset" with scenarios {
-  messages = "{german_files}\n\n#~ msgid \"Close\"\n#~ msgstr \"Schließen\""
-  in_ascii = concat(["# Józef\n", german_catalog(messages, "ASCII")])
-  in_utf8 = concat(["# J", [0xf3], "zef\n", german_catalog(messages)])
+  messages = "{german_files}\n#~ msgid \"Close\"\n#~ msgstr \"Schließen\""
+  in_ascii = concat(["# Józef\n", po_header(language: "de", charset: "ASCII") + messages])
+  in_utf8 = concat(["# J", [0xf3], "zef\n", po_header(language: "de") + messages])
   with_tool(() => {
     expect_german_sheet(in_ascii, german_files_section)
     expect_german_sheet(in_utf8, german_files_section)
@@ -867,8 +849,8 @@ test "a translation that isn't in the charset is refused with its line" with sce
     """
 
   with_tool(() => {
-    expect check("# Józef\n{german_catalog(messages, "ASCII")}")
-      == CommandResult { exit_code: 2, stderr: "plurals: in.po:11: it isn't a PO file in ASCII\n" }
+    expect check("# Józef\n" + po_header(language: "de", charset: "ASCII") + messages)
+      == CommandResult { exit_code: 2, stderr: "plurals: in.po:8: it isn't a PO file in ASCII\n" }
   })
 }
 
@@ -913,7 +895,10 @@ test "stray bytes change nothing in a comment, and elsewhere their first line is
 ) with scenarios {
   var template = "", first_line: Int? = none
   for at, sites in [before, after] {
-    if at == 1 { template += german_catalog(german_files, stray.charset) }
+    if at == 1 {
+      template += po_header(language: "de", charset: stray.charset) + german_files
+    }
+
     for site in sites.filter(site => site.is_comment or may_refuse) {
       if not site.is_comment and first_line is none {
         first_line = (template + site.text.cut('@').0).count("\n") + 1
@@ -941,13 +926,13 @@ test "stray bytes change nothing in a comment, and elsewhere their first line is
 
 test "a placeholder in a warning is escaped like the rest of the sheet" with scenarios {
   messages = `msgid "{n} file" msgid_plural "{n} files" msgstr[0] "{x:\\n\n\033}" msgstr[1] "{n}"`
-  with_tool(() => expect_problems(german_catalog(messages), [
-    `Form 0 of the message on line 7 has {x:\\n\n\u001b}, which the original doesn't.`,
+  with_tool(() => expect_problems(po_header(language: "de") + messages, [
+    `Form 0 of the message on line 4 has {x:\\n\n\u001b}, which the original doesn't.`,
   ]))
 }
 
 test "each form's placeholders are compared with the original's" with scenarios {
-  contents = german_catalog("""
+  contents = po_header(language: "de") + """
     msgid "%s: %d file"
     msgid_plural "%s: %d files"
     msgstr[0] "%2$lu Datei in %1$-8s"
@@ -967,40 +952,40 @@ test "each form's placeholders are compared with the original's" with scenarios 
     msgid_plural "%d files in %s"
     msgstr[0] "Eine Datei in %s"
     msgstr[1] "%d Dateien in %s (100%%)"
-    """)
+    """
 
   sections = """
-    Line 7: "%s: %d file" / "%s: %d files"
+    Line 4: "%s: %d file" / "%s: %d files"
       form 0  1  1 Datei in %1$-8s
       form 1  0  %d Dateien in %s
               2  %d Dateien in %s
 
-    Line 12: "%d file in %s" / "%d files in %s"
+    Line 9: "%d file in %s" / "%d files in %s"
       form 0  1  1 Datei
       form 1  0  Viele Dateien
               2  Viele Dateien
 
-    Line 17: "bit" / "bits"
+    Line 14: "bit" / "bits"
       form 0  1  Bit
       form 1  0  %u Bits
               2  %u Bits
 
-    Line 22: "One file in %s" / "%d files in %s"
+    Line 19: "One file in %s" / "%d files in %s"
       form 0  1  Eine Datei in %s
       form 1  0  0 Dateien in %s (100%)
               2  2 Dateien in %s (100%)
     """
 
   with_tool(() => expect_german_sheet(contents, sections, [
-    "Form 1 of the message on line 7 has %d where the original has %s.",
-    "Form 0 of the message on line 12 leaves out %s.",
-    "Form 1 of the message on line 12 leaves out %s.",
-    "Form 1 of the message on line 17 has %u, which the original doesn't.",
+    "Form 1 of the message on line 4 has %d where the original has %s.",
+    "Form 0 of the message on line 9 leaves out %s.",
+    "Form 1 of the message on line 9 leaves out %s.",
+    "Form 1 of the message on line 14 has %u, which the original doesn't.",
   ]))
 }
 
 test "placeholders are compared in every syntax, and in fuzzy messages" with scenarios {
-  contents = german_catalog("""
+  contents = po_header(language: "de") + """
     msgid "\{user} has one file"
     msgid_plural "\{user} has \{count} files"
     msgstr[0] "\{usr} hat eine Datei"
@@ -1027,45 +1012,40 @@ test "placeholders are compared in every syntax, and in fuzzy messages" with sce
     msgid_plural "%n files"
     msgstr[0] "Eine Datei"
     msgstr[1] "%d Dateien"
-    """)
+    """
 
   sections = """
-    Line 7: "\{user} has one file" / "\{user} has \{count} files"
+    Line 4: "\{user} has one file" / "\{user} has \{count} files"
       form 0  1  \{usr} hat eine Datei
       form 1  0  0 Dateien hat \{user}
               2  2 Dateien hat \{user}
 
-    Line 12: "\{user} left a comment" / "\{user} left comments"
+    Line 9: "\{user} left a comment" / "\{user} left comments"
       form 0  1  \{user} hat kommentiert
       form 1  0  Jemand hat kommentiert
               2  Jemand hat kommentiert
 
-    Line 17: "%(count)d file" / "%(count)d files"
+    Line 14: "%(count)d file" / "%(count)d files"
       form 0  1  Eine Datei
       form 1  0  0 Dateien
               2  2 Dateien
 
-    Line 23: "Delete the file?" / "Delete the files?"
+    Line 20: "Delete the file?" / "Delete the files?"
       form 0  1  1 Datei löschen?
       form 1  0  Dateien löschen?
               2  Dateien löschen?
 
-    Line 29: "%n file" / "%n files" (fuzzy)
+    Line 26: "%n file" / "%n files" (fuzzy)
       form 0  1  Eine Datei
       form 1  0  %d Dateien
               2  %d Dateien
     """
 
   with_tool(() => expect_german_sheet(contents, sections, [
-    `Form 0 of the message on line 7 has {usr}, which the original doesn't.`,
-    `Form 1 of the message on line 12 leaves out {user}.`,
-    "Form 1 of the message on line 29 leaves out the count, so it reads the same for 0 and 2.",
+    `Form 0 of the message on line 4 has {usr}, which the original doesn't.`,
+    `Form 1 of the message on line 9 leaves out {user}.`,
+    "Form 1 of the message on line 26 leaves out the count, so it reads the same for 0 and 2.",
   ]))
-}
-
-// The messages start on line 7.
-fn catalog_for(language: Str, rule: Str, messages: Str) -> Text {
-  "{header_without_rule(language)}\"Plural-Forms: {rule};\\n\"\n\n{messages}\n"
 }
 
 // Expects a sheet whose last paragraphs are these, and then just these problems.
@@ -1076,23 +1056,19 @@ fn expect_ending(result: CommandResult, paragraphs: Str, problems: [Str]) {
 }
 
 test "a form needs the count once the search reaches its second count" with scenarios {
-  contents = catalog_for(
-    "ru",
-    "nplurals=3; plural={languages.russian}",
+  contents = po_header("nplurals=3; plural={languages.russian}", "ru") + """
+    msgid "One file"
+    msgid_plural "%d files"
+    msgstr[0] "Один файл"
+    msgstr[1] "%d файла"
+    msgstr[2] "%d файлов"
     """
-      msgid "One file"
-      msgid_plural "%d files"
-      msgstr[0] "Один файл"
-      msgstr[1] "%d файла"
-      msgstr[2] "%d файлов"
-      """,
-  )
 
   with_tool(() => {
     expect_ending(
       check(contents, "--up-to 20"),
       """
-        Line 7: "One file" / "%d files"
+        Line 4: "One file" / "%d files"
           form 0  1  Один файл
           form 1  2  2 файла
                   4  4 файла
@@ -1103,39 +1079,35 @@ test "a form needs the count once the search reaches its second count" with scen
     )
 
     result = check(contents, "--up-to {each(21, 300)}")
-    expect reader.rows_of_form(result.stdout, "Line 7", 0) == ["1  Один файл", "21  Один файл"]
+    expect reader.rows_of_form(result.stdout, "Line 4", 0) == ["1  Один файл", "21  Один файл"]
     expect result.exit_code == 1 and result.stdout.ends_with(listing([
-      "Form 0 of the message on line 7 leaves out the count, so it reads the same for 1 and 21.",
+      "Form 0 of the message on line 4 leaves out the count, so it reads the same for 1 and 21.",
     ]))
   })
 }
 
 test "a form that no count chooses needs no count, but is still compared" with scenarios {
-  contents = catalog_for(
-    "de",
-    "nplurals=3; plural=n==0 ? 5 : n==1 ? 0 : 1",
-    """
-      msgid "%d file"
-      msgid_plural "%d files"
-      msgstr[0] "Eine Datei"
-      msgstr[1] "Viele Dateien"
-      msgstr[2] "Dateien"
+  contents = po_header("nplurals=3; plural=n==0 ? 5 : n==1 ? 0 : 1", "de") + """
+    msgid "%d file"
+    msgid_plural "%d files"
+    msgstr[0] "Eine Datei"
+    msgstr[1] "Viele Dateien"
+    msgstr[2] "Dateien"
 
-      msgid "%d page"
-      msgid_plural "%d pages"
-      msgstr[0] "Eine Seite"
-      msgstr[1] "%d Seiten"
-      msgstr[2] "%s Seiten"
-      """,
-  )
+    msgid "%d page"
+    msgid_plural "%d pages"
+    msgstr[0] "Eine Seite"
+    msgstr[1] "%d Seiten"
+    msgstr[2] "%s Seiten"
+    """
 
   sections = """
-    Line 7: "%d file" / "%d files"
+    Line 4: "%d file" / "%d files"
       form 0  1  Eine Datei
       form 1  2  Viele Dateien
       form 2  -  Dateien
 
-    Line 13: "%d page" / "%d pages"
+    Line 10: "%d page" / "%d pages"
       form 0  1  Eine Seite
       form 1  2  2 Seiten
       form 2  -  %s Seiten
@@ -1146,100 +1118,92 @@ test "a form that no count chooses needs no count, but is still compared" with s
       + "forms 0 to 2. It breaks for 1 of the counts searched.",
     "No count from 0 to 100 chose form 2. A larger count, or the mended rule, might choose it, so "
       + "this is no reason to delete it.",
-    "Form 1 of the message on line 7 leaves out the count, so it reads the same for 2 and 3.",
-    "Form 2 of the message on line 13 has %s where the original has %d.",
+    "Form 1 of the message on line 4 leaves out the count, so it reads the same for 2 and 3.",
+    "Form 2 of the message on line 10 has %s where the original has %d.",
   ]))
 }
 
 test "an accepted form is still shown, and still reported if it's missing" with scenarios {
-  contents = catalog_for(
-    "fr",
-    "nplurals=2; plural=n > 1",
+  contents = po_header("nplurals=2; plural=n > 1", "fr") + """
+    # plurals: accept 0
+    #  plurals:  accept  1 7
+    #, c-format
+    msgid "%d page"
+    msgid_plural "%d pages"
+    msgstr[0] "Une page"
+    msgstr[1] "Plusieurs pages"
+
+    msgid "%d cat"
+    msgid_plural "%d cats"
+    msgstr[0] "Un chat"
+    msgstr[1] "%d chats"
+
+    # plurals: accept 0 please
+    msgid "%d field"
+    msgid_plural "%d fields"
+    msgstr[0] "Un champ"
+    msgstr[1] "%d champs"
+
+    # plurals: accept 0 1
+    msgid "%d byte"
+    msgid_plural "%d bytes"
+    msgstr[0] "Un octet"
+    msgstr[1] ""
     """
-      # plurals: accept 0
-      #  plurals:  accept  1 7
-      #, c-format
-      msgid "%d page"
-      msgid_plural "%d pages"
-      msgstr[0] "Une page"
-      msgstr[1] "Plusieurs pages"
-
-      msgid "%d cat"
-      msgid_plural "%d cats"
-      msgstr[0] "Un chat"
-      msgstr[1] "%d chats"
-
-      # plurals: accept 0 please
-      msgid "%d field"
-      msgid_plural "%d fields"
-      msgstr[0] "Un champ"
-      msgstr[1] "%d champs"
-
-      # plurals: accept 0 1
-      msgid "%d byte"
-      msgid_plural "%d bytes"
-      msgstr[0] "Un octet"
-      msgstr[1] ""
-      """,
-  )
 
   sections = """
-    Line 10: "%d page" / "%d pages"
+    Line 7: "%d page" / "%d pages"
       form 0  0  Une page
               1  Une page
       form 1  2  Plusieurs pages
 
-    Line 15: "%d cat" / "%d cats"
+    Line 12: "%d cat" / "%d cats"
       form 0  0  Un chat
               1  Un chat
       form 1  2  2 chats
 
-    Line 21: "%d field" / "%d fields"
+    Line 18: "%d field" / "%d fields"
       form 0  0  Un champ
               1  Un champ
       form 1  2  2 champs
 
-    Line 27: "%d byte" / "%d bytes"
+    Line 24: "%d byte" / "%d bytes"
       form 0  0  Un octet
               1  Un octet
       form 1  2  (missing)
     """
 
   with_tool(() => expect_ending(check(contents), sections, [
-    "Form 0 of the message on line 15 leaves out the count, so it reads the same for 0 and 1.",
-    "Form 0 of the message on line 21 leaves out the count, so it reads the same for 0 and 1.",
-    "The message on line 27 is missing form 1.",
+    "Form 0 of the message on line 12 leaves out the count, so it reads the same for 0 and 1.",
+    "Form 0 of the message on line 18 leaves out the count, so it reads the same for 0 and 1.",
+    "The message on line 24 is missing form 1.",
   ]))
 }
 
 test "--problems-only shows just the messages that a problem names" with scenarios {
-  contents = catalog_for(
-    "fr",
-    "nplurals=2; plural=n > 1",
+  contents = po_header("nplurals=2; plural=n > 1", "fr") + """
+    msgid "%d file"
+    msgid_plural "%d files"
+    msgstr[0] "%d fichier"
+    msgstr[1] "%d fichiers"
+
+    msgid "%d page"
+    msgid_plural "%d pages"
+    msgstr[0] "Une page"
+    msgstr[1] ""
+    msgstr[2] "%s pages"
+
+    # plurals: accept 0
+    msgid "%d cat"
+    msgid_plural "%d cats"
+    msgstr[0] "Un chat"
+    msgstr[1] "%d chats"
+
+    msgid "%d field"
+    msgid_plural "%d fields"
+    msgstr[0] "%d champ"
+    msgstr[1] ""
     """
-      msgid "%d file"
-      msgid_plural "%d files"
-      msgstr[0] "%d fichier"
-      msgstr[1] "%d fichiers"
-
-      msgid "%d page"
-      msgid_plural "%d pages"
-      msgstr[0] "Une page"
-      msgstr[1] ""
-      msgstr[2] "%s pages"
-
-      # plurals: accept 0
-      msgid "%d cat"
-      msgid_plural "%d cats"
-      msgstr[0] "Un chat"
-      msgstr[1] "%d chats"
-
-      msgid "%d field"
-      msgid_plural "%d fields"
-      msgstr[0] "%d champ"
-      msgstr[1] ""
-      """,
-  )
 
   paragraphs = """
     Among the counts searched
@@ -1249,12 +1213,12 @@ test "--problems-only shows just the messages that a problem names" with scenari
                  but not  0-1
                  such as  2
 
-    Line 12: "%d page" / "%d pages"
+    Line 9: "%d page" / "%d pages"
       form 0  0  Une page
               1  Une page
       form 1  2  (missing)
 
-    Line 24: "%d field" / "%d fields"
+    Line 21: "%d field" / "%d fields"
       form 0  0  0 champ
               1  1 champ
       form 1  2  (missing)
@@ -1263,10 +1227,10 @@ test "--problems-only shows just the messages that a problem names" with scenari
     """
 
   with_tool(() => expect_ending(check(contents, "--problems-only --up-to 100"), paragraphs, [
-    "The message on line 12 is missing form 1.",
-    "The message on line 12 has form 2, but the header only declares forms 0 to 1.",
-    "Form 0 of the message on line 12 leaves out the count, so it reads the same for 0 and 1.",
-    "The message on line 24 is missing form 1.",
+    "The message on line 9 is missing form 1.",
+    "The message on line 9 has form 2, but the header only declares forms 0 to 1.",
+    "Form 0 of the message on line 9 leaves out the count, so it reads the same for 0 and 1.",
+    "The message on line 21 is missing form 1.",
   ]))
 }
 
@@ -1278,9 +1242,9 @@ test "--problems-only counts what it leaves out, and doesn't pass that off as no
     (1200, "Left out: 1,200 messages with no problems."),
   )
 
-  message = german_files.replace("\"%d Datei\"", "\"Eine Datei\"")
+  message = file_message(["Eine Datei", "%d Dateien"])
   with_tool(() => {
-    expect check(german_catalog("{message}\n".repeat(copies)), "--problems-only --up-to 100")
+    expect check(po_header(language: "de") + message.repeat(copies), "--problems-only --up-to 100")
       == CommandResult {
         stdout: "Language  de\nRule      nplurals=2; plural=n != 1;\n{english_pattern}\n\n"
           + "{paragraph}\n\nNo problems found.\n",
@@ -1421,13 +1385,13 @@ test "the warnings are a plain model's, and --problems-only just leaves out the 
   indexes: Indexes,
   messages: SlottedMessages,
 ) with scenarios {
-  var contents = "msgid \"\"\nmsgstr \"Plural-Forms: {rule_giving(indexes)};\"\n"
+  var contents = po_header(rule_giving(indexes))
   var expected = List<Text>(), sound_titles = List<Text>()
   for at, message in messages {
-    (entry, problems) = message.modeled(10 * at + 6, indexes)
+    (entry, problems) = message.modeled(10 * at + 7, indexes)
     contents += entry
     expected.extend(problems)
-    if problems.is_empty() { sound_titles.push("Line {10 * at + 6}:") }
+    if problems.is_empty() { sound_titles.push("Line {10 * at + 7}:") }
   }
 
   with_tool(() => {
@@ -1462,7 +1426,7 @@ const polish_files = """
   """
 
 fn polish_catalog() -> Text {
-  catalog_for("pl", "nplurals=3; plural={languages.polish}", polish_files)
+  po_header("nplurals=3; plural={languages.polish}", "pl") + polish_files
 }
 
 test "--counts takes the place of the usual examples" with scenarios {
@@ -1486,7 +1450,7 @@ test "--counts takes the place of the usual examples" with scenarios {
                      but not  1
                      such as  12
 
-        Line 8: "%d file" / "%d files"
+        Line 5: "%d file" / "%d files"
           form 0     1  1 plik
           form 1  1022  1022 pliki
           form 2    12  12 plików
@@ -1499,25 +1463,21 @@ test "--counts takes the place of the usual examples" with scenarios {
 }
 
 test "each of the --counts is shown once, smallest first, in every section" with scenarios {
-  contents = catalog_for(
-    "ru",
-    "nplurals=3; plural={languages.russian}",
-    """
-      #, c-format
-      msgid "%d file"
-      msgid_plural "%d files"
-      msgstr[0] "%d файл"
-      msgstr[1] "%d файла"
-      msgstr[2] "%d файлов"
+  contents = po_header("nplurals=3; plural={languages.russian}", "ru") + """
+    #, c-format
+    msgid "%d file"
+    msgid_plural "%d files"
+    msgstr[0] "%d файл"
+    msgstr[1] "%d файла"
+    msgstr[2] "%d файлов"
 
-      #, c-format
-      msgid "%d day in %s"
-      msgid_plural "%d days in %s"
-      msgstr[0] "%d день в %s"
-      msgstr[1] "%d дня в %s"
-      msgstr[2] "%d дней в %s"
-      """,
-  )
+    #, c-format
+    msgid "%d day in %s"
+    msgid_plural "%d days in %s"
+    msgstr[0] "%d день в %s"
+    msgstr[1] "%d дня в %s"
+    msgstr[2] "%d дней в %s"
+    """
 
   with_tool(() => {
     expect check(contents, "--up-to 1000 --counts 1000,21,0,111,21,993,101") == CommandResult {
@@ -1539,7 +1499,7 @@ test "each of the --counts is shown once, smallest first, in every section" with
                      and for  counts ending in 11-14
                      such as  0, 111, 1000
 
-        Line 8: "%d file" / "%d files"
+        Line 5: "%d file" / "%d files"
           form 0    21  21 файл
                    101  101 файл
           form 1   993  993 файла
@@ -1547,7 +1507,7 @@ test "each of the --counts is shown once, smallest first, in every section" with
                    111  111 файлов
                   1000  1000 файлов
 
-        Line 15: "%d day in %s" / "%d days in %s"
+        Line 12: "%d day in %s" / "%d days in %s"
           form 0    21  21 день в %s
                    101  101 день в %s
           form 1   993  993 дня в %s
@@ -1563,29 +1523,25 @@ test "each of the --counts is shown once, smallest first, in every section" with
 }
 
 test "--counts works with --problems-only, and leaves a warning's counts alone" with scenarios {
-  contents = catalog_for(
-    "fr",
-    "nplurals=2; plural=n > 1",
+  contents = po_header("nplurals=2; plural=n > 1", "fr") + """
+    #, c-format
+    msgid "%d page was added"
+    msgid_plural "%d pages were added"
+    msgstr[0] "Une page a été ajoutée"
+    msgstr[1] "%d pages ont été ajoutées"
+
+    #, c-format
+    msgid "%d file"
+    msgid_plural "%d files"
+    msgstr[0] "%d fichier"
+    msgstr[1] "%d fichiers"
+
+    #, c-format
+    msgid "%d day"
+    msgid_plural "%d days"
+    msgstr[0] "%d jour"
+    msgstr[1] ""
     """
-      #, c-format
-      msgid "%d page was added"
-      msgid_plural "%d pages were added"
-      msgstr[0] "Une page a été ajoutée"
-      msgstr[1] "%d pages ont été ajoutées"
-
-      #, c-format
-      msgid "%d file"
-      msgid_plural "%d files"
-      msgstr[0] "%d fichier"
-      msgstr[1] "%d fichiers"
-
-      #, c-format
-      msgid "%d day"
-      msgid_plural "%d days"
-      msgstr[0] "%d jour"
-      msgstr[1] ""
-      """,
-  )
 
   with_tool(() => {
     expect check(contents, "--problems-only --up-to 500 --counts 300,1,7") == CommandResult {
@@ -1604,20 +1560,20 @@ test "--counts works with --problems-only, and leaves a warning's counts alone" 
                      but not  0-1
                      such as  7, 300
 
-        Line 8: "%d page was added" / "%d pages were added"
+        Line 5: "%d page was added" / "%d pages were added"
           form 0    1  Une page a été ajoutée
           form 1    7  7 pages ont été ajoutées
                   300  300 pages ont été ajoutées
 
-        Line 20: "%d day" / "%d days"
+        Line 17: "%d day" / "%d days"
           form 0  1  1 jour
           form 1  7  (missing)
 
         Left out: 1 message with no problems.
 
         2 problems
-          - Form 0 of the message on line 8 leaves out the count, so it reads the same for 0 and 1.
-          - The message on line 20 is missing form 1.
+          - Form 0 of the message on line 5 leaves out the count, so it reads the same for 0 and 1.
+          - The message on line 17 is missing form 1.
 
         """,
     }
@@ -1625,17 +1581,13 @@ test "--counts works with --problems-only, and leaves a warning's counts alone" 
 }
 
 test "one of the --counts that breaks the rule is no form's example" with scenarios {
-  contents = catalog_for(
-    "de",
-    "nplurals=2; plural=n%100==22 ? 2 : n != 1",
+  contents = po_header("nplurals=2; plural=n%100==22 ? 2 : n != 1", "de") + """
+    #, c-format
+    msgid "%d file"
+    msgid_plural "%d files"
+    msgstr[0] "%d Datei"
+    msgstr[1] "%d Dateien"
     """
-      #, c-format
-      msgid "%d file"
-      msgid_plural "%d files"
-      msgstr[0] "%d Datei"
-      msgstr[1] "%d Dateien"
-      """,
-  )
 
   with_tool(() => {
     expect check(contents, "--up-to 1000 --counts 1,121,122,123") == CommandResult {
@@ -1655,7 +1607,7 @@ test "one of the --counts that breaks the rule is no form's example" with scenar
                      but not  1
                      such as  121, 123
 
-        Line 8: "%d file" / "%d files"
+        Line 5: "%d file" / "%d files"
           form 0    1  1 Datei
           form 1  121  121 Dateien
                   123  123 Dateien
@@ -1670,16 +1622,12 @@ test "one of the --counts that breaks the rule is no form's example" with scenar
 }
 
 test "a form may have more than 24 of the --counts" with scenarios {
-  contents = catalog_for(
-    "ja",
-    "nplurals=1; plural=0",
+  contents = po_header("nplurals=1; plural=0", "ja") + """
+    #, c-format
+    msgid "%d file"
+    msgid_plural "%d files"
+    msgstr[0] "%d 個のファイル"
     """
-      #, c-format
-      msgid "%d file"
-      msgid_plural "%d files"
-      msgstr[0] "%d 個のファイル"
-      """,
-  )
 
   counts = List.filled_by(26, at => "{75 + at}")
   rows = counts.map(count => "{count.pad_start(3)}  {count} 個のファイル").join("\n          ")
@@ -1696,7 +1644,7 @@ test "a form may have more than 24 of the --counts" with scenarios {
           form 0  chosen for  every count
                      such as  {counts.join(", ")}
 
-        Line 8: "%d file" / "%d files"
+        Line 5: "%d file" / "%d files"
           form 0  {rows}
 
         No problems found.
@@ -1743,7 +1691,8 @@ test "a list that the shell split or dropped is blamed on --counts, and a sound 
 }
 
 test "a form that none of the --counts chooses isn't passed off as never chosen" with scenarios {
-  contents = catalog_with("nplurals=4; plural={languages.polish}", ["", "%d b", "%d c", "%d d"])
+  contents =
+    po_header("nplurals=4; plural={languages.polish}") + file_message(["", "%d b", "%d c", "%d d"])
   paragraph = """
     Line 4: "%d file" / "%d files"
       form 0     1  (missing)
@@ -1811,34 +1760,26 @@ test "--counts gives a plain model's examples, and leaves the rest of the sheet 
   })
 }
 
-// The messages start on line 4.
-fn two_forms(rule: Str, messages: Str) -> Text {
-  "msgid \"\"\nmsgstr \"Plural-Forms: nplurals=2; plural={rule};\"\n\n{messages}\n"
-}
-
 test "a stray % is warned of, unless another warning applies" with scenarios {
-  contents = two_forms(
-    "n != 1",
+  contents = po_header() + """
+    #, python-format
+    msgid "%d item at 50%%"
+    msgid_plural "%d items at 50%%"
+    msgstr[0] "%d article à 50 %%"
+    msgstr[1] "%d articles à 50 %"
+
+    #, python-format
+    msgid "%(n)d file"
+    msgid_plural "%(n)d files"
+    msgstr[0] "%(n) archivo"
+    msgstr[1] "%(n)d archivos"
+
+    #, c-format
+    msgid "%d half-price item"
+    msgid_plural "%d half-price items"
+    msgstr[0] "%d artículo al 50 % del precio"
+    msgstr[1] "Artículos al 50 % del precio"
     """
-      #, python-format
-      msgid "%d item at 50%%"
-      msgid_plural "%d items at 50%%"
-      msgstr[0] "%d article à 50 %%"
-      msgstr[1] "%d articles à 50 %"
-
-      #, python-format
-      msgid "%(n)d file"
-      msgid_plural "%(n)d files"
-      msgstr[0] "%(n) archivo"
-      msgstr[1] "%(n)d archivos"
-
-      #, c-format
-      msgid "%d half-price item"
-      msgid_plural "%d half-price items"
-      msgstr[0] "%d artículo al 50 % del precio"
-      msgstr[1] "Artículos al 50 % del precio"
-      """,
-  )
 
   sections = """
     Line 5: "%d item at 50%%" / "%d items at 50%%"
@@ -1863,34 +1804,31 @@ test "a stray % is warned of, unless another warning applies" with scenarios {
 }
 
 test "a stray % passes with no flag, if it's accepted, or if the original has one" with scenarios {
-  contents = two_forms(
-    "n != 1",
+  contents = po_header() + """
+    msgid "%d item at 50%%"
+    msgid_plural "%d items at 50%%"
+    msgstr[0] "%d Artikel zu 50 %"
+    msgstr[1] "%d Artikel zu 50 %"
+
+    #, c-format
+    msgid "%d file failed: %m"
+    msgid_plural "%d files failed: %m"
+    msgstr[0] "%d Datei fehlgeschlagen: %m"
+    msgstr[1] "%d Dateien fehlgeschlagen: %m"
+
+    # plurals: accept 1
+    #, c-format
+    msgid "%d coupon for 50%%"
+    msgid_plural "%d coupons for 50%%"
+    msgstr[0] "%d Gutschein über 50 %%"
+    msgstr[1] "%d Gutscheine über 50 %"
+
+    #, kde-format, c-format
+    msgid "%1 half-price item"
+    msgid_plural "%1 half-price items"
+    msgstr[0] "%1 Artikel zu 50 %"
+    msgstr[1] "%1 Artikel zu 50 %"
     """
-      msgid "%d item at 50%%"
-      msgid_plural "%d items at 50%%"
-      msgstr[0] "%d Artikel zu 50 %"
-      msgstr[1] "%d Artikel zu 50 %"
-
-      #, c-format
-      msgid "%d file failed: %m"
-      msgid_plural "%d files failed: %m"
-      msgstr[0] "%d Datei fehlgeschlagen: %m"
-      msgstr[1] "%d Dateien fehlgeschlagen: %m"
-
-      # plurals: accept 1
-      #, c-format
-      msgid "%d coupon for 50%%"
-      msgid_plural "%d coupons for 50%%"
-      msgstr[0] "%d Gutschein über 50 %%"
-      msgstr[1] "%d Gutscheine über 50 %"
-
-      #, kde-format, c-format
-      msgid "%1 half-price item"
-      msgid_plural "%1 half-price items"
-      msgstr[0] "%1 Artikel zu 50 %"
-      msgstr[1] "%1 Artikel zu 50 %"
-      """,
-  )
 
   sections = """
     Line 4: "%d item at 50%%" / "%d items at 50%%"
@@ -1966,28 +1904,25 @@ test "a form with any stray % is warned of, exactly where it's checked and has n
   with_tool(() => {
     written = form.map(part => " ż {part.text}").join("")
     mended = form.map(part => " ż {part.mended else part.text}").join("")
-    var expected = listed_problems(check(two_forms("n != 1", "{start}{mended}\"")))
+    var expected = listed_problems(check(po_header() + "{start}{mended}\""))
     if expected.is_empty() and is_checked and written != mended {
       expected.push("Form 1 of the message on line 6 has a stray %. A percent sign is written %%.")
     }
 
-    result = check(two_forms("n != 1", "{start}{written}\""))
+    result = check(po_header() + "{start}{written}\"")
     expect listed_problems(result) == expected
     expect result.exit_code == if expected.is_empty() { 0 } else { 1 }
   })
 }
 
 test "the count stays out of a date, which doesn't stand in for it" with scenarios {
-  contents = two_forms(
-    "n > 1",
+  contents = po_header("nplurals=2; plural=n > 1") + """
+    #, python-brace-format
+    msgid "\{0} file since \{1:%d %b}"
+    msgid_plural "\{0} files since \{1:%d %b}"
+    msgstr[0] "\{0} fichier depuis \{1:%d %b}"
+    msgstr[1] "Des fichiers depuis \{1:%d %b}"
     """
-      #, python-brace-format
-      msgid "\{0} file since \{1:%d %b}"
-      msgid_plural "\{0} files since \{1:%d %b}"
-      msgstr[0] "\{0} fichier depuis \{1:%d %b}"
-      msgstr[1] "Des fichiers depuis \{1:%d %b}"
-      """,
-  )
 
   sections = """
     Line 5: "\{0} file since \{1:%d %b}" / "\{0} files since \{1:%d %b}"
@@ -2001,21 +1936,18 @@ test "the count stays out of a date, which doesn't stand in for it" with scenari
 }
 
 test "a form may change a date's format" with scenarios {
-  contents = two_forms(
-    "n > 1",
-    """
-      #, python-brace-format
-      msgid "\{0} file since \{1:%d %b}"
-      msgid_plural "\{0} files since \{1:%d %b}"
-      msgstr[0] "\{0} fichier depuis \{1:%x}"
-      msgstr[1] "\{0} fichiers depuis \{1:%x}"
+  contents = po_header("nplurals=2; plural=n > 1") + """
+    #, python-brace-format
+    msgid "\{0} file since \{1:%d %b}"
+    msgid_plural "\{0} files since \{1:%d %b}"
+    msgstr[0] "\{0} fichier depuis \{1:%x}"
+    msgstr[1] "\{0} fichiers depuis \{1:%x}"
 
-      msgid "\{0} visit since \{1:%Y-%m-%d}"
-      msgid_plural "\{0} visits since \{1:%Y-%m-%d}"
-      msgstr[0] "\{0} visite depuis le \{1:%d/%m/%Y}"
-      msgstr[1] "\{0} visites depuis le \{1:%Y-%m-%d}"
-      """,
-  )
+    msgid "\{0} visit since \{1:%Y-%m-%d}"
+    msgid_plural "\{0} visits since \{1:%Y-%m-%d}"
+    msgstr[0] "\{0} visite depuis le \{1:%d/%m/%Y}"
+    msgstr[1] "\{0} visites depuis le \{1:%Y-%m-%d}"
+    """
 
   sections = """
     Line 5: "\{0} file since \{1:%d %b}" / "\{0} files since \{1:%d %b}"
@@ -2032,17 +1964,14 @@ test "a form may change a date's format" with scenarios {
 
 // The sentence for 12 and the problems, where form 1 is this translation and form 0 is accepted.
 fn judged(flags: Str, singular: Str, plural: Str, translation: Str) -> (Text, List<Text>) {
-  contents = two_forms(
-    "n != 1",
+  contents = po_header() + """
+    # plurals: accept 0
+    #, {flags}
+    msgid "{singular}"
+    msgid_plural "{plural}"
+    msgstr[0] "x"
+    msgstr[1] "{translation}"
     """
-      # plurals: accept 0
-      #, {flags}
-      msgid "{singular}"
-      msgid_plural "{plural}"
-      msgstr[0] "x"
-      msgstr[1] "{translation}"
-      """,
-  )
 
   result = check(contents, "--up-to 100 --counts 12")
   (reader.rows_of_form(result.stdout, "Line 6", 1)[0].trim_prefix("12  "), listed_problems(result))
@@ -2099,38 +2028,35 @@ test "a date stays as it's written, whatever its format, and is never taken for 
 }
 
 test "the count doesn't overwrite the start of a placeholder" with scenarios {
-  contents = two_forms(
-    "n != 1",
+  contents = po_header() + """
+    #, c-format
+    msgid "One hour"
+    msgid_plural "%0.1f hours"
+    msgstr[0] "Eine Stunde"
+    msgstr[1] "%0.1f Stunden"
+
+    #, c-format
+    msgid "One day"
+    msgid_plural "%5.1f days"
+    msgstr[0] "Ein Tag"
+    msgstr[1] "%.1f Tage"
+
+    msgid "One byte"
+    msgid_plural "0x%02x bytes"
+    msgstr[0] "Ein Byte"
+    msgstr[1] "0x%02x Bytes"
+
+    #, kde-format
+    msgid "Once"
+    msgid_plural "%1x"
+    msgstr[0] "Einmal"
+    msgstr[1] "%1x"
+
+    msgid "One file"
+    msgid_plural "%1 files"
+    msgstr[0] "Eine Datei"
+    msgstr[1] "%1 Dateien"
     """
-      #, c-format
-      msgid "One hour"
-      msgid_plural "%0.1f hours"
-      msgstr[0] "Eine Stunde"
-      msgstr[1] "%0.1f Stunden"
-
-      #, c-format
-      msgid "One day"
-      msgid_plural "%5.1f days"
-      msgstr[0] "Ein Tag"
-      msgstr[1] "%.1f Tage"
-
-      msgid "One byte"
-      msgid_plural "0x%02x bytes"
-      msgstr[0] "Ein Byte"
-      msgstr[1] "0x%02x Bytes"
-
-      #, kde-format
-      msgid "Once"
-      msgid_plural "%1x"
-      msgstr[0] "Einmal"
-      msgstr[1] "%1x"
-
-      msgid "One file"
-      msgid_plural "%1 files"
-      msgstr[0] "Eine Datei"
-      msgstr[1] "%1 Dateien"
-      """,
-  )
 
   sections = """
     Line 5: "One hour" / "%0.1f hours"
@@ -2197,28 +2123,25 @@ test "the count replaces all of a placeholder in printf's style, or none of it" 
 }
 
 test "a form that hides the count reads without it, and is warned of" with scenarios {
-  contents = two_forms(
-    "n > 1",
+  contents = po_header("nplurals=2; plural=n > 1") + """
+    #, python-format
+    msgid "%s file"
+    msgid_plural "%s files"
+    msgstr[0] "Un fichier%.0s"
+    msgstr[1] "%s fichiers"
+
+    #, python-format
+    msgid "%(count)s page"
+    msgid_plural "%(count)s pages"
+    msgstr[0] "%(count).0sUne page"
+    msgstr[1] "%(count)s pages"
+
+    #, python-format
+    msgid "%d line"
+    msgid_plural "%d lines"
+    msgstr[0] "Une ligne%.0s"
+    msgstr[1] "%d lignes"
     """
-      #, python-format
-      msgid "%s file"
-      msgid_plural "%s files"
-      msgstr[0] "Un fichier%.0s"
-      msgstr[1] "%s fichiers"
-
-      #, python-format
-      msgid "%(count)s page"
-      msgid_plural "%(count)s pages"
-      msgstr[0] "%(count).0sUne page"
-      msgstr[1] "%(count)s pages"
-
-      #, python-format
-      msgid "%d line"
-      msgid_plural "%d lines"
-      msgstr[0] "Une ligne%.0s"
-      msgstr[1] "%d lignes"
-      """,
-  )
 
   sections = """
     Line 5: "%s file" / "%s files"
@@ -2242,22 +2165,19 @@ test "a form that hides the count reads without it, and is warned of" with scena
 }
 
 test "a form that one count chooses may hide it, and other arguments aren't hidden" with scenarios {
-  contents = two_forms(
-    "n != 1",
-    """
-      #, python-format
-      msgid "%d file"
-      msgid_plural "%d files"
-      msgstr[0] "Eine Datei%.0s"
-      msgstr[1] "%d Dateien"
+  contents = po_header() + """
+    #, python-format
+    msgid "%d file"
+    msgid_plural "%d files"
+    msgstr[0] "Eine Datei%.0s"
+    msgstr[1] "%d Dateien"
 
-      #, python-format
-      msgid "%d file in %s"
-      msgid_plural "%d files in %s"
-      msgstr[0] "%.0sEine Datei in %s"
-      msgstr[1] "%d Dateien hier%.0s"
-      """,
-  )
+    #, python-format
+    msgid "%d file in %s"
+    msgid_plural "%d files in %s"
+    msgstr[0] "%.0sEine Datei in %s"
+    msgstr[1] "%d Dateien hier%.0s"
+    """
 
   sections = """
     Line 5: "%d file" / "%d files"
@@ -2342,7 +2262,7 @@ test "wherever Python dies in the search, there's no sheet, and the exit code is
   sim.allow_panics(1)
   with evaluator.Gettext = DyingPython { fatal_count } {
     with_tool(() => {
-      expect check(catalog_with("nplurals=1; plural=0", ["%d a"]), "--up-to 250000")
+      expect check(po_header("nplurals=1; plural=0") + file_message(["%d a"]), "--up-to 250000")
         == CommandResult {
           exit_code: 2,
           stderr: "plurals: the rule couldn't be evaluated, because Python stopped\n",
@@ -2369,7 +2289,7 @@ test "wherever Python dies in decoding, there's no sheet, and the exit code is 2
   (contents, fatal_text) = each(
     (concat(["# all"]), "# all"),
     (concat(["# ", [0xf3]]), ""),
-    (catalog_in("UTF-8", `\305\274`), "ż"),
+    (concat([po_header(), file_message([`\305\274`])]), "ż"),
   )
 
   sim.allow_panics(1)
@@ -2383,16 +2303,13 @@ test "wherever Python dies in decoding, there's no sheet, and the exit code is 2
 }
 
 test "a form that none of the --counts chooses keeps its smallest searched count" with scenarios {
-  contents = two_forms(
-    "n > 1",
+  contents = po_header("nplurals=2; plural=n > 1") + """
+    #, c-format
+    msgid "%d file"
+    msgid_plural "%d files"
+    msgstr[0] "%d fichier"
+    msgstr[1] "%d fichiers"
     """
-      #, c-format
-      msgid "%d file"
-      msgid_plural "%d files"
-      msgstr[0] "%d fichier"
-      msgstr[1] "%d fichiers"
-      """,
-  )
 
   sections = """
     Line 5: "%d file" / "%d files"
