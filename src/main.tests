@@ -4,7 +4,9 @@ import sim
 import server/scenarios { CommandResult, run_command }
 import ./testing/languages
 import ./testing/reader
-import ./testing/tool { check, file_message, po_header, with_tool }
+import ./testing/tool {
+  check, english_pattern, expect_sheet, file_message, german_opening, po_header, with_tool,
+}
 
 test "a sound catalog gets a sheet, and exits with 0" with scenarios {
   with_tool(() => {
@@ -191,7 +193,7 @@ fn expect_true_sheet(indexes: [NearbyIndex?], messages: [DrawnMessage]) {
     }
   }
 
-  listed = result.stdout.lines().filter_map(line => line.strip_prefix("  - "))
+  listed = reader.problems(result.stdout)
   expected = expected_problems(indexes, messages)
   expect listed.size == expected.size
   for at, beginning in expected { expect listed[at].starts_with(beginning) }
@@ -230,29 +232,23 @@ test "one mistake alone is enough for exit code 1" with scenarios {
   })
 }
 
-fn expect_problems(contents: Str, problems: [Str]) {
-  result = check(contents, "--up-to 1000")
-  listed = result.stdout.lines().filter_map(line => line.strip_prefix("  - "))
-  expect listed == problems
-  expect result.exit_code == 1 and result.stderr == ""
-}
-
 test "a rule that breaks is reported with its smallest count" with scenarios {
   with_tool(() => {
-    expect_problems(
-      po_header("nplurals=2; plural=n % 100 == 22 ? 2 : n != 1") + file_message(["%d a", "%d b"]),
-      [
-        "The smallest count that breaks the rule is 22: it gives form 2, but the header only "
-          + "declares forms 0 to 1. It breaks for 10 of the counts searched.",
-      ],
-    )
+    past_last_form =
+      po_header("nplurals=2; plural=n % 100 == 22 ? 2 : n != 1") + file_message(["%d a", "%d b"])
+    expect_sheet(check(past_last_form, "--up-to 1000"), problems: [
+      "The smallest count that breaks the rule is 22: it gives form 2, but the header only "
+        + "declares forms 0 to 1. It breaks for 10 of the counts searched.",
+    ])
 
-    expect_problems(po_header("nplurals=1; plural=0 / (n - 7)") + file_message(["%d a"]), [
+    failing = po_header("nplurals=1; plural=0 / (n - 7)") + file_message(["%d a"])
+    expect_sheet(check(failing, "--up-to 1000"), problems: [
       "The smallest count that breaks the rule is 7: it fails (integer division or modulo by "
         + "zero). It breaks for 1 of the counts searched.",
     ])
 
-    expect_problems(po_header("nplurals=1; plural=n = 1") + file_message(["%d a"]), [
+    unreadable = po_header("nplurals=1; plural=n = 1") + file_message(["%d a"])
+    expect_sheet(check(unreadable, "--up-to 1000"), problems: [
       "The smallest count that breaks the rule is 0: it fails (invalid token in plural form: =). "
         + "It breaks for 1,001 of the counts searched.",
       "No count from 0 to 1,000 chose form 0. A larger count, or the mended rule, might choose "
@@ -263,26 +259,27 @@ test "a rule that breaks is reported with its smallest count" with scenarios {
 
 test "a form that never turned up is described with the range searched" with scenarios {
   with_tool(() => {
-    expect_problems(po_header("nplurals=2; plural=n > 1000") + file_message(["%d a", "%d b"]), [
+    contents = po_header("nplurals=2; plural=n > 1000") + file_message(["%d a", "%d b"])
+    expect_sheet(check(contents, "--up-to 1000"), problems: [
       "No count from 0 to 1,000 chose form 1. A larger count might choose it, so this is no "
         + "reason to delete it.",
     ])
 
-    expect run_command("--up-to 1001 in.po").exit_code == 0
+    expect check(contents, "--up-to 1001").exit_code == 0
   })
 }
 
 test "missing and undeclared forms, and a missing rule, are warned of" with scenarios {
   with_tool(() => {
-    expect_problems(po_header("nplurals=3; plural=n % 3") + file_message(["%d a", ""]), [
-      "The message on line 4 is missing forms 1, 2.",
-    ])
+    short = po_header("nplurals=3; plural=n % 3") + file_message(["%d a", ""])
+    expect_sheet(check(short), problems: ["The message on line 4 is missing forms 1, 2."])
 
-    expect_problems(po_header("nplurals=1; plural=0") + file_message(["%d a", "%d b"]), [
+    long = po_header("nplurals=1; plural=0") + file_message(["%d a", "%d b"])
+    expect_sheet(check(long), problems: [
       "The message on line 4 has form 1, but the header only declares form 0.",
     ])
 
-    expect_problems(german_files, [
+    expect_sheet(check(german_files), problems: [
       "The header has no Plural-Forms, so gettext uses English's rule.",
     ])
   })
@@ -440,24 +437,10 @@ test "a catalog reads the same wherever and however its strings are wrapped" (
 
 test "a translation that's only a direction mark is missing" with scenarios {
   with_tool(() => {
-    expect_problems(po_header() + file_message(["a", "\u{200f}"]), [
-      "The message on line 4 is missing form 1.",
-    ])
+    contents = po_header() + file_message(["a", "\u{200f}"])
+    expect_sheet(check(contents), problems: ["The message on line 4 is missing form 1."])
   })
 }
-
-// What the sheet says of English's rule, up to 100, from the line after the rule.
-const english_pattern = """
-  Searched  every count from 0 to 100
-  Pattern   no change from 2 on
-
-  Among the counts searched
-    form 0  chosen for  1
-               such as  1
-    form 1  chosen for  every count
-               but not  1
-               such as  0, 2
-  """
 
 const german_files = file_message(["%d Datei", "%d Dateien"])
 
@@ -534,22 +517,6 @@ test "a missing Plural-Forms is a problem exactly when some message is plural" (
   })
 }
 
-// How a sheet ends if it lists these problems.
-fn listing(problems: [Str]) -> Text {
-  if problems.is_empty() { return "No problems found.\n" }
-  noun = if problems.size == 1 { "problem" } else { "problems" }
-  "{problems.size} {noun}\n" + problems.map(problem => "  - {problem}\n").join("")
-}
-
-// Expects a whole sheet that has these sections for its messages, and just these problems.
-fn expect_german_sheet(contents: [u8], sections: Str, problems: [Str] = []) {
-  expect check(contents) == CommandResult {
-    exit_code: if problems.is_empty() { 0 } else { 1 },
-    stdout: "Language  de\nRule      nplurals=2; plural=n != 1;\n{english_pattern}\n\n"
-      + "{sections}\n\n{listing(problems)}",
-  }
-}
-
 test "KDE's flags make %1 a placeholder, whatever follows it" with scenarios {
   contents = po_header(language: "de") + """
     #, kde-format
@@ -571,7 +538,7 @@ test "KDE's flags make %1 a placeholder, whatever follows it" with scenarios {
     msgstr[1] "%1: %2 Dateien"
     """
 
-  with_tool(() => expect_german_sheet(contents, """
+  sections = """
     Line 5: "%1d" / "%1d"
       form 0  1  1T
       form 1  0  0d
@@ -586,7 +553,9 @@ test "KDE's flags make %1 a placeholder, whatever follows it" with scenarios {
       form 0  1  %1: eine Datei
       form 1  0  %1: 0 Dateien
               2  %1: 2 Dateien
-    """))
+    """
+
+  with_tool(() => expect_sheet(check(contents), sections, opening: german_opening))
 }
 
 test "the shell's flag makes a variable a placeholder, with or without braces" with scenarios {
@@ -604,23 +573,23 @@ test "the shell's flag makes a variable a placeholder, with or without braces" w
     msgstr[1] "Auf $onto ($todocount Befehle, $todocounts)"
     """
 
-  with_tool(
-    () => expect_german_sheet(
-      contents,
-      """
-        Line 5: "$dir: $\{count} file" / "$dir: $\{count} files"
-          form 0  1  $dir: 1 Datei
-          form 1  0  $dir: 0 Dateien
-                  2  $dir: 2 Dateien
+  sections = """
+    Line 5: "$dir: $\{count} file" / "$dir: $\{count} files"
+      form 0  1  $dir: 1 Datei
+      form 1  0  $dir: 0 Dateien
+              2  $dir: 2 Dateien
 
-        Line 11: "Rebase onto $onto ($todocount command)" / "Rebase onto $onto ($todocount commands)"
-          form 0  1  Auf $onto (1 Befehl)
-          form 1  0  Auf $onto (0 Befehle, $todocounts)
-                  2  Auf $onto (2 Befehle, $todocounts)
-        """,
-      ["Form 1 of the message on line 11 has $todocounts, which the original doesn't."],
-    )
-  )
+    Line 11: "Rebase onto $onto ($todocount command)" / "Rebase onto $onto ($todocount commands)"
+      form 0  1  Auf $onto (1 Befehl)
+      form 1  0  Auf $onto (0 Befehle, $todocounts)
+              2  Auf $onto (2 Befehle, $todocounts)
+    """
+
+  problems: [Str] = [
+    "Form 1 of the message on line 11 has $todocounts, which the original doesn't.",
+  ]
+
+  with_tool(() => expect_sheet(check(contents), sections, problems, opening: german_opening))
 }
 
 test "Qt's flag puts the count in %n and %Ln, and wins over KDE's" with scenarios {
@@ -632,12 +601,14 @@ test "Qt's flag puts the count in %n and %Ln, and wins over KDE's" with scenario
     msgstr[1] "%Ln Dateien in %1 Ordnern"
     """
 
-  with_tool(() => expect_german_sheet(contents, """
+  sections = """
     Line 5: "%n file in %1 folders" / "%n files in %1 folders"
       form 0  1  1 Datei in %1 Ordnern
       form 1  0  0 Dateien in %1 Ordnern
               2  2 Dateien in %1 Ordnern
-    """))
+    """
+
+  with_tool(() => expect_sheet(check(contents), sections, opening: german_opening))
 }
 
 // Each of the next three puts a count of 2 in a translation, as its library would.
@@ -764,9 +735,8 @@ test "a mistyped line break doesn't look like one" with scenarios {
     `          2  2 Dateien in C:\\Temp\nLöschen?`,
   ]
 
-  with_tool(
-    () => expect_german_sheet(po_header(language: "de") + messages.join("\n"), section.join("\n"))
-  )
+  contents = po_header(language: "de") + messages.join("\n")
+  with_tool(() => expect_sheet(check(contents), section.join("\n"), opening: german_opening))
 }
 
 // A piece of a string, as the catalog writes it and as the sheet has to show it.
@@ -835,8 +805,8 @@ test "a comment or an obsolete message needn't be in the catalog's charset" with
   in_ascii = concat(["# Józef\n", po_header(language: "de", charset: "ASCII") + messages])
   in_utf8 = concat(["# J", [0xf3], "zef\n", po_header(language: "de") + messages])
   with_tool(() => {
-    expect_german_sheet(in_ascii, german_files_section)
-    expect_german_sheet(in_utf8, german_files_section)
+    expect_sheet(check(in_ascii), german_files_section, opening: german_opening)
+    expect_sheet(check(in_utf8), german_files_section, opening: german_opening)
   })
 }
 
@@ -926,7 +896,7 @@ test "stray bytes change nothing in a comment, and elsewhere their first line is
 
 test "a placeholder in a warning is escaped like the rest of the sheet" with scenarios {
   messages = `msgid "{n} file" msgid_plural "{n} files" msgstr[0] "{x:\\n\n\033}" msgstr[1] "{n}"`
-  with_tool(() => expect_problems(po_header(language: "de") + messages, [
+  with_tool(() => expect_sheet(check(po_header(language: "de") + messages), problems: [
     `Form 0 of the message on line 4 has {x:\\n\n\u001b}, which the original doesn't.`,
   ]))
 }
@@ -976,12 +946,14 @@ test "each form's placeholders are compared with the original's" with scenarios 
               2  2 Dateien in %s (100%)
     """
 
-  with_tool(() => expect_german_sheet(contents, sections, [
+  problems: [Str] = [
     "Form 1 of the message on line 4 has %d where the original has %s.",
     "Form 0 of the message on line 9 leaves out %s.",
     "Form 1 of the message on line 9 leaves out %s.",
     "Form 1 of the message on line 14 has %u, which the original doesn't.",
-  ]))
+  ]
+
+  with_tool(() => expect_sheet(check(contents), sections, problems, opening: german_opening))
 }
 
 test "placeholders are compared in every syntax, and in fuzzy messages" with scenarios {
@@ -1041,18 +1013,13 @@ test "placeholders are compared in every syntax, and in fuzzy messages" with sce
               2  %d Dateien
     """
 
-  with_tool(() => expect_german_sheet(contents, sections, [
+  problems: [Str] = [
     `Form 0 of the message on line 4 has {usr}, which the original doesn't.`,
     `Form 1 of the message on line 9 leaves out {user}.`,
     "Form 1 of the message on line 26 leaves out the count, so it reads the same for 0 and 2.",
-  ]))
-}
+  ]
 
-// Expects a sheet whose last paragraphs are these, and then just these problems.
-fn expect_ending(result: CommandResult, paragraphs: Str, problems: [Str]) {
-  ending = "\n\n{paragraphs}\n\n{listing(problems)}"
-  expect result.stdout.last_bytes(ending.size) == ending
-  expect result.exit_code == (if problems.is_empty() { 0 } else { 1 }) and result.stderr == ""
+  with_tool(() => expect_sheet(check(contents), sections, problems, opening: german_opening))
 }
 
 test "a form needs the count once the search reaches its second count" with scenarios {
@@ -1064,25 +1031,23 @@ test "a form needs the count once the search reaches its second count" with scen
     msgstr[2] "%d файлов"
     """
 
+  sections = """
+    Line 4: "One file" / "%d files"
+      form 0  1  Один файл
+      form 1  2  2 файла
+              4  4 файла
+      form 2  0  0 файлов
+              5  5 файлов
+    """
+
   with_tool(() => {
-    expect_ending(
-      check(contents, "--up-to 20"),
-      """
-        Line 4: "One file" / "%d files"
-          form 0  1  Один файл
-          form 1  2  2 файла
-                  4  4 файла
-          form 2  0  0 файлов
-                  5  5 файлов
-        """,
-      [],
-    )
+    expect_sheet(check(contents, "--up-to 20"), sections)
 
     result = check(contents, "--up-to {each(21, 300)}")
     expect reader.rows_of_form(result.stdout, "Line 4", 0) == ["1  Один файл", "21  Один файл"]
-    expect result.exit_code == 1 and result.stdout.ends_with(listing([
+    expect_sheet(result, problems: [
       "Form 0 of the message on line 4 leaves out the count, so it reads the same for 1 and 21.",
-    ]))
+    ])
   })
 }
 
@@ -1113,7 +1078,7 @@ test "a form that no count chooses needs no count, but is still compared" with s
       form 2  -  %s Seiten
     """
 
-  with_tool(() => expect_ending(check(contents), sections, [
+  with_tool(() => expect_sheet(check(contents), sections, [
     "The smallest count that breaks the rule is 0: it gives form 5, but the header only declares "
       + "forms 0 to 2. It breaks for 1 of the counts searched.",
     "No count from 0 to 100 chose form 2. A larger count, or the mended rule, might choose it, so "
@@ -1173,7 +1138,7 @@ test "an accepted form is still shown, and still reported if it's missing" with 
       form 1  2  (missing)
     """
 
-  with_tool(() => expect_ending(check(contents), sections, [
+  with_tool(() => expect_sheet(check(contents), sections, [
     "Form 0 of the message on line 12 leaves out the count, so it reads the same for 0 and 1.",
     "Form 0 of the message on line 18 leaves out the count, so it reads the same for 0 and 1.",
     "The message on line 24 is missing form 1.",
@@ -1205,14 +1170,21 @@ test "--problems-only shows just the messages that a problem names" with scenari
     msgstr[1] ""
     """
 
-  paragraphs = """
+  opening = """
+    Language  fr
+    Rule      nplurals=2; plural=n > 1;
+    Searched  every count from 0 to 100
+    Pattern   no change from 2 on
+
     Among the counts searched
       form 0  chosen for  0-1
                  such as  0, 1
       form 1  chosen for  every count
                  but not  0-1
                  such as  2
+    """
 
+  sections = """
     Line 9: "%d page" / "%d pages"
       form 0  0  Une page
               1  Une page
@@ -1226,12 +1198,16 @@ test "--problems-only shows just the messages that a problem names" with scenari
     Left out: 2 messages with no problems.
     """
 
-  with_tool(() => expect_ending(check(contents, "--problems-only --up-to 100"), paragraphs, [
+  problems: [Str] = [
     "The message on line 9 is missing form 1.",
     "The message on line 9 has form 2, but the header only declares forms 0 to 1.",
     "Form 0 of the message on line 9 leaves out the count, so it reads the same for 0 and 1.",
     "The message on line 21 is missing form 1.",
-  ]))
+  ]
+
+  with_tool(
+    () => expect_sheet(check(contents, "--problems-only --up-to 100"), sections, problems, opening)
+  )
 }
 
 test "--problems-only counts what it leaves out, and doesn't pass that off as no messages"
@@ -1243,18 +1219,15 @@ test "--problems-only counts what it leaves out, and doesn't pass that off as no
   )
 
   message = file_message(["Eine Datei", "%d Dateien"])
+  contents = po_header(language: "de") + message.repeat(copies)
   with_tool(() => {
-    expect check(po_header(language: "de") + message.repeat(copies), "--problems-only --up-to 100")
-      == CommandResult {
-        stdout: "Language  de\nRule      nplurals=2; plural=n != 1;\n{english_pattern}\n\n"
-          + "{paragraph}\n\nNo problems found.\n",
-      }
+    expect_sheet(check(contents, "--problems-only --up-to 100"), paragraph, opening: german_opening)
   })
 }
 
 test "a message isn't shown for the header's problem, or for another's on its line" with scenarios {
   contents = `msgid "a" msgid_plural "b" msgstr[0] "c" msgstr[1] "d" msgid "e" msgid_plural "f"`
-  paragraphs = """
+  sections = """
     Line 1: "e" / "f"
       form 0  1  (missing)
       form 1  0  (missing)
@@ -1262,7 +1235,7 @@ test "a message isn't shown for the header's problem, or for another's on its li
     Left out: 1 message with no problems.
     """
 
-  with_tool(() => expect_ending(check(contents, "--problems-only --up-to 100"), paragraphs, [
+  with_tool(() => expect_sheet(check(contents, "--problems-only --up-to 100"), sections, [
     "The header has no Plural-Forms, so gettext uses English's rule.",
     "The message on line 1 is missing forms 0, 1.",
   ]))
@@ -1396,7 +1369,7 @@ test "the warnings are a plain model's, and --problems-only just leaves out the 
 
   with_tool(() => {
     whole = check(contents, "--up-to {indexes.size - 1}")
-    listed = whole.stdout.lines().filter_map(line => line.strip_prefix("  - "))
+    listed = reader.problems(whole.stdout)
     expect listed.filter(problem => problem.contains(" message on line ")).join("\n")
       == expected.join("\n")
     expect whole.exit_code == (if listed.is_empty() { 0 } else { 1 })
@@ -1693,7 +1666,7 @@ test "a list that the shell split or dropped is blamed on --counts, and a sound 
 test "a form that none of the --counts chooses isn't passed off as never chosen" with scenarios {
   contents =
     po_header("nplurals=4; plural={languages.polish}") + file_message(["", "%d b", "%d c", "%d d"])
-  paragraph = """
+  sections = """
     Line 4: "%d file" / "%d files"
       form 0     1  (missing)
       form 1  1022  1022 b
@@ -1701,7 +1674,7 @@ test "a form that none of the --counts chooses isn't passed off as never chosen"
       form 3     -  %d d
     """
 
-  with_tool(() => expect_ending(check(contents, "--up-to 2000 --counts 1022"), paragraph, [
+  with_tool(() => expect_sheet(check(contents, "--up-to 2000 --counts 1022"), sections, [
     "No count from 0 to 2,000 chose form 3. "
       + "A larger count might choose it, so this is no reason to delete it.",
     "The message on line 4 is missing form 0.",
@@ -1795,7 +1768,7 @@ test "a stray % is warned of, unless another warning applies" with scenarios {
       form 1  12  Artículos al 50 % del precio
     """
 
-  with_tool(() => expect_ending(check(contents, "--up-to 100 --counts 1,12"), sections, [
+  with_tool(() => expect_sheet(check(contents, "--up-to 100 --counts 1,12"), sections, [
     "Form 1 of the message on line 5 has a stray %. A percent sign is written %%.",
     "Form 0 of the message on line 11 has a stray %. A percent sign is written %%.",
     "Form 0 of the message on line 17 has a stray %. A percent sign is written %%.",
@@ -1848,7 +1821,7 @@ test "a stray % passes with no flag, if it's accepted, or if the original has on
       form 1  12  12 Artikel zu 50 %
     """
 
-  with_tool(() => expect_ending(check(contents, "--up-to 100 --counts 1,12"), sections, []))
+  with_tool(() => expect_sheet(check(contents, "--up-to 100 --counts 1,12"), sections))
 }
 
 // Something with a percent sign, and how it should be written if that's stray. None of these takes
@@ -1875,10 +1848,6 @@ table Percent  | text: Str  | mended: Str? {
 type Percents = List<Percent> where it.size <= 4
 type FewFlags = List<Flag> where it.size <= 2
 
-fn listed_problems(result: CommandResult) -> List<Text> {
-  result.stdout.lines().filter_map(line => line.strip_prefix("  - "))
-}
-
 test "a form with any stray % is warned of, exactly where it's checked and has no other warning" (
   form: Percents,
   flags: FewFlags,
@@ -1904,13 +1873,13 @@ test "a form with any stray % is warned of, exactly where it's checked and has n
   with_tool(() => {
     written = form.map(part => " ż {part.text}").join("")
     mended = form.map(part => " ż {part.mended else part.text}").join("")
-    var expected = listed_problems(check(po_header() + "{start}{mended}\""))
+    var expected = reader.problems(check(po_header() + "{start}{mended}\"").stdout)
     if expected.is_empty() and is_checked and written != mended {
       expected.push("Form 1 of the message on line 6 has a stray %. A percent sign is written %%.")
     }
 
     result = check(po_header() + "{start}{written}\"")
-    expect listed_problems(result) == expected
+    expect reader.problems(result.stdout) == expected
     expect result.exit_code == if expected.is_empty() { 0 } else { 1 }
   })
 }
@@ -1930,7 +1899,7 @@ test "the count stays out of a date, which doesn't stand in for it" with scenari
       form 1  12  Des fichiers depuis \{1:%d %b}
     """
 
-  with_tool(() => expect_ending(check(contents, "--up-to 100 --counts 1,12"), sections, [
+  with_tool(() => expect_sheet(check(contents, "--up-to 100 --counts 1,12"), sections, [
     "Form 1 of the message on line 5 leaves out the count, so it reads the same for 2 and 3.",
   ]))
 }
@@ -1959,7 +1928,7 @@ test "a form may change a date's format" with scenarios {
       form 1  12  12 visites depuis le \{1:%Y-%m-%d}
     """
 
-  with_tool(() => expect_ending(check(contents, "--up-to 100 --counts 1,12"), sections, []))
+  with_tool(() => expect_sheet(check(contents, "--up-to 100 --counts 1,12"), sections))
 }
 
 // The sentence for 12 and the problems, where form 1 is this translation and form 0 is accepted.
@@ -1974,7 +1943,10 @@ fn judged(flags: Str, singular: Str, plural: Str, translation: Str) -> (Text, Li
     """
 
   result = check(contents, "--up-to 100 --counts 12")
-  (reader.rows_of_form(result.stdout, "Line 6", 1)[0].trim_prefix("12  "), listed_problems(result))
+  (
+    reader.rows_of_form(result.stdout, "Line 6", 1)[0].trim_prefix("12  "),
+    reader.problems(result.stdout),
+  )
 }
 
 const without_count =
@@ -2080,7 +2052,7 @@ test "the count doesn't overwrite the start of a placeholder" with scenarios {
       form 1  12  12 Dateien
     """
 
-  with_tool(() => expect_ending(check(contents, "--up-to 100 --counts 1,12"), sections, []))
+  with_tool(() => expect_sheet(check(contents, "--up-to 100 --counts 1,12"), sections))
 }
 
 table Padding  | text: Str {
@@ -2157,7 +2129,7 @@ test "a form that hides the count reads without it, and is warned of" with scena
       form 1  12  12 lignes
     """
 
-  with_tool(() => expect_ending(check(contents, "--up-to 100 --counts 1,12"), sections, [
+  with_tool(() => expect_sheet(check(contents, "--up-to 100 --counts 1,12"), sections, [
     "Form 0 of the message on line 5 leaves out the count, so it reads the same for 0 and 1.",
     "Form 0 of the message on line 11 leaves out the count, so it reads the same for 0 and 1.",
     "Form 0 of the message on line 17 leaves out the count, so it reads the same for 0 and 1.",
@@ -2189,7 +2161,7 @@ test "a form that one count chooses may hide it, and other arguments aren't hidd
       form 1  12  12 Dateien hier%.0s
     """
 
-  with_tool(() => expect_ending(check(contents, "--up-to 100 --counts 1,12"), sections, []))
+  with_tool(() => expect_sheet(check(contents, "--up-to 100 --counts 1,12"), sections))
 }
 
 // An original's count, and how a placeholder for its argument is written around a format.
@@ -2317,5 +2289,5 @@ test "a form that none of the --counts chooses keeps its smallest searched count
       form 1  12  12 fichiers
     """
 
-  with_tool(() => expect_ending(check(contents, "--up-to 100 --counts 12"), sections, []))
+  with_tool(() => expect_sheet(check(contents, "--up-to 100 --counts 12"), sections))
 }

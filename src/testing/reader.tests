@@ -112,3 +112,7 @@ pub fn cycle(sheet: Str) -> (Int, Int)? {
     else => panic("the pattern is misprinted")
   }
 }
+
+pub fn problems(sheet: Str) -> List<Text> {
+  sheet.lines().filter_map(line => line.strip_prefix("  - "))
+}

@@ -27,3 +27,41 @@ pub fn file_message(translations: [Str]) -> Text {
   for form, translation in translations { text += "msgstr[{form}] \"{translation}\"\n" }
   text
 }
+
+// A sheet's opening for English's rule and the search to 100, from the line after the rule.
+pub const english_pattern = """
+  Searched  every count from 0 to 100
+  Pattern   no change from 2 on
+
+  Among the counts searched
+    form 0  chosen for  1
+               such as  1
+    form 1  chosen for  every count
+               but not  1
+               such as  0, 2
+  """
+
+// The same for a catalog that begins with `po_header(language: "de")`, from the sheet's first line.
+pub const german_opening = "Language  de\nRule      {english};\n{english_pattern}"
+
+// Expects a sheet that lists just these problems, and the exit code that goes with them. `opening`
+// is its heading and its forms' counts, and `sections` is all between those and the problems.
+pub fn expect_sheet(
+  result: CommandResult,
+  sections: Str? = none,
+  problems: [Str] = [],
+  opening: Str? = none,
+) {
+  expect result.stderr == "" and result.exit_code == if problems.is_empty() { 0 } else { 1 }
+  paragraphs = result.stdout.split_text("\n\n")
+  last = paragraphs.size - 1
+  if opening is some(expected) { expect paragraphs[..2].join("\n\n") == expected }
+  if sections is some(expected) { expect paragraphs[2..last].join("\n\n") == expected }
+  expect paragraphs[last] == listing(problems)
+}
+
+fn listing(problems: [Str]) -> Text {
+  if problems.is_empty() { return "No problems found.\n" }
+  noun = if problems.size == 1 { "problem" } else { "problems" }
+  "{problems.size} {noun}\n" + problems.map(problem => "  - {problem}\n").join("")
+}
