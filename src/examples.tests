@@ -1,4 +1,5 @@
 import ./evaluator { Answers }
+import ./testing/drawn { NearbyIndex }
 import ./testing/languages { arabic, polish, russian, surveyed }
 
 fn picked(survey: Survey) -> List<List<Int>> { pick(survey, Pattern.of(survey.forms)) }
@@ -44,8 +45,6 @@ test "an exception to the last digit is shown, wherever it is and whether or not
   expect shown.has(odd)
   if comes_back_after == 100 { expect shown.has(odd + 100) }
 }
-
-type NearbyIndex = Int where -1 <= it <= 3
 
 test "examples rise, and zero is one unless it breaks the rule" (indexes: List<NearbyIndex?>) {
   survey = Survey.of(Answers { indexes: indexes.map(index => index.map(it => Int(it))) }, 3)

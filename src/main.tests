@@ -2,10 +2,14 @@
 import codec
 import sim
 import server/scenarios { CommandResult, run_command }
+import ./testing/drawn {
+  DrawnMessage, DrawnMessages, Flag, Indexes, NearbyIndex, Translation, catalog_of, expected_rows,
+  rule_giving,
+}
 import ./testing/languages
 import ./testing/reader
 import ./testing/tool {
-  check, english_pattern, expect_sheet, file_message, german_opening, po_header, with_tool,
+  check, english_pattern, expect_sheet, file_message, german_opening, judged, po_header, with_tool,
 }
 
 test "a sound catalog gets a sheet, and exits with 0" with scenarios {
@@ -68,19 +72,6 @@ test "a message's context and fuzziness are shown, and its line breaks are escap
   })
 }
 
-type NearbyIndex = Int where -1 <= it <= 3
-type Indexes = List<NearbyIndex?> where 1 <= it.size <= 40
-
-// A rule of three forms that gives these indexes, and fails where there's none.
-fn rule_giving(indexes: [NearbyIndex?]) -> Text {
-  var rule = "nplurals=3; plural="
-  for count, index in indexes {
-    rule += "n=={count} ? {index.map(number => "1+{number + 1}-2") else "1/0"} : "
-  }
-
-  rule + "0"
-}
-
 // Reads the printed sheet, and compares it with a rule that's a plain list.
 test "the sheet is true of any rule" (indexes: Indexes) with scenarios {
   with_tool(() => {
@@ -98,46 +89,6 @@ test "the sheet is true of any rule" (indexes: Indexes) with scenarios {
     smallest = indexes.find_where(index => index is not some(0..=2))
     expect sheet.cut_text("breaks the rule is ").1?.cut(':').0.to_int() == smallest
   })
-}
-
-type Translation = written | absent | empty | spaces
-
-// A message's translations for forms 0 to 3, of which the last isn't declared.
-data DrawnMessage { translations: [Translation; 4], is_reversed: Bool, is_obsolete: Bool }
-type DrawnMessages = List<DrawnMessage> where it.size <= 3
-
-// Each takes ten lines, so that the first starts on line 10 and the second on line 20.
-fn catalog_of(indexes: [NearbyIndex?], messages: [DrawnMessage]) -> Text {
-  var lines = po_header(rule_giving(indexes)).lines().map(line => "{line}")
-  for at, message in messages {
-    lines.grow_to(10 * at + 9, "")
-    prefix = if message.is_obsolete { "#~ " } else { "" }
-    lines.push("{prefix}msgid \"%d file {at}\"")
-    lines.push("{prefix}msgid_plural \"%d files {at}\"")
-    for step in 0..4 {
-      form = if message.is_reversed { 3 - step } else { step }
-      text: Text = match message.translations[form] {
-        :written => "%d of {at}.{form}"
-        :absent => continue
-        :empty => ""
-        :spaces => " \\t\u{a0}"
-      }
-
-      lines.push("{prefix}msgstr[{form}] \"{text}\"")
-    }
-  }
-
-  lines.join("\n")
-}
-
-// The rows of a message's form, given the examples that the sheet lists for that form.
-fn expected_rows(at: Int, form: Int, translation: Translation, counts: [Int]) -> List<Text> {
-  if translation != :written {
-    return ["{counts.first().map(n => "{n}") else "-"}  (missing)"]
-  }
-
-  if counts.is_empty() { return ["-  %d of {at}.{form}"] }
-  counts.map(count => "{count}  {count} of {at}.{form}")
 }
 
 // How each problem has to begin, worked out from SPEC.md and NOTES.md.
@@ -639,20 +590,6 @@ fn as_shell_shows(translation: Str) -> Text {
         if part.strip_prefix(`{count}`) is some(rest) { "2{rest}" } else { "${part}" }
       })
       .join("")
-}
-
-table Flag  | text: Str {
-  qt_plural | "qt-plural-format"
-  kde       | "kde-format"
-  kuit      | "kde-kuit-format"
-  shell     | "sh-format"
-  c         | "c-format"
-  python    | "python-format"
-  not_c     | "no-c-format"
-  qt        | "qt-format"
-  not_kde   | "no-kde-format"
-  not_shell | "no-sh-format"
-  fuzzy     | "fuzzy"
 }
 
 // These join into each syntax's placeholders and escapes, and into near misses.
@@ -1302,7 +1239,7 @@ fn taken(slots: [Slot]) -> List<Taken> {
   found
 }
 
-// What the ticket says of a form that these counts choose.
+// The first of README.md's first three warnings that applies to a form which these counts choose.
 fn expected_misfit(singular: [Taken], plural: [Taken], form: [Taken], counts: [Int]) -> Text? {
   originals = plural + singular
   for found in form {
@@ -1929,24 +1866,6 @@ test "a form may change a date's format" with scenarios {
     """
 
   with_tool(() => expect_sheet(check(contents, "--up-to 100 --counts 1,12"), sections))
-}
-
-// The sentence for 12 and the problems, where form 1 is this translation and form 0 is accepted.
-fn judged(flags: Str, singular: Str, plural: Str, translation: Str) -> (Text, List<Text>) {
-  contents = po_header() + """
-    # plurals: accept 0
-    #, {flags}
-    msgid "{singular}"
-    msgid_plural "{plural}"
-    msgstr[0] "x"
-    msgstr[1] "{translation}"
-    """
-
-  result = check(contents, "--up-to 100 --counts 12")
-  (
-    reader.rows_of_form(result.stdout, "Line 6", 1)[0].trim_prefix("12  "),
-    reader.problems(result.stdout),
-  )
 }
 
 const without_count =

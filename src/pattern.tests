@@ -1,3 +1,4 @@
+import ./testing/drawn { Period }
 import ./testing/languages { polish, surveyed }
 
 fn clause(is_chosen: Bool, modulus: Int?, runs: [(Int, Int)]) -> Clause {
@@ -31,7 +32,6 @@ fn is_described(clauses: [Clause], count: Int) -> Bool {
 }
 
 type FewForms = Int where 0 <= it <= 2
-type Period = Int where 1 <= it <= 210
 
 test "a form's clauses cover exactly the counts that choose it" (
   opening: List<FewForms?>,

@@ -1,5 +1,6 @@
 // These tests read the printed sheet back, and compare it with a rule that's a plain list.
 import ./evaluator { Answers }
+import ./testing/drawn { NearbyIndex, Period }
 import ./testing/reader
 
 const no_messages = Catalog {
@@ -56,9 +57,6 @@ test "the printed pattern is true, and whole, for each way of wording a period" 
   expect reader.cycle(sheet_for(indexes)).map(((_, found)) => found) == period
   expect expect_true_pattern(indexes) == 0
 }
-
-type NearbyIndex = Int where -1 <= it <= 3
-type Period = Int where 1 <= it <= 210
 
 test "the printed pattern is true of any rule" (
   opening: List<NearbyIndex?>,

@@ -1,6 +1,7 @@
 // Runs the real main, and the real Python, on a simulated machine.
 import server/scenarios { CommandResult, run_command, write_file }
 import ../main
+import ./reader
 
 pub fn with_tool(scene: fn()) { scenarios.run(main.main, autostart: false, scene) }
 
@@ -64,4 +65,23 @@ fn listing(problems: [Str]) -> Text {
   if problems.is_empty() { return "No problems found.\n" }
   noun = if problems.size == 1 { "problem" } else { "problems" }
   "{problems.size} {noun}\n" + problems.map(problem => "  - {problem}\n").join("")
+}
+
+// The sentence for 12 and the problems, where form 1 is this translation and form 0 is accepted.
+// The message is on line 6.
+pub fn judged(flags: Str, singular: Str, plural: Str, translation: Str) -> (Text, List<Text>) {
+  contents = po_header() + """
+    # plurals: accept 0
+    #, {flags}
+    msgid "{singular}"
+    msgid_plural "{plural}"
+    msgstr[0] "x"
+    msgstr[1] "{translation}"
+    """
+
+  result = check(contents, "--up-to 100 --counts 12")
+  (
+    reader.rows_of_form(result.stdout, "Line 6", 1)[0].trim_prefix("12  "),
+    reader.problems(result.stdout),
+  )
 }
