@@ -1,3 +1,6 @@
+import server/scenarios
+import ./testing/tool { check, with_tool }
+
 const sample = """
   # A translator's comment
   #, c-format, fuzzy
@@ -77,4 +80,40 @@ test "a damaged file is read or refused, and never panics" (position: u16, new_b
   index = Int(position) % bytes.size
   if new_byte is some(byte) { bytes[index] = byte } else { bytes.truncate(index) }
   _ = complaint(bytes.utf8_lossy())
+}
+
+table LineBreak    | text: Str {
+  new_string       | "\"\n\""
+  after_comment    | "\" # note\n\n  \""
+  continued        | "\\\n"
+  continued_by_dos | "\\\r\n"
+}
+
+// Cuts the text at the drawn places, though never just after a backslash.
+fn wrapped(text: Str, cuts: [(u8, LineBreak)]) -> Text {
+  var written = ""
+  for at, char in text.char_list() {
+    for (place, line_break) in cuts {
+      if Int(place) % text.size == at and not text[..at].ends_with("\\") {
+        written.add(line_break.text)
+      }
+    }
+
+    written.push_char(char)
+  }
+
+  written
+}
+
+test "a catalog reads the same wherever and however its strings are wrapped" (
+  cuts: List<(u8, LineBreak)>,
+) with scenarios {
+  header = `Content-Type: text/plain; charset=KOI8-R\nPlural-Forms: nplurals=1; plural=0;\n`
+  contents = "msgid \"\"\nmsgstr \"{wrapped(header, cuts)}\"\n"
+    + "msgid \"a\"\nmsgid_plural \"b\"\nmsgstr[0] \"{wrapped(`#1 \"@\" \t.`, cuts)}\"\n"
+
+  with_tool(() => {
+    result = check(contents.bytes.replace("@", [0xd6]))
+    expect result.exit_code == 0 and result.stdout.contains(`0  #1 "ж" \t.`)
+  })
 }
