@@ -1,7 +1,9 @@
 // These tests read the printed sheet back, and compare it with a rule that's a plain list.
+import server/scenarios
 import ./evaluator { Answers }
 import ./testing/drawn { NearbyIndex, Period }
 import ./testing/reader
+import ./testing/tool { check, file_message, po_header, with_tool }
 
 const no_messages = Catalog {
   language: none,
@@ -109,4 +111,36 @@ test "requested counts go under their forms, and one that breaks the rule is onl
 test "a form that no requested count chooses keeps its smallest count, if it has one" {
   expect with_requested([none, 1, 1, 0, 1, 0], [5]) == ([[5], [1], []], "Counts    5")
   expect with_requested([none, 1, 1, 0, 1, 0], [0]) == ([[3], [1], []], "Counts    0")
+}
+
+test "a missing form keeps its count, and an unseen form its text" with scenarios {
+  with_tool(() => {
+    sheet =
+      check(po_header("nplurals=4; plural=n != 1") + file_message(["", "%d b", "%d c"])).stdout
+    expect sheet.contains("""
+      Line 4: "%d file" / "%d files"
+        form 0  1  (missing)
+        form 1  0  0 b
+                2  2 b
+        form 2  -  %d c
+        form 3  -  (missing)
+      """)
+  })
+}
+
+test "a message's context and fuzziness are shown, and its line breaks are escaped" with scenarios {
+  with_tool(() => {
+    sheet = check("""
+      #, fuzzy
+      msgctxt "trash"
+      msgid "file"
+      msgid_plural "files"
+      msgstr[0] "Datei\\n"
+      """).stdout
+
+    expect sheet.contains("""
+      Line 2: "file" / "files" (context: trash) (fuzzy)
+        form 0  1  Datei\\n
+      """)
+  })
 }
