@@ -1,4 +1,4 @@
-fn with_12(singular: Str, plural: Str, translation: Str, flagged: Syntax? = none) -> Text {
+pub fn with_12(singular: Str, plural: Str, translation: Str, flagged: Syntax? = none) -> Text {
   slot = count_slot(singular, plural, flagged) else return "no slot"
   slot.fill(translation, 12)
 }
@@ -128,28 +128,6 @@ test "a placeholder in another syntax than the original's isn't filled" {
   if not other.ends_with(slot) {
     expect with_12("{slot} file", "{slot} files", other) == other
   }
-}
-
-test "Qt's count goes into %n, even if the original has none" {
-  expect with_12("%1 file", "%1 files", "%n, %Ln, %1", :qt_plural) == "12, 12, %1"
-}
-
-test "KDE's count goes into %1 only if the guess picks no other" {
-  expect with_12("One file in %1", "%2 files in %1", "%1 %2 %21", :kde) == "%1 12 %21"
-  expect with_12("%2: %1 left", "%2: %1 left", "%1 %2", :kde) == "12 %2"
-  expect with_12("file", "files", "%1", :kde) == "12"
-  expect with_12("%0 file", "%0 files", "%0 %1", :kde) == "%0 12"
-}
-
-test "the shell's count is only filled in where the guess picks a variable" {
-  expect with_12("$a: $b file", `$a: ${b} files`, "$a $b", :shell) == "$a 12"
-  expect with_12("%d file in $dir", "%d files in $dir", "%d $dir", :shell) == "no slot"
-  expect with_12("One $5 note", "$5 notes", "$5", :shell) == "no slot"
-}
-
-test "without its flag, a syntax isn't guessed" {
-  slot = each("%n", "%Ln", "$count")
-  expect with_12("{slot} file", "{slot} files", slot) == "no slot"
 }
 
 test "the guess has the limits that README.md gives" {
