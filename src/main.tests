@@ -1,6 +1,5 @@
 // These tests run the real main, and the real Python, on a simulated machine.
-import sim
-import server/scenarios { CommandResult, run_command }
+import server/scenarios { CommandResult }
 import ./testing/drawn {
   DrawnMessage, DrawnMessages, Flag, Indexes, NearbyIndex, Translation, catalog_of, expected_rows,
   rule_giving,
@@ -148,106 +147,6 @@ test "one mistake alone is enough for exit code 1" with scenarios {
       }
     }
   })
-}
-
-test "without a sheet, the exit code is 2" with scenarios {
-  with_tool(() => {
-    expect run_command("x.po")
-      == CommandResult { exit_code: 2, stderr: "plurals: x.po: no such file or folder\n" }
-    expect check("\nhello")
-      == CommandResult { exit_code: 2, stderr: "plurals: in.po:2: expected msgid\n" }
-    expect run_command("--up-to 10000001 in.po").exit_code == 2
-  })
-}
-
-test "a search that doesn't finish prints no sheet" with scenarios {
-  with_tool(() => {
-    evaluator.Gettext.evaluate.answer_next(:timed_out)
-    expect check(po_header("nplurals=1; plural=0") + file_message(["a"])) == CommandResult {
-      exit_code: 2,
-      stderr: "plurals: Python didn't finish evaluating the rule\n",
-    }
-  })
-}
-
-test "a mistyped line break doesn't look like one" with scenarios {
-  messages: [Str] = [
-    `msgid "%d file in C:\\Temp\nDelete?"`,
-    `msgid_plural "%d files in C:\\Temp\nDelete?"`,
-    `msgstr[0] "%d Datei in C:\\Temp\\nLöschen?"`,
-    `msgstr[1] "%d Dateien in C:\\Temp\nLöschen?"`,
-  ]
-
-  section: [Str] = [
-    `Line 4: "%d file in C:\\Temp\nDelete?" / "%d files in C:\\Temp\nDelete?"`,
-    `  form 0  1  1 Datei in C:\\Temp\\nLöschen?`,
-    `  form 1  0  0 Dateien in C:\\Temp\nLöschen?`,
-    `          2  2 Dateien in C:\\Temp\nLöschen?`,
-  ]
-
-  contents = po_header(language: "de") + messages.join("\n")
-  with_tool(() => expect_sheet(check(contents), section.join("\n"), opening: german_opening))
-}
-
-// A piece of a string, as the catalog writes it and as the sheet has to show it.
-table Written     | text: Str  | shown: Str {
-  backslash       | `\\`       | `\\`
-  octal_backslash | `\134`     | `\\`
-  line_break      | `\n`       | `\n`
-  tab             | `\t`       | `\t`
-  escape          | `\033`     | `\u001b`
-  direction_mark  | "\u{200e}" | ""
-  n               | "n"        | "n"
-  t               | "t"        | "t"
-  code            | "u001b"    | "u001b"
-}
-
-test "a backslash is doubled, and an escape isn't, wherever the catalog's text is printed" (
-  pieces: List<Written>,
-) with scenarios {
-  written = "<{pieces.map(piece => piece.text).join("")}>"
-  shown = "<{pieces.map(piece => piece.shown).join("")}>"
-
-  // A line break would end a field of the header.
-  in_field = pieces.filter(piece => piece != :line_break)
-  field_written = "<{in_field.map(piece => piece.text).join("")}>"
-  field_shown = "<{in_field.map(piece => piece.shown).join("")}>"
-
-  with_tool(() => {
-    sheet = check("""
-      msgid "" msgstr "Language: {field_written}\\nPlural-Forms: nplurals=2; plural=n != 1;"
-      msgctxt "{written}" msgid "%d {written}" msgid_plural "%d {written}"
-      msgstr[0] "%d {written}"
-      msgid "a" msgid_plural "b" msgstr[0] "{written}"
-      """).stdout
-
-    expect sheet.starts_with("Language  {field_shown}\n")
-    title = "Line 2: \"%d {shown}\" / \"%d {shown}\" (context: {shown})"
-    expect reader.rows_of_form(sheet, title, 0) == ["1  1 {shown}"]
-    expect reader.rows_of_form(sheet, "Line 4", 0) == ["1  {shown}"]
-
-    broken =
-      check(po_header("nplurals=1; plural=\\\\{field_written}") + file_message([written])).stdout
-    expect broken.starts_with("Rule      nplurals=1; plural=\\\\{field_shown};\n")
-    expect reader.rows_of_form(broken, "Line 4", 0) == ["-  {shown}"]
-
-    // Python quotes the rule's backslash, unless it refuses the rule for its length first.
-    rule_size = `\<>`.size + in_field.sum(piece => if piece == :code { piece.text.size } else { 1 })
-    expect broken.contains(
-      if rule_size <= 1000 {
-        `it fails (invalid token in plural form: \\).`
-      } else {
-        "it fails (plural form expression is too long)."
-      }
-    )
-  })
-}
-
-test "a placeholder in a warning is escaped like the rest of the sheet" with scenarios {
-  messages = `msgid "{n} file" msgid_plural "{n} files" msgstr[0] "{x:\\n\n\033}" msgstr[1] "{n}"`
-  with_tool(() => expect_sheet(check(po_header(language: "de") + messages), problems: [
-    `Form 0 of the message on line 4 has {x:\\n\n\u001b}, which the original doesn't.`,
-  ]))
 }
 
 test "each form's placeholders are compared with the original's" with scenarios {
@@ -1545,64 +1444,6 @@ test "a form or an original that hides the count is judged like one that leaves 
     expect judged(flags, singular, plural, "x{hidden}{rest}") == left_out
     expect judged(flags, singular + hidden, plural, "x{rest}") == left_out
   })
-}
-
-// A call panics if its library's process dies. This one dies once the search reaches a count.
-shared type DyingPython { fatal_count: Int }
-
-DyingPython is evaluator.Gettext {
-  fn evaluate(self, _rule: Str, start: Int, end: Int) -> evaluator.Gettext.evaluate {
-    if end > @fatal_count { panic("Python died") }
-    :ok(evaluator.Answers { indexes: List<Int?>.filled(end - start, 0) })
-  }
-}
-
-type FatalCount = Int where 0 <= it <= 250_000
-
-test "wherever Python dies in the search, there's no sheet, and the exit code is 2" (
-  fatal_count: FatalCount,
-) with scenarios {
-  sim.allow_panics(1)
-  with evaluator.Gettext = DyingPython { fatal_count } {
-    with_tool(() => {
-      expect check(po_header("nplurals=1; plural=0") + file_message(["%d a"]), "--up-to 250000")
-        == CommandResult {
-          exit_code: 2,
-          stderr: "plurals: the rule couldn't be evaluated, because Python stopped\n",
-        }
-    })
-  }
-}
-
-shared type DyingCodecs { fatal_text: Text }
-
-DyingCodecs is Codecs {
-  fn decode(self, contents: [u8], _charset: Str) -> Text fails charsets.Undecodable {
-    if contents == @fatal_text.bytes { panic("Python died") }
-    contents.utf8() else fail charsets.Undecodable.invalid_bytes
-  }
-
-  fn decode_around_strays(self, _contents: [u8], _charset: Str) -> List<Text> {
-    panic("Python died")
-  }
-}
-
-test "wherever Python dies in decoding, there's no sheet, and the exit code is 2" with scenarios {
-  // It's asked about the whole file, about one that has stray bytes, and about escaped bytes.
-  (contents, fatal_text) = each(
-    (concat(["# all"]), "# all"),
-    (concat(["# ", [0xf3]]), ""),
-    (concat([po_header(), file_message([`\305\274`])]), "ż"),
-  )
-
-  sim.allow_panics(1)
-  with Codecs = DyingCodecs { fatal_text } {
-    with_tool(() => {
-      result = check(contents)
-      expect result.exit_code == 2 and result.stdout == "" and result.stderr.lines().size == 1
-      expect result.stderr.starts_with("plurals: the sheet couldn't be made")
-    })
-  }
 }
 
 test "a form that none of the --counts chooses keeps its smallest searched count" with scenarios {

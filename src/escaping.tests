@@ -1,0 +1,84 @@
+// How the sheet shows line breaks, backslashes and control characters.
+import server/scenarios
+import ./testing/reader
+import ./testing/tool { check, expect_sheet, file_message, german_opening, po_header, with_tool }
+
+test "a mistyped line break doesn't look like one" with scenarios {
+  messages: [Str] = [
+    `msgid "%d file in C:\\Temp\nDelete?"`,
+    `msgid_plural "%d files in C:\\Temp\nDelete?"`,
+    `msgstr[0] "%d Datei in C:\\Temp\\nLöschen?"`,
+    `msgstr[1] "%d Dateien in C:\\Temp\nLöschen?"`,
+  ]
+
+  section: [Str] = [
+    `Line 4: "%d file in C:\\Temp\nDelete?" / "%d files in C:\\Temp\nDelete?"`,
+    `  form 0  1  1 Datei in C:\\Temp\\nLöschen?`,
+    `  form 1  0  0 Dateien in C:\\Temp\nLöschen?`,
+    `          2  2 Dateien in C:\\Temp\nLöschen?`,
+  ]
+
+  contents = po_header(language: "de") + messages.join("\n")
+  with_tool(() => expect_sheet(check(contents), section.join("\n"), opening: german_opening))
+}
+
+// A piece of a string, as the catalog writes it and as the sheet has to show it.
+table Written     | text: Str  | shown: Str {
+  backslash       | `\\`       | `\\`
+  octal_backslash | `\134`     | `\\`
+  line_break      | `\n`       | `\n`
+  tab             | `\t`       | `\t`
+  escape          | `\033`     | `\u001b`
+  direction_mark  | "\u{200e}" | ""
+  n               | "n"        | "n"
+  t               | "t"        | "t"
+  code            | "u001b"    | "u001b"
+}
+
+test "a backslash is doubled, and an escape isn't, wherever the catalog's text is printed" (
+  pieces: List<Written>,
+) with scenarios {
+  written = "<{pieces.map(piece => piece.text).join("")}>"
+  shown = "<{pieces.map(piece => piece.shown).join("")}>"
+
+  // A line break would end a field of the header.
+  in_field = pieces.filter(piece => piece != :line_break)
+  field_written = "<{in_field.map(piece => piece.text).join("")}>"
+  field_shown = "<{in_field.map(piece => piece.shown).join("")}>"
+
+  with_tool(() => {
+    sheet = check("""
+      msgid "" msgstr "Language: {field_written}\\nPlural-Forms: nplurals=2; plural=n != 1;"
+      msgctxt "{written}" msgid "%d {written}" msgid_plural "%d {written}"
+      msgstr[0] "%d {written}"
+      msgid "a" msgid_plural "b" msgstr[0] "{written}"
+      """).stdout
+
+    expect sheet.starts_with("Language  {field_shown}\n")
+    title = "Line 2: \"%d {shown}\" / \"%d {shown}\" (context: {shown})"
+    expect reader.rows_of_form(sheet, title, 0) == ["1  1 {shown}"]
+    expect reader.rows_of_form(sheet, "Line 4", 0) == ["1  {shown}"]
+
+    broken =
+      check(po_header("nplurals=1; plural=\\\\{field_written}") + file_message([written])).stdout
+    expect broken.starts_with("Rule      nplurals=1; plural=\\\\{field_shown};\n")
+    expect reader.rows_of_form(broken, "Line 4", 0) == ["-  {shown}"]
+
+    // Python quotes the rule's backslash, unless it refuses the rule for its length first.
+    rule_size = `\<>`.size + in_field.sum(piece => if piece == :code { piece.text.size } else { 1 })
+    expect broken.contains(
+      if rule_size <= 1000 {
+        `it fails (invalid token in plural form: \\).`
+      } else {
+        "it fails (plural form expression is too long)."
+      }
+    )
+  })
+}
+
+test "a placeholder in a warning is escaped like the rest of the sheet" with scenarios {
+  messages = `msgid "{n} file" msgid_plural "{n} files" msgstr[0] "{x:\\n\n\033}" msgstr[1] "{n}"`
+  with_tool(() => expect_sheet(check(po_header(language: "de") + messages), problems: [
+    `Form 0 of the message on line 4 has {x:\\n\n\u001b}, which the original doesn't.`,
+  ]))
+}
