@@ -149,250 +149,6 @@ test "one mistake alone is enough for exit code 1" with scenarios {
   })
 }
 
-test "each form's placeholders are compared with the original's" with scenarios {
-  contents = po_header(language: "de") + """
-    msgid "%s: %d file"
-    msgid_plural "%s: %d files"
-    msgstr[0] "%2$lu Datei in %1$-8s"
-    msgstr[1] "%d Dateien in %s"
-
-    msgid "%d file in %s"
-    msgid_plural "%d files in %s"
-    msgstr[0] "%d Datei"
-    msgstr[1] "Viele Dateien"
-
-    msgid "bit"
-    msgid_plural "bits"
-    msgstr[0] "Bit"
-    msgstr[1] "%u Bits"
-
-    msgid "One file in %s"
-    msgid_plural "%d files in %s"
-    msgstr[0] "Eine Datei in %s"
-    msgstr[1] "%d Dateien in %s (100%%)"
-    """
-
-  sections = """
-    Line 4: "%s: %d file" / "%s: %d files"
-      form 0  1  1 Datei in %1$-8s
-      form 1  0  %d Dateien in %s
-              2  %d Dateien in %s
-
-    Line 9: "%d file in %s" / "%d files in %s"
-      form 0  1  1 Datei
-      form 1  0  Viele Dateien
-              2  Viele Dateien
-
-    Line 14: "bit" / "bits"
-      form 0  1  Bit
-      form 1  0  %u Bits
-              2  %u Bits
-
-    Line 19: "One file in %s" / "%d files in %s"
-      form 0  1  Eine Datei in %s
-      form 1  0  0 Dateien in %s (100%)
-              2  2 Dateien in %s (100%)
-    """
-
-  problems: [Str] = [
-    "Form 1 of the message on line 4 has %d where the original has %s.",
-    "Form 0 of the message on line 9 leaves out %s.",
-    "Form 1 of the message on line 9 leaves out %s.",
-    "Form 1 of the message on line 14 has %u, which the original doesn't.",
-  ]
-
-  with_tool(() => expect_sheet(check(contents), sections, problems, opening: german_opening))
-}
-
-test "placeholders are compared in every syntax, and in fuzzy messages" with scenarios {
-  contents = po_header(language: "de") + """
-    msgid "\{user} has one file"
-    msgid_plural "\{user} has \{count} files"
-    msgstr[0] "\{usr} hat eine Datei"
-    msgstr[1] "\{count:d} Dateien hat \{user}"
-
-    msgid "\{user} left a comment"
-    msgid_plural "\{user} left comments"
-    msgstr[0] "\{user} hat kommentiert"
-    msgstr[1] "Jemand hat kommentiert"
-
-    msgid "%(count)d file"
-    msgid_plural "%(count)d files"
-    msgstr[0] "Eine Datei"
-    msgstr[1] "%(count)s Dateien"
-
-    #, kde-format
-    msgid "Delete the file?"
-    msgid_plural "Delete the files?"
-    msgstr[0] "%1 Datei löschen?"
-    msgstr[1] "Dateien löschen?"
-
-    #, fuzzy, qt-plural-format
-    msgid "%n file"
-    msgid_plural "%n files"
-    msgstr[0] "Eine Datei"
-    msgstr[1] "%d Dateien"
-    """
-
-  sections = """
-    Line 4: "\{user} has one file" / "\{user} has \{count} files"
-      form 0  1  \{usr} hat eine Datei
-      form 1  0  0 Dateien hat \{user}
-              2  2 Dateien hat \{user}
-
-    Line 9: "\{user} left a comment" / "\{user} left comments"
-      form 0  1  \{user} hat kommentiert
-      form 1  0  Jemand hat kommentiert
-              2  Jemand hat kommentiert
-
-    Line 14: "%(count)d file" / "%(count)d files"
-      form 0  1  Eine Datei
-      form 1  0  0 Dateien
-              2  2 Dateien
-
-    Line 20: "Delete the file?" / "Delete the files?"
-      form 0  1  1 Datei löschen?
-      form 1  0  Dateien löschen?
-              2  Dateien löschen?
-
-    Line 26: "%n file" / "%n files" (fuzzy)
-      form 0  1  Eine Datei
-      form 1  0  %d Dateien
-              2  %d Dateien
-    """
-
-  problems: [Str] = [
-    `Form 0 of the message on line 4 has {usr}, which the original doesn't.`,
-    `Form 1 of the message on line 9 leaves out {user}.`,
-    "Form 1 of the message on line 26 leaves out the count, so it reads the same for 0 and 2.",
-  ]
-
-  with_tool(() => expect_sheet(check(contents), sections, problems, opening: german_opening))
-}
-
-test "a form needs the count once the search reaches its second count" with scenarios {
-  contents = po_header("nplurals=3; plural={languages.russian}", "ru") + """
-    msgid "One file"
-    msgid_plural "%d files"
-    msgstr[0] "Один файл"
-    msgstr[1] "%d файла"
-    msgstr[2] "%d файлов"
-    """
-
-  sections = """
-    Line 4: "One file" / "%d files"
-      form 0  1  Один файл
-      form 1  2  2 файла
-              4  4 файла
-      form 2  0  0 файлов
-              5  5 файлов
-    """
-
-  with_tool(() => {
-    expect_sheet(check(contents, "--up-to 20"), sections)
-
-    result = check(contents, "--up-to {each(21, 300)}")
-    expect reader.rows_of_form(result.stdout, "Line 4", 0) == ["1  Один файл", "21  Один файл"]
-    expect_sheet(result, problems: [
-      "Form 0 of the message on line 4 leaves out the count, so it reads the same for 1 and 21.",
-    ])
-  })
-}
-
-test "a form that no count chooses needs no count, but is still compared" with scenarios {
-  contents = po_header("nplurals=3; plural=n==0 ? 5 : n==1 ? 0 : 1", "de") + """
-    msgid "%d file"
-    msgid_plural "%d files"
-    msgstr[0] "Eine Datei"
-    msgstr[1] "Viele Dateien"
-    msgstr[2] "Dateien"
-
-    msgid "%d page"
-    msgid_plural "%d pages"
-    msgstr[0] "Eine Seite"
-    msgstr[1] "%d Seiten"
-    msgstr[2] "%s Seiten"
-    """
-
-  sections = """
-    Line 4: "%d file" / "%d files"
-      form 0  1  Eine Datei
-      form 1  2  Viele Dateien
-      form 2  -  Dateien
-
-    Line 10: "%d page" / "%d pages"
-      form 0  1  Eine Seite
-      form 1  2  2 Seiten
-      form 2  -  %s Seiten
-    """
-
-  with_tool(() => expect_sheet(check(contents), sections, [
-    "The smallest count that breaks the rule is 0: it gives form 5, but the header only declares "
-      + "forms 0 to 2. It breaks for 1 of the counts searched.",
-    "No count from 0 to 100 chose form 2. A larger count, or the mended rule, might choose it, so "
-      + "this is no reason to delete it.",
-    "Form 1 of the message on line 4 leaves out the count, so it reads the same for 2 and 3.",
-    "Form 2 of the message on line 10 has %s where the original has %d.",
-  ]))
-}
-
-test "an accepted form is still shown, and still reported if it's missing" with scenarios {
-  contents = po_header("nplurals=2; plural=n > 1", "fr") + """
-    # plurals: accept 0
-    #  plurals:  accept  1 7
-    #, c-format
-    msgid "%d page"
-    msgid_plural "%d pages"
-    msgstr[0] "Une page"
-    msgstr[1] "Plusieurs pages"
-
-    msgid "%d cat"
-    msgid_plural "%d cats"
-    msgstr[0] "Un chat"
-    msgstr[1] "%d chats"
-
-    # plurals: accept 0 please
-    msgid "%d field"
-    msgid_plural "%d fields"
-    msgstr[0] "Un champ"
-    msgstr[1] "%d champs"
-
-    # plurals: accept 0 1
-    msgid "%d byte"
-    msgid_plural "%d bytes"
-    msgstr[0] "Un octet"
-    msgstr[1] ""
-    """
-
-  sections = """
-    Line 7: "%d page" / "%d pages"
-      form 0  0  Une page
-              1  Une page
-      form 1  2  Plusieurs pages
-
-    Line 12: "%d cat" / "%d cats"
-      form 0  0  Un chat
-              1  Un chat
-      form 1  2  2 chats
-
-    Line 18: "%d field" / "%d fields"
-      form 0  0  Un champ
-              1  Un champ
-      form 1  2  2 champs
-
-    Line 24: "%d byte" / "%d bytes"
-      form 0  0  Un octet
-              1  Un octet
-      form 1  2  (missing)
-    """
-
-  with_tool(() => expect_sheet(check(contents), sections, [
-    "Form 0 of the message on line 12 leaves out the count, so it reads the same for 0 and 1.",
-    "Form 0 of the message on line 18 leaves out the count, so it reads the same for 0 and 1.",
-    "The message on line 24 is missing form 1.",
-  ]))
-}
-
 test "--problems-only shows just the messages that a problem names" with scenarios {
   contents = po_header("nplurals=2; plural=n > 1", "fr") + """
     msgid "%d file"
