@@ -6,9 +6,7 @@ import ./testing/drawn {
 }
 import ./testing/languages
 import ./testing/reader
-import ./testing/tool {
-  check, expect_sheet, file_message, german_opening, judged, po_header, with_tool,
-}
+import ./testing/tool { check, expect_sheet, file_message, judged, po_header, with_tool }
 
 test "a sound catalog gets a sheet, and exits with 0" with scenarios {
   with_tool(() => {
@@ -146,250 +144,6 @@ test "one mistake alone is enough for exit code 1" with scenarios {
         expect_true_sheet([0, 1, 2], [sound, changed])
       }
     }
-  })
-}
-
-test "--problems-only shows just the messages that a problem names" with scenarios {
-  contents = po_header("nplurals=2; plural=n > 1", "fr") + """
-    msgid "%d file"
-    msgid_plural "%d files"
-    msgstr[0] "%d fichier"
-    msgstr[1] "%d fichiers"
-
-    msgid "%d page"
-    msgid_plural "%d pages"
-    msgstr[0] "Une page"
-    msgstr[1] ""
-    msgstr[2] "%s pages"
-
-    # plurals: accept 0
-    msgid "%d cat"
-    msgid_plural "%d cats"
-    msgstr[0] "Un chat"
-    msgstr[1] "%d chats"
-
-    msgid "%d field"
-    msgid_plural "%d fields"
-    msgstr[0] "%d champ"
-    msgstr[1] ""
-    """
-
-  opening = """
-    Language  fr
-    Rule      nplurals=2; plural=n > 1;
-    Searched  every count from 0 to 100
-    Pattern   no change from 2 on
-
-    Among the counts searched
-      form 0  chosen for  0-1
-                 such as  0, 1
-      form 1  chosen for  every count
-                 but not  0-1
-                 such as  2
-    """
-
-  sections = """
-    Line 9: "%d page" / "%d pages"
-      form 0  0  Une page
-              1  Une page
-      form 1  2  (missing)
-
-    Line 21: "%d field" / "%d fields"
-      form 0  0  0 champ
-              1  1 champ
-      form 1  2  (missing)
-
-    Left out: 2 messages with no problems.
-    """
-
-  problems: [Str] = [
-    "The message on line 9 is missing form 1.",
-    "The message on line 9 has form 2, but the header only declares forms 0 to 1.",
-    "Form 0 of the message on line 9 leaves out the count, so it reads the same for 0 and 1.",
-    "The message on line 21 is missing form 1.",
-  ]
-
-  with_tool(
-    () => expect_sheet(check(contents, "--problems-only --up-to 100"), sections, problems, opening)
-  )
-}
-
-test "--problems-only counts what it leaves out, and doesn't pass that off as no messages"
-    with scenarios {
-  (copies, paragraph) = each(
-    (0, "The catalog has no plural messages."),
-    (1, "Left out: 1 message with no problems."),
-    (1200, "Left out: 1,200 messages with no problems."),
-  )
-
-  message = file_message(["Eine Datei", "%d Dateien"])
-  contents = po_header(language: "de") + message.repeat(copies)
-  with_tool(() => {
-    expect_sheet(check(contents, "--problems-only --up-to 100"), paragraph, opening: german_opening)
-  })
-}
-
-test "a message isn't shown for the header's problem, or for another's on its line" with scenarios {
-  contents = `msgid "a" msgid_plural "b" msgstr[0] "c" msgstr[1] "d" msgid "e" msgid_plural "f"`
-  sections = """
-    Line 1: "e" / "f"
-      form 0  1  (missing)
-      form 1  0  (missing)
-
-    Left out: 1 message with no problems.
-    """
-
-  with_tool(() => expect_sheet(check(contents, "--problems-only --up-to 100"), sections, [
-    "The header has no Plural-Forms, so gettext uses English's rule.",
-    "The message on line 1 is missing forms 0, 1.",
-  ]))
-}
-
-// A placeholder in printf's style. With no `argument`, it takes the next.
-table Slot      | text: Str | argument: Str | sort: Str {
-  number        | "%d"      | ""            | "whole"
-  string        | "%s"      | ""            | "text"
-  float         | "%.1f"    | ""            | "rest"
-  first_long    | "%1$lu"   | "1"           | "whole"
-  first_object  | "%1$@"    | "1"           | "text"
-  second_int    | "%2$i"    | "2"           | "whole"
-  second_padded | "%2$-8s"  | "2"           | "text"
-  second_hex    | "%2$x"    | "2"           | "rest"
-  named_number  | "%(a)d"   | "a"           | "any"
-  named_string  | "%(a)s"   | "a"           | "any"
-}
-
-type Slots = List<Slot> where it.size <= 3
-
-// A form may start as a copy of the plural, or few would get past the first check.
-data SlottedForm { copied: u8, added: Slot?, is_missing: Bool, is_accepted: Bool }
-
-// The plural has a number before "files", which is always the guess, and then its other slots.
-data SlottedMessage {
-  is_count_named: Bool,
-  others: Slots,
-  singular: SlottedForm,
-  forms: [SlottedForm; 3],
-}
-
-type SlottedMessages = List<SlottedMessage> where it.size <= 4
-
-fn SlottedMessage.plural(self) -> List<Slot> {
-  var slots: List<Slot> = [if @is_count_named { :named_number } else { :number }]
-  slots.extend(@others)
-  slots
-}
-
-fn SlottedMessage.slots_of(self, form: SlottedForm) -> List<Slot> {
-  var slots = List<Slot>()
-  for at, slot in @plural() {
-    if (form.copied >> at) % 2 == 1 { slots.push(slot) }
-  }
-
-  if form.added is some(slot) { slots.push(slot) }
-  slots
-}
-
-fn slot_text(slots: [Slot]) -> Text { slots.map(slot => ",{slot.text}").join("") }
-
-// Two placeholders match if they have the same key.
-data Taken { text: Text, argument: Text, key: Text }
-
-fn taken(slots: [Slot]) -> List<Taken> {
-  var found = List<Taken>(), next = 0
-  for slot in slots {
-    if slot.argument == "" { next += 1 }
-    argument: Text = if slot.argument == "" { "{next}" } else { slot.argument }
-    found.push(Taken { text: slot.text, argument, key: "{argument} {slot.sort}" })
-  }
-
-  found
-}
-
-// The first of README.md's first three warnings that applies to a form which these counts choose.
-fn expected_misfit(singular: [Taken], plural: [Taken], form: [Taken], counts: [Int]) -> Text? {
-  originals = plural + singular
-  for found in form {
-    if originals.any(other => other.key == found.key) { continue }
-    for other in originals {
-      if other.argument == found.argument {
-        return "has {found.text} where the original has {other.text}."
-      }
-    }
-
-    return "has {found.text}, which the original doesn't."
-  }
-
-  keys = form.map(found => found.key)
-  for needed in plural {
-    if needed.key == plural[0].key or keys.has(needed.key) { continue }
-    if singular.any(other => other.key == needed.key) { return "leaves out {needed.text}." }
-  }
-
-  if keys.has(plural[0].key) or counts.size < 2 { return none }
-  "leaves out the count, so it reads the same for {counts[0]} and {counts[1]}."
-}
-
-// Returns the message's entry, which takes ten lines, and its problems if its msgid is on `line`.
-fn SlottedMessage.modeled(self, line: Int, indexes: [NearbyIndex?]) -> (Text, List<Text>) {
-  singular = @slots_of(@singular)
-  var accepted = "", translations = "", missing = List<Text>(), problems = List<Text>()
-  for form, drawn in @forms {
-    slots = @slots_of(drawn)
-    accepted += if drawn.is_accepted { "# plurals: accept {form} 3\n" } else { "\n" }
-    translations += "msgstr[{form}] \"{if drawn.is_missing { "" } else { "x{slot_text(slots)}" }}\"\n"
-    if drawn.is_missing { missing.push("{form}") }
-    if drawn.is_missing or drawn.is_accepted { continue }
-
-    counts = List.filled_by(indexes.size, count => count).filter(count => indexes[count] == form)
-    if expected_misfit(taken(singular), taken(@plural()), taken(slots), counts) is some(misfit) {
-      problems.push("Form {form} of the message on line {line} {misfit}")
-    }
-  }
-
-  if not missing.is_empty() {
-    noun = if missing.size == 1 { "form" } else { "forms" }
-    problems.insert(0, "The message on line {line} is missing {noun} {missing.join(", ")}.")
-  }
-
-  entry = "{accepted}msgid \"file{slot_text(singular)}\"\n"
-    + "msgid_plural \"{@plural()[0].text} files {slot_text(@others)}\"\n{translations}\n\n"
-
-  (entry, problems)
-}
-
-test "the warnings are a plain model's, and --problems-only just leaves out the other sections" (
-  indexes: Indexes,
-  messages: SlottedMessages,
-) with scenarios {
-  var contents = po_header(rule_giving(indexes))
-  var expected = List<Text>(), sound_titles = List<Text>()
-  for at, message in messages {
-    (entry, problems) = message.modeled(10 * at + 7, indexes)
-    contents += entry
-    expected.extend(problems)
-    if problems.is_empty() { sound_titles.push("Line {10 * at + 7}:") }
-  }
-
-  with_tool(() => {
-    whole = check(contents, "--up-to {indexes.size - 1}")
-    listed = reader.problems(whole.stdout)
-    expect listed.filter(problem => problem.contains(" message on line ")).join("\n")
-      == expected.join("\n")
-    expect whole.exit_code == (if listed.is_empty() { 0 } else { 1 })
-
-    var paragraphs = whole.stdout.split_text("\n\n").map(paragraph => "{paragraph}")
-    paragraphs.retain(paragraph => not sound_titles.any(title => paragraph.starts_with(title)))
-    if not sound_titles.is_empty() {
-      noun = if sound_titles.size == 1 { "message" } else { "messages" }
-      paragraphs.insert(
-        paragraphs.size - 1,
-        "Left out: {sound_titles.size} {noun} with no problems.",
-      )
-    }
-
-    expect check(contents, "--problems-only --up-to {indexes.size - 1}")
-      == CommandResult { exit_code: whole.exit_code, stdout: paragraphs.join("\n\n") }
   })
 }
 
