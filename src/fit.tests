@@ -3,7 +3,7 @@ import ./testing/languages
 import ./testing/reader
 import ./testing/tool { check, expect_sheet, german_opening, po_header, with_tool }
 
-fn verdict(
+pub fn verdict(
   singular: Str,
   plural: Str,
   translation: Str,
@@ -99,7 +99,7 @@ test "a placeholder that's wrong is named before one that's left out" {
     == `has {usr}, which the original doesn't.`
 }
 
-const far_apart = CountPair { first: 1, second: 1001 }
+pub const far_apart = CountPair { first: 1, second: 1001 }
 const reads_the_same = "leaves out the count, so it reads the same for 1 and 1001."
 
 test "a form needs the count if two counts choose it and the plural shows it" {
@@ -124,15 +124,6 @@ test "a form needs the count if two counts choose it and the plural shows it" {
 test "an escape or another syntax doesn't show the count" {
   expect verdict("%d file", "%d files", each("%%d", `{0}`, "% d"), pair: far_apart)
     == reads_the_same
-}
-
-test "a plural that hides the count doesn't show it" {
-  expect verdict("File", "Files%.0s", each("Dateien", "Dateien%.0s"), pair: far_apart) == "fits"
-}
-
-test "a placeholder that hides another argument is compared like any other" {
-  expect verdict("%d file", "%d files", "%d%.0s") == "has %.0s, which the original doesn't."
-  expect verdict("%d file%.0s", "%d files%.0s", "%d") == "leaves out %.0s."
 }
 
 test "any other misfit is named before the count" {
