@@ -68,6 +68,7 @@ test "a list that the shell split or dropped is blamed on --counts, and a sound 
   malformed = "--counts takes a list such as 1,12,1022, with no spaces or leading zeros"
   (options, error) = each(
     ("--counts 1, 12, 1022", malformed),
+    ("--counts 1, 12", malformed),
     ("--counts=1, 12", malformed),
     ("--counts", malformed),
     ("--counts 1,12 other.po", "too many arguments for CATALOG: expected 1 (see --help)"),

@@ -16,6 +16,15 @@ test "without a sheet, the exit code is 2" with scenarios {
   })
 }
 
+test "a template's blank Plural-Forms means no sheet" with scenarios {
+  with_tool(() => {
+    expect check(po_header("nplurals=INTEGER; plural=EXPRESSION"), "") == CommandResult {
+      exit_code: 2,
+      stderr: "plurals: in.po:1: nplurals has to be a number from 1 to 100\n",
+    }
+  })
+}
+
 test "a search that doesn't finish prints no sheet" with scenarios {
   with_tool(() => {
     evaluator.Gettext.evaluate.answer_next(:timed_out)

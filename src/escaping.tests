@@ -82,3 +82,61 @@ test "a placeholder in a warning is escaped like the rest of the sheet" with sce
     `Form 0 of the message on line 4 has {x:\\n\n\u001b}, which the original doesn't.`,
   ]))
 }
+
+const opening_for_1_and_12 = """
+  Rule      nplurals=2; plural=n != 1;
+  Searched  every count from 0 to 100
+  Pattern   no change from 2 on
+  Counts    1, 12
+
+  Among the counts searched
+    form 0  chosen for  1
+               such as  1
+    form 1  chosen for  every count
+               but not  1
+               such as  12
+  """
+
+test "control characters are escaped in a catalog of another charset" with scenarios {
+  contents = po_header(charset: "ISO-8859-2") + """
+    #, fuzzy
+    msgctxt "trash"
+    msgid "%d file"
+    msgid_plural "%d files"
+    msgstr[0] "%d\\tplik\\033[2J"
+    msgstr[1] "%d plik\\363w"
+    """
+
+  sections = """
+    Line 5: "%d file" / "%d files" (context: trash) (fuzzy)
+      form 0   1  1\\tplik\\u001b[2J
+      form 1  12  12 plików
+    """
+
+  with_tool(() => {
+    result = check(contents, "--up-to 100 --counts 1,12")
+    expect_sheet(result, sections, [], opening_for_1_and_12)
+  })
+}
+
+test "a direction mark is left out, and a direction override is escaped" with scenarios {
+  contents = po_header() + """
+    msgid "%d file"
+    msgid_plural "%d files"
+    msgstr[0] "\u{200f} "
+    msgstr[1] "\u{200e}%d Dateien\u{202e}"
+    """
+
+  sections = """
+    Line 4: "%d file" / "%d files"
+      form 0   1  (missing)
+      form 1  12  12 Dateien\\u202e
+    """
+
+  problems: [Str] = ["The message on line 4 is missing form 0."]
+
+  with_tool(() => {
+    result = check(contents, "--up-to 100 --counts 1,12")
+    expect_sheet(result, sections, problems, opening_for_1_and_12)
+  })
+}

@@ -1,4 +1,5 @@
-// These tests run the real main, and the real Python, on a simulated machine.
+// The whole sheet and the exit code, for any rule and any catalog. Each subject's own tests are in
+// a file of its name, and the helpers that they share are in testing/.
 import server/scenarios { CommandResult }
 import ./testing/drawn {
   DrawnMessage, DrawnMessages, Indexes, NearbyIndex, Translation, catalog_of, expected_rows,

@@ -1,3 +1,6 @@
+import server/scenarios
+import ./testing/tool { check, expect_sheet, po_header, with_tool }
+
 pub fn with_12(singular: Str, plural: Str, translation: Str, flagged: Syntax? = none) -> Text {
   slot = count_slot(singular, plural, flagged) else return "no slot"
   slot.fill(translation, 12)
@@ -135,4 +138,70 @@ test "the guess has the limits that README.md gives" {
   expect with_12("%s file in %d seconds", "%s files in %d seconds", "%s, %d") == "%s, 12"
   expect with_12("%1 day", "%1 days", "%1d, %1h, %1.") == "%1d, 12h, 12."
   expect with_12(`%d file`, `%d files`, `{size:%d} %d`) == `{size:%d} 12`
+}
+
+test "only a whole placeholder that prints plain digits is filled" with scenarios {
+  contents = po_header() + """
+    msgid "%(n)d file"
+    msgid_plural "%(n)d files"
+    msgstr[0] "%(n)s Datei"
+    msgstr[1] "%(n)x Dateien"
+
+    msgid "%1 day"
+    msgid_plural "%1 days"
+    msgstr[0] "%1T"
+    msgstr[1] "%1d"
+
+    msgid "\{n} percent"
+    msgid_plural "\{n} percent"
+    msgstr[0] "%\{n}"
+    msgstr[1] "birkaç\{n:.0s}"
+
+    #, c-format
+    msgid "%d item"
+    msgid_plural "%d items"
+    msgstr[0] "%d Ding \{size:%d}"
+    msgstr[1] "%d Dinge \{size:%%} zu 5%%"
+    """
+
+  opening = """
+    Rule      nplurals=2; plural=n != 1;
+    Searched  every count from 0 to 100
+    Pattern   no change from 2 on
+    Counts    1, 12
+
+    Among the counts searched
+      form 0  chosen for  1
+                 such as  1
+      form 1  chosen for  every count
+                 but not  1
+                 such as  12
+    """
+
+  sections = """
+    Line 4: "%(n)d file" / "%(n)d files"
+      form 0   1  1 Datei
+      form 1  12  %(n)x Dateien
+
+    Line 9: "%1 day" / "%1 days"
+      form 0   1  1T
+      form 1  12  %1d
+
+    Line 14: "\{n} percent" / "\{n} percent"
+      form 0   1  %1
+      form 1  12  birkaç
+
+    Line 20: "%d item" / "%d items"
+      form 0   1  1 Ding \{size:%d}
+      form 1  12  12 Dinge \{size:%%} zu 5%
+    """
+
+  problems: [Str] = [
+    "Form 1 of the message on line 14 leaves out the count, so it reads the same for 0 and 2.",
+  ]
+
+  with_tool(() => {
+    result = check(contents, "--up-to 100 --counts 1,12")
+    expect_sheet(result, sections, problems, opening)
+  })
 }

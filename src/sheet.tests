@@ -1,9 +1,10 @@
-// These tests read the printed sheet back, and compare it with a rule that's a plain list.
+// These tests read the printed sheet back. Most compare it with a rule that's a plain list.
 import server/scenarios
 import ./evaluator { Answers }
 import ./testing/drawn { NearbyIndex, Period }
+import ./testing/languages
 import ./testing/reader
-import ./testing/tool { check, file_message, po_header, with_tool }
+import ./testing/tool { check, expect_sheet, file_message, po_header, with_tool }
 
 const no_messages = Catalog {
   language: none,
@@ -142,5 +143,83 @@ test "a message's context and fuzziness are shown, and its line breaks are escap
       Line 2: "file" / "files" (context: trash) (fuzzy)
         form 0  1  Datei\\n
       """)
+  })
+}
+
+const no_sections = "The catalog has no plural messages."
+
+test "Arabic's six forms are described by their endings" with scenarios {
+  contents = po_header("nplurals=6; plural={languages.arabic}")
+  opening = """
+    Rule      nplurals=6; plural={languages.arabic};
+    Searched  every count from 0 to 1,000
+    Pattern   repeats every 100 counts from 3 on
+
+    Among the counts searched
+      form 0  chosen for  0
+                 such as  0
+      form 1  chosen for  1
+                 such as  1
+      form 2  chosen for  2
+                 such as  2
+      form 3  chosen for  counts ending in 03-10
+                 such as  3, 10, 103, 110
+      form 4  chosen for  every count
+                 but not  counts ending in 00-10
+                 such as  11, 99, 111, 199
+      form 5  chosen for  counts ending in 00-02
+                 but not  0-2
+                 such as  100, 102, 200, 202
+    """
+
+  with_tool(() => {
+    result = check(contents, "--up-to 1000")
+    expect_sheet(result, no_sections, [], opening)
+  })
+}
+
+test "a count that breaks the rule is an exception to a pattern of remainders" with scenarios {
+  contents = po_header("nplurals=2; plural=n==40 ? 1/0 : n%7==3")
+  opening = """
+    Rule      nplurals=2; plural=n==40 ? 1/0 : n%7==3;
+    Searched  every count from 0 to 200
+    Pattern   repeats every 7 counts from 41 on
+
+    Among the counts searched
+      form 0  chosen for  counts that leave 0-2, 4-6 when divided by 7
+                 but not  40
+                 such as  0, 1, 2, 4, 9, 39, 41, 44
+      form 1  chosen for  counts that leave 3 when divided by 7
+                 such as  3, 10
+    """
+
+  problems: [Str] = [
+    "The smallest count that breaks the rule is 40: it fails (integer division or modulo by "
+      + "zero). It breaks for 1 of the counts searched.",
+  ]
+
+  with_tool(() => {
+    result = check(contents, "--up-to 200")
+    expect_sheet(result, no_sections, problems, opening)
+  })
+}
+
+test "with no pattern, the sheet lists 12 runs and counts the rest" with scenarios {
+  contents = po_header("nplurals=2; plural=n%70==0 && n<950 || n==1000")
+  opening = """
+    Rule      nplurals=2; plural=n%70==0 && n<950 || n==1000;
+    Searched  every count from 0 to 1,000
+    Pattern   none found
+
+    Among the counts searched
+      form 0  chosen for  1-69, 71-139, 141-209, 211-279, 281-349, 351-419, 421-489, 491-559, 561-629, 631-699, 701-769, 771-839, and 2 more runs
+                 such as  1, 2, 69, 71, 139, 911, 999
+      form 1  chosen for  0, 70, 140, 210, 280, 350, 420, 490, 560, 630, 700, 770, and 3 more runs
+                 such as  0, 70
+    """
+
+  with_tool(() => {
+    result = check(contents, "--up-to 1000")
+    expect_sheet(result, no_sections, [], opening)
   })
 }
