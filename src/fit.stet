@@ -56,7 +56,7 @@ fn first_syntax_in(plural: Str) -> Syntax {
 // Whether they take the same argument, and are of one sort if they're printf's and unnamed.
 spec fn Original.takes_alike(self, one: Placeholder, other: Placeholder) -> Bool {
   one.argument == other.argument
-    and (@syntax != :printf or one.argument is :name(_) or one.kind == other.kind)
+    and (@syntax != :printf or one.argument is :name(_) or one.sort == other.sort)
 }
 
 spec fn Original.is_among(self, placeholder: Placeholder, among: [Placeholder]) -> Bool {

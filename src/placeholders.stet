@@ -22,26 +22,26 @@ pub fn flagged_syntax(message_flags: [Text]) -> Syntax? {
 }
 
 pub type Piece = literal(Text) | placeholder(Placeholder)
-pub data Placeholder { spelling: Text, argument: Argument, kind: Kind }
+pub data Placeholder { spelling: Text, argument: Argument, sort: Sort }
 
 // Positions start at 0, however the syntax writes them.
 pub type Argument = position(Int) | name(Text)
 
 // Hexadecimal numbers, floats, dates and the like are `other`, since a count isn't printed that
 // way.
-pub type Kind = integer | anything | other
+pub type Sort = integer | anything | other
 
-// printf reads an unnamed argument as its placeholder's kind, so another kind would garble it.
+// printf reads an unnamed argument as its placeholder's sort, so another sort would garble it.
 pub fn Placeholder.matches(self, other: Placeholder, syntax: Syntax) -> Bool {
-  needs_kind = syntax == :printf and @argument is :position(_)
-  @argument == other.argument and (@kind == other.kind or not needs_kind)
+  needs_sort = syntax == :printf and @argument is :position(_)
+  @argument == other.argument and (@sort == other.sort or not needs_sort)
 }
 
 // Whether it's text with a precision of zero, as "%.0s", "%.s" and "{n:.0s}" are.
 pub fn Placeholder.prints_nothing(self) -> Bool {
   (_, some(precision)) = @spelling.cut_last('.') else return false
   after_zeros = precision[precision.skip(0, "0")..].trim_suffix(`}`)
-  @kind == :anything and after_zeros.trim_chars(sizes) == "s"
+  @sort == :anything and after_zeros.trim_chars(sizes) == "s"
 }
 
 // Python refuses an unused argument, so "%.0s" is how a translator leaves the count out.
@@ -123,7 +123,7 @@ fn Reader.braced_text(edit self, syntax: Syntax) -> Text? {
 // Consumes nothing unless a whole placeholder comes next.
 fn Reader.placeholder(edit self, syntax: Syntax) -> Placeholder? {
   var ahead = copy self
-  (argument, kind) = try match syntax {
+  (argument, sort) = try match syntax {
     :printf => ahead.printf()
     :percent_braces => if ahead.scanner.eat("%") { ahead.braces() } else { none }
     :braces => ahead.braces()
@@ -135,10 +135,10 @@ fn Reader.placeholder(edit self, syntax: Syntax) -> Placeholder? {
 
   spelling: Text = ahead.scanner.text_since(@scanner.offset())
   self = ahead
-  Placeholder { spelling, argument, kind }
+  Placeholder { spelling, argument, sort }
 }
 
-fn Reader.printf(edit self) -> (Argument, Kind)? {
+fn Reader.printf(edit self) -> (Argument, Sort)? {
   if not @scanner.eat("%") { return none }
   var named = @dollar_position()
   if @scanner.eat("(") {
@@ -153,7 +153,7 @@ fn Reader.printf(edit self) -> (Argument, Kind)? {
 
   // gettext writes a macro such as PRIu64 as "%<PRIu64>".
   is_macro = @scanner.eat("<PRI")
-  kind: Kind = match try @scanner.next() {
+  sort: Sort = match try @scanner.next() {
     'd' | 'i' | 'u' => :integer
     's' | '@' => :anything
     'a' | 'c' | 'e' | 'E' | 'f' | 'g' | 'G' | 'o' | 'p' | 'r' | 'x' | 'X' => :other
@@ -165,7 +165,7 @@ fn Reader.printf(edit self) -> (Argument, Kind)? {
     if not @scanner.eat(">") { return none }
   }
 
-  (named else @take_position(), kind)
+  (named else @take_position(), sort)
 }
 
 // Reads the "2$" of "%2$d", if that comes next.
@@ -188,42 +188,42 @@ fn Reader.skip_width(edit self) {
 
 const format_ends = ascii_set(`{}`)
 
-fn Reader.braces(edit self) -> (Argument, Kind)? {
+fn Reader.braces(edit self) -> (Argument, Sort)? {
   if not @scanner.eat(`{`) { return none }
   name = @scanner.eat_while(name_letters)
   format = if @scanner.eat(":") { @scanner.eat_until_one_of(format_ends) } else { "" }
   if not @scanner.eat(`}`) { return none }
 
-  kind: Kind = match format.bytes.last() {
+  sort: Sort = match format.bytes.last() {
     _ if format.has('%') => :other  // a percentage, or a date such as "%Y-%m-%d"
     some('d' | 'n' | ',') => :integer
     some('b' | 'c' | 'e' | 'f' | 'g' | 'o' | 'x' | 'X') => :other
     else => :anything
   }
 
-  if name.is_empty() { return (@take_position(), kind) }
-  if name.to_int() is some(number) { (:position(number), kind) } else { (:name(name), kind) }
+  if name.is_empty() { return (@take_position(), sort) }
+  if name.to_int() is some(number) { (:position(number), sort) } else { (:name(name), sort) }
 }
 
-fn Reader.numbered(edit self) -> (Argument, Kind)? {
+fn Reader.numbered(edit self) -> (Argument, Sort)? {
   if not @scanner.eat("%") { return none }
   number = try @scanner.eat_while(digits).to_int()
   (:position(number - 1), :anything)
 }
 
 // The "%5" of "%5.1f" may only be the start of printf's placeholder, so it can't take the count.
-fn Reader.unflagged_numbered(edit self) -> (Argument, Kind)? {
+fn Reader.unflagged_numbered(edit self) -> (Argument, Sort)? {
   var as_printf = copy self
-  (argument, kind) = try @numbered()
-  if as_printf.printf() is none { (argument, kind) } else { (argument, :other) }
+  (argument, sort) = try @numbered()
+  if as_printf.printf() is none { (argument, sort) } else { (argument, :other) }
 }
 
-fn Reader.qt_plural(edit self) -> (Argument, Kind)? {
+fn Reader.qt_plural(edit self) -> (Argument, Sort)? {
   if @scanner.eat("%n") or @scanner.eat("%Ln") { (:name("n"), :integer) } else { none }
 }
 
 // A name can't begin with a digit, so "$5" is plain text.
-fn Reader.shell(edit self) -> (Argument, Kind)? {
+fn Reader.shell(edit self) -> (Argument, Sort)? {
   if not @scanner.eat("$") { return none }
   is_braced = @scanner.eat(`{`)
   name = @scanner.eat_while(name_letters)

@@ -1,10 +1,10 @@
-// Shows each placeholder as <argument kind>.
+// Shows each placeholder as <argument sort>.
 fn outline(message: Str, syntax: Syntax) -> Text {
   split(message, syntax)
     .map(piece => match piece {
       :literal(text) => text
-      :placeholder(Placeholder { argument: :position(at), kind, .. }) => "<{at} {kind.name}>"
-      :placeholder(Placeholder { argument: :name(name), kind, .. }) => "<{name} {kind.name}>"
+      :placeholder(Placeholder { argument: :position(at), sort, .. }) => "<{at} {sort.name}>"
+      :placeholder(Placeholder { argument: :name(name), sort, .. }) => "<{name} {sort.name}>"
     })
     .join("")
 }

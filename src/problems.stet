@@ -43,8 +43,8 @@ pub spec fn has_misfit(message: Message, form: Int, misfit: Misfit, survey: Surv
     and if misfit is :no_count(pair) { survey.is_smallest_pair(pair, form) }
 }
 
-// Whether the plural shows the count, and nothing in the form prints the count's argument.
-pub spec fn hides_count(message: Message, form: Int) -> Bool {
+// Whether the plural shows the count, and the form either leaves it out or hides it.
+pub spec fn never_shows_count(message: Message, form: Int) -> Bool {
   original = Original.of(message)
   original.count is some(count)
     and original.plural.has(count)
@@ -129,7 +129,7 @@ pub fn find(catalog: Catalog, survey: Survey) -> List<Problem> {
   // Two counts never read the same without a warning, unless the translator meant them to.
   claim every message in catalog.messages {
     every form in 0..survey.form_count {
-      if message.has_text(form) and hides_count(message, form) and survey.is_shared(form) {
+      if message.has_text(form) and never_shows_count(message, form) and survey.is_shared(form) {
         message.accepted_forms.has(form) or name_misfit(result, message, form)
       }
     }

@@ -9,8 +9,8 @@ const irregular_plurals: [Str] = ["people", "children"]
 const articles: [Str] = ["a", "an", "one"]
 const punctuation = ascii_set_where(c => not c.is_letter())
 
-const qt_count = Placeholder { spelling: "%n", argument: :name("n"), kind: :integer }
-const kde_first = Placeholder { spelling: "%1", argument: :position(0), kind: :anything }
+const qt_count = Placeholder { spelling: "%n", argument: :name("n"), sort: :integer }
+const kde_first = Placeholder { spelling: "%1", argument: :position(0), sort: :anything }
 
 pub fn count_slot(singular: Str, plural: Str, flagged: Syntax?) -> CountSlot? {
   syntax = flagged else return guess_slot(singular, plural, placeholders.unflagged_syntaxes)
@@ -34,7 +34,7 @@ fn guess_slot(singular: Str, plural: Str, syntaxes: [Syntax]) -> CountSlot? {
     is_lone = placeholder_count(pieces) == 1 and placeholder_count(singular_pieces) == 0
     for at, piece in pieces {
       :placeholder(placeholder) = piece else continue
-      if placeholder.kind == :other { continue }
+      if placeholder.sort == :other { continue }
 
       singular_after = text_after(singular_pieces, placeholder.argument)
       is_before_plural = pieces.get(at + 1) is some(:literal(after))
@@ -55,7 +55,7 @@ fn guess_slot(singular: Str, plural: Str, syntaxes: [Syntax]) -> CountSlot? {
 fn placeholder_count(pieces: [Piece]) -> Int { pieces.count(piece => piece is :placeholder(_)) }
 
 fn is_number(placeholder: Placeholder) -> Bool {
-  placeholder.kind == :integer
+  placeholder.sort == :integer
     or (placeholder.argument is :name(name)
       and name.lower_ascii().split('_').any(word => count_names.has(word)))
 }
@@ -134,8 +134,8 @@ pub fn CountSlot.fill(self, translation: Str, count: Int) -> Text {
 fn CountSlot.is_filled_by(self, found: Placeholder) -> Bool {
   if found.argument != @placeholder.argument { return false }
   if @syntax == :printf and found.argument is :position(_) {
-    return found.kind == @placeholder.kind
+    return found.sort == @placeholder.sort
   }
 
-  found.kind != :other
+  found.sort != :other
 }
