@@ -22,7 +22,13 @@ pub fn flagged_syntax(message_flags: [Text]) -> Syntax? {
 }
 
 pub type Piece = literal(Text) | placeholder(Placeholder)
-pub data Placeholder { spelling: Text, argument: Argument, sort: Sort }
+
+pub data Placeholder {
+  spelling: Text,
+  argument: Argument,
+  sort: Sort,
+  prints_nothing: Bool = false,  // It's text with a precision of zero, such as "%.0s" or "{n:.0s}".
+}
 
 // Positions start at 0, however the syntax writes them.
 pub type Argument = position(Int) | name(Text)
@@ -37,16 +43,9 @@ pub fn Placeholder.matches(self, other: Placeholder, syntax: Syntax) -> Bool {
   @argument == other.argument and (@sort == other.sort or not needs_sort)
 }
 
-// Whether it's text with a precision of zero, as "%.0s", "%.s" and "{n:.0s}" are.
-pub fn Placeholder.prints_nothing(self) -> Bool {
-  (_, some(precision)) = @spelling.cut_last('.') else return false
-  after_zeros = precision[precision.skip(0, "0")..].trim_suffix(`}`)
-  @sort == :anything and after_zeros.trim_chars(sizes) == "s"
-}
-
 // Python refuses an unused argument, so "%.0s" is how a translator leaves the count out.
 pub fn Placeholder.hides(self, count: Placeholder) -> Bool {
-  @argument == count.argument and @prints_nothing()
+  @argument == count.argument and @prints_nothing
 }
 
 const digits = ascii_set("0123456789")
@@ -99,6 +98,9 @@ pub fn has_stray_percent(message: Str) -> Bool {
 // `next_position` is the argument that a placeholder gets if it doesn't name one.
 type Reader { scanner: Scanner, next_position: Int = 0 }
 
+// All of a placeholder but its spelling.
+type Meaning { argument: Argument, sort: Sort, prints_nothing: Bool = false }
+
 fn Reader.escape(edit self, syntax: Syntax) -> Char? {
   match syntax {
     :printf | :percent_braces if @scanner.eat("%%") => '%'
@@ -123,7 +125,7 @@ fn Reader.braced_text(edit self, syntax: Syntax) -> Text? {
 // Consumes nothing unless a whole placeholder comes next.
 fn Reader.placeholder(edit self, syntax: Syntax) -> Placeholder? {
   var ahead = copy self
-  (argument, sort) = try match syntax {
+  Meaning { argument, sort, prints_nothing } = try match syntax {
     :printf => ahead.printf()
     :percent_braces => if ahead.scanner.eat("%") { ahead.braces() } else { none }
     :braces => ahead.braces()
@@ -135,10 +137,10 @@ fn Reader.placeholder(edit self, syntax: Syntax) -> Placeholder? {
 
   spelling: Text = ahead.scanner.text_since(@scanner.offset())
   self = ahead
-  Placeholder { spelling, argument, sort }
+  Placeholder { spelling, argument, sort, prints_nothing }
 }
 
-fn Reader.printf(edit self) -> (Argument, Sort)? {
+fn Reader.printf(edit self) -> Meaning? {
   if not @scanner.eat("%") { return none }
   var named = @dollar_position()
   if @scanner.eat("(") {
@@ -148,12 +150,13 @@ fn Reader.printf(edit self) -> (Argument, Sort)? {
 
   @scanner.skip_while(flags)
   @skip_width()
-  if @scanner.eat(".") { @skip_width() }
+  has_zero_precision = @scanner.eat(".") and @precision_is_zero()
   @scanner.skip_while(sizes)
 
   // gettext writes a macro such as PRIu64 as "%<PRIu64>".
   is_macro = @scanner.eat("<PRI")
-  sort: Sort = match try @scanner.next() {
+  letter = try @scanner.next()
+  sort: Sort = match letter {
     'd' | 'i' | 'u' => :integer
     's' | '@' => :anything
     'a' | 'c' | 'e' | 'E' | 'f' | 'g' | 'G' | 'o' | 'p' | 'r' | 'x' | 'X' => :other
@@ -165,7 +168,8 @@ fn Reader.printf(edit self) -> (Argument, Sort)? {
     if not @scanner.eat(">") { return none }
   }
 
-  (named else @take_position(), sort)
+  prints_nothing = has_zero_precision and letter == 's' and not is_macro
+  Meaning { argument: named else @take_position(), sort, prints_nothing }
 }
 
 // Reads the "2$" of "%2$d", if that comes next.
@@ -186,9 +190,16 @@ fn Reader.skip_width(edit self) {
   }
 }
 
+// Reads what follows printf's ".". A precision with no digits is zero.
+fn Reader.precision_is_zero(edit self) -> Bool {
+  start = @scanner.offset()
+  @skip_width()
+  @scanner.text_since(start).bytes.all(byte => byte == '0')
+}
+
 const format_ends = ascii_set(`{}`)
 
-fn Reader.braces(edit self) -> (Argument, Sort)? {
+fn Reader.braces(edit self) -> Meaning? {
   if not @scanner.eat(`{`) { return none }
   name = @scanner.eat_while(name_letters)
   format = if @scanner.eat(":") { @scanner.eat_until_one_of(format_ends) } else { "" }
@@ -201,35 +212,49 @@ fn Reader.braces(edit self) -> (Argument, Sort)? {
     else => :anything
   }
 
-  if name.is_empty() { return (@take_position(), sort) }
-  if name.to_int() is some(number) { (:position(number), sort) } else { (:name(name), sort) }
+  argument: Argument = if name.is_empty() {
+    @take_position()
+  } else if name.to_int() is some(number) {
+    :position(number)
+  } else {
+    :name(name)
+  }
+
+  Meaning { argument, sort, prints_nothing: sort == :anything and is_empty_text_format(format) }
 }
 
-fn Reader.numbered(edit self) -> (Argument, Sort)? {
+// Whether a format in braces ends in a precision of zero and an "s", with any of printf's sizes.
+fn is_empty_text_format(format: Str) -> Bool {
+  (_, some(precision)) = format.cut_last('.') else return false
+  precision[precision.skip(0, "0")..].trim_chars(sizes) == "s"
+}
+
+fn Reader.numbered(edit self) -> Meaning? {
   if not @scanner.eat("%") { return none }
   number = try @scanner.eat_while(digits).to_int()
-  (:position(number - 1), :anything)
+  Meaning { argument: :position(number - 1), sort: :anything }
 }
 
 // The "%5" of "%5.1f" may only be the start of printf's placeholder, so it can't take the count.
-fn Reader.unflagged_numbered(edit self) -> (Argument, Sort)? {
+fn Reader.unflagged_numbered(edit self) -> Meaning? {
   var as_printf = copy self
-  (argument, sort) = try @numbered()
-  if as_printf.printf() is none { (argument, sort) } else { (argument, :other) }
+  meaning = try @numbered()
+  if as_printf.printf() is none { meaning } else { Meaning { ..meaning, sort: :other } }
 }
 
-fn Reader.qt_plural(edit self) -> (Argument, Sort)? {
-  if @scanner.eat("%n") or @scanner.eat("%Ln") { (:name("n"), :integer) } else { none }
+fn Reader.qt_plural(edit self) -> Meaning? {
+  if not (@scanner.eat("%n") or @scanner.eat("%Ln")) { return none }
+  Meaning { argument: :name("n"), sort: :integer }
 }
 
 // A name can't begin with a digit, so "$5" is plain text.
-fn Reader.shell(edit self) -> (Argument, Sort)? {
+fn Reader.shell(edit self) -> Meaning? {
   if not @scanner.eat("$") { return none }
   is_braced = @scanner.eat(`{`)
   name = @scanner.eat_while(name_letters)
   if name.is_empty() or name[0].is_digit() { return none }
   if is_braced and not @scanner.eat(`}`) { return none }
-  (:name(name), :anything)
+  Meaning { argument: :name(name), sort: :anything }
 }
 
 fn Reader.take_position(edit self) -> Argument {

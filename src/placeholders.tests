@@ -44,6 +44,8 @@ test "only an s with a precision of zero prints nothing" {
     ("%.0s", Syntax.printf, true),
     ("%*.s", Syntax.printf, true),
     (`{:>4.0s}`, Syntax.braces, true),
+    (`%{n:.s}`, Syntax.percent_braces, true),
+    ("%.0<PRIs>", Syntax.printf, false),
     ("%0s", Syntax.printf, false),
     ("%.10s", Syntax.printf, false),
     ("%.01s", Syntax.printf, false),
@@ -54,7 +56,7 @@ test "only an s with a precision of zero prints nothing" {
     (`{:%M.0s}`, Syntax.braces, false),
   )
 
-  expect find_all(spelling, syntax).map(found => found.prints_nothing()) == [is_silent]
+  expect find_all(spelling, syntax).map(found => found.prints_nothing) == [is_silent]
 }
 
 expect outline("%<PRIu64 files", :printf) == "%<PRIu64 files"

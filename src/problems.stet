@@ -50,7 +50,7 @@ pub spec fn never_shows_count(message: Message, form: Int) -> Bool {
     and original.plural.has(count)
     and message.translations.get(form) is some(text)
     and every found in placeholders.find_all(text, original.syntax) {
-      found.argument != count.argument or found.prints_nothing()
+      found.argument != count.argument or found.prints_nothing
     }
 }
 

@@ -108,7 +108,7 @@ fn prose(text: Str) -> Text {
 pub fn CountSlot.fill(self, translation: Str, count: Int) -> Text {
   claim result == placeholders.split(translation, @syntax).flat_map(piece => match piece {
     :literal(text) => text.bytes
-    :placeholder(found) => if found.argument == @placeholder.argument and found.prints_nothing() {
+    :placeholder(found) => if found.argument == @placeholder.argument and found.prints_nothing {
       []
     } else if @is_filled_by(found) {
       signed_decimal(count)
