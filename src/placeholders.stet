@@ -28,6 +28,7 @@ pub data Placeholder {
   argument: Argument,
   sort: Sort,
   prints_nothing: Bool = false,  // It's text with a precision of zero, such as "%.0s" or "{n:.0s}".
+  may_be_longer: Bool = false,   // It's also the start of another, as the "%5" of "%5.1f" is.
 }
 
 // Positions start at 0, however the syntax writes them.
@@ -42,6 +43,9 @@ pub fn Placeholder.matches(self, other: Placeholder, syntax: Syntax) -> Bool {
   needs_sort = syntax == :printf and @argument is :position(_)
   @argument == other.argument and (@sort == other.sort or not needs_sort)
 }
+
+// Whether the count's plain digits can stand in its place.
+pub fn Placeholder.can_show_count(self) -> Bool { @sort != :other and not @may_be_longer }
 
 // Python refuses an unused argument, so "%.0s" is how a translator leaves the count out.
 pub fn Placeholder.hides(self, count: Placeholder) -> Bool {
@@ -58,17 +62,20 @@ const flags = ascii_set("-+#0'I")
 // Every placeholder and escape begins with one of these.
 const openers = ascii_set(`%{}$`)
 
-// No two literals are adjacent, and their escapes, such as "%%", have been undone.
+// No two literals are adjacent. Their escapes, such as "%%", have been undone, except in text that
+// `Reader.ambiguous` keeps as it's written.
 pub fn split(message: Str, syntax: Syntax) -> List<Piece> {
   var pieces = List<Piece>(), literal = "", reader = Reader { scanner: scan.new(message) }
   while not reader.scanner.is_at_end() {
     if reader.escape(syntax) is some(char) {
       literal.push_char(char)
-    } else if reader.braced_text(syntax) is some(text) {
-      literal.add(text)
-    } else if reader.placeholder(syntax) is some(found) {
-      if not literal.is_empty() { pieces.push(:literal(replace(edit literal, ""))) }
-      pieces.push(:placeholder(found))
+    } else if reader.piece(syntax) is some(piece) {
+      if piece is :literal(text) {
+        literal.add(text)
+      } else {
+        if not literal.is_empty() { pieces.push(:literal(replace(edit literal, ""))) }
+        pieces.push(piece)
+      }
     } else if reader.scanner.next() is some(char) {
       literal.push_char(char)
       literal.add(reader.scanner.eat_until_one_of(openers))
@@ -110,16 +117,33 @@ fn Reader.escape(edit self, syntax: Syntax) -> Char? {
   }
 }
 
-// Reads the braces syntax's placeholder or escape as another syntax's plain text, so that nothing
-// is found inside "{1:%d %b}". It takes none of that syntax's arguments.
-fn Reader.braced_text(edit self, syntax: Syntax) -> Text? {
-  if syntax is not :printf | :percent_braces | :numbered { return none }
-  if @scanner.peek_byte() != '{' { return none }
-  var ahead = copy self
-  if ahead.escape(:braces) is none and ahead.placeholder(:braces) is none { return none }
-  text: Text = ahead.scanner.text_since(@scanner.offset())
-  @scanner = ahead.scanner
-  text
+fn Reader.piece(edit self, syntax: Syntax) -> Piece? {
+  @ambiguous(syntax) else :placeholder(try @placeholder(syntax))
+}
+
+// Reads text that another syntax would take for something longer, so that the count never goes into
+// the shorter reading. It consumes nothing if there's no such text, as under a flag that settles
+// the syntax. README.md gives the one exception, which is Turkish's "%{n}" in the braces syntax.
+fn Reader.ambiguous(edit self, syntax: Syntax) -> Piece? {
+  match (syntax, try @scanner.peek_byte()) {
+    // Nothing is found inside "{1:%d %b}", and it takes none of this syntax's arguments.
+    (:printf | :percent_braces | :numbered, '{') => {
+      var longer = copy self
+      if longer.escape(:braces) is none and longer.braces() is none { return none }
+      text: Text = longer.scanner.text_since(@scanner.offset())
+      @scanner = longer.scanner
+      :literal(text)
+    }
+
+    // The "%1" of "%1d" may well be meant, so it stays a placeholder that's compared.
+    (:numbered, '%') => {
+      var longer = copy self
+      if longer.printf() is none { return none }
+      shorter = try @placeholder(:numbered)
+      :placeholder(Placeholder { ..shorter, may_be_longer: true })
+    }
+    else => none
+  }
 }
 
 // Consumes nothing unless a whole placeholder comes next.
@@ -129,7 +153,7 @@ fn Reader.placeholder(edit self, syntax: Syntax) -> Placeholder? {
     :printf => ahead.printf()
     :percent_braces => if ahead.scanner.eat("%") { ahead.braces() } else { none }
     :braces => ahead.braces()
-    :numbered => ahead.unflagged_numbered()
+    :numbered => ahead.numbered()
     :qt_plural => ahead.qt_plural()
     :kde => if ahead.scanner.rest.starts_with("%0") { none } else { ahead.numbered() }
     :shell => ahead.shell()
@@ -233,13 +257,6 @@ fn Reader.numbered(edit self) -> Meaning? {
   if not @scanner.eat("%") { return none }
   number = try @scanner.eat_while(digits).to_int()
   Meaning { argument: :position(number - 1), sort: :anything }
-}
-
-// The "%5" of "%5.1f" may only be the start of printf's placeholder, so it can't take the count.
-fn Reader.unflagged_numbered(edit self) -> Meaning? {
-  var as_printf = copy self
-  meaning = try @numbered()
-  if as_printf.printf() is none { meaning } else { Meaning { ..meaning, sort: :other } }
 }
 
 fn Reader.qt_plural(edit self) -> Meaning? {

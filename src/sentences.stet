@@ -34,7 +34,7 @@ fn guess_slot(singular: Str, plural: Str, syntaxes: [Syntax]) -> CountSlot? {
     is_lone = placeholder_count(pieces) == 1 and placeholder_count(singular_pieces) == 0
     for at, piece in pieces {
       :placeholder(placeholder) = piece else continue
-      if placeholder.sort == :other { continue }
+      if not placeholder.can_show_count() { continue }
 
       singular_after = text_after(singular_pieces, placeholder.argument)
       is_before_plural = pieces.get(at + 1) is some(:literal(after))
@@ -137,5 +137,5 @@ fn CountSlot.is_filled_by(self, found: Placeholder) -> Bool {
     return found.sort == @placeholder.sort
   }
 
-  found.sort != :other
+  found.can_show_count()
 }
