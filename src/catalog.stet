@@ -1,6 +1,6 @@
 // Takes the plural rule and the plural messages from a PO file.
 import unicode
-import ./placeholders { Syntax }
+import ./original { Original }
 import ./po
 import ./survey { FormCount }
 
@@ -10,12 +10,9 @@ pub data Rule { form_count: FormCount, expression: Text }
 pub data Message {
   line: Int,
   is_fuzzy: Bool = false,
-  flagged_syntax: Syntax? = none,
-  has_printf_flag: Bool = false,
   accepted_forms: List<Int> = [],  // these may differ from the original, and needn't be declared
   context: Text? = none,
-  singular: Text,
-  plural: Text,
+  original: Original,
   translations: Map<Int, Text>,
 }
 
@@ -33,12 +30,9 @@ pub fn parse(text: Str, charset: Str = "UTF-8") -> Catalog {
       :plural(plural, translations) => catalog.messages.push(Message {
         line,
         is_fuzzy: entry.flags.has("fuzzy"),
-        flagged_syntax: placeholders.flagged_syntax(entry.flags),
-        has_printf_flag: entry.flags.has("c-format") or entry.flags.has("python-format"),
         accepted_forms: entry.notes.flat_map(note => forms_accepted_by(note)),
         context: entry.context,
-        singular: entry.id,
-        plural,
+        original: Original.of(entry.id, plural, entry.flags),
         translations,
       })
       :single(header) if entry.id.is_empty() and entry.context is none => {

@@ -20,8 +20,7 @@ test "the header gives the language and the rule, and only plural messages are k
   expect catalog.messages == [
     Message {
       line: 9,
-      singular: "file",
-      plural: "files",
+      original: Original.of("file", "files"),
       translations: Map.of_pairs([(0, "soubor")]),
     },
   ]
@@ -73,7 +72,7 @@ expect parse(with_header("") + with_header("")) fails InvalidCatalog { line: 3, 
 
 test "forms are missing if they're absent or blank, and undeclared if they're past the last" {
   translations = Map<Int, Text>.of_pairs([(5, "e"), (0, "a"), (1, ""), (3, " "), (4, "d")])
-  message = Message { line: 1, singular: "file", plural: "files", translations }
+  message = Message { line: 1, original: Original.of("file", "files"), translations }
   expect message.missing_forms(4) == [1, 2, 3]
   expect message.undeclared_forms(4) == [4, 5]
 }

@@ -1,17 +1,5 @@
 // Compares the placeholders of a translation with those of its original.
-import ./catalog { Message }
-import ./placeholders { Placeholder, Syntax }
-import ./sentences
-import ./survey { CountPair }
-
-// A message's English. Qt's and KDE's count has a placeholder even if neither original shows it.
-pub data Original {
-  syntax: Syntax,
-  count: Placeholder?,
-  singular: List<Placeholder>,
-  plural: List<Placeholder>,
-  forbids_stray_percent: Bool,
-}
+part of original
 
 pub type Misfit =
   | other_sort(found: Placeholder, expected: Placeholder)
@@ -19,39 +7,6 @@ pub type Misfit =
   | left_out(Placeholder)
   | no_count(CountPair)
   | stray_percent
-
-pub fn Original.of(message: Message) -> Original {
-  slot = sentences.count_slot(message.singular, message.plural, message.flagged_syntax)
-  syntax = message.flagged_syntax else slot?.syntax else first_syntax_in(message.plural)
-  count = slot?.placeholder
-  Original {
-    syntax,
-    count,
-    singular: compared_in(message.singular, syntax, count),
-    plural: compared_in(message.plural, syntax, count),
-
-    // An original's own stray "%" may be a placeholder that this program doesn't know, such as
-    // "%m".
-    forbids_stray_percent: message.has_printf_flag
-      and message.flagged_syntax is none
-      and not placeholders.has_stray_percent(message.singular)
-      and not placeholders.has_stray_percent(message.plural),
-  }
-}
-
-// Returns the placeholders from left to right. Any that hides the count is as good as left out.
-fn compared_in(text: Str, syntax: Syntax, count: Placeholder?) -> List<Placeholder> {
-  placeholders.find_all(text, syntax)
-    .filter(found => not (count is some(hidden) and found.hides(hidden)))
-}
-
-fn first_syntax_in(plural: Str) -> Syntax {
-  for syntax in placeholders.unflagged_syntaxes {
-    if not placeholders.find_all(plural, syntax).is_empty() { return syntax }
-  }
-
-  :printf
-}
 
 // Whether they take the same argument, and are of one sort if they're printf's and unnamed.
 spec fn Original.takes_alike(self, one: Placeholder, other: Placeholder) -> Bool {
@@ -68,15 +23,17 @@ spec fn Original.takes_count(self, placeholder: Placeholder) -> Bool {
 }
 
 spec fn Original.is_foreign(self, found: Placeholder) -> Bool {
-  not @takes_count(found) and not @is_among(found, @plural) and not @is_among(found, @singular)
+  not @takes_count(found)
+    and not @is_among(found, @in_plural)
+    and not @is_among(found, @in_singular)
 }
 
 spec fn Original.is_dropped(self, needed: Placeholder, used: [Placeholder]) -> Bool {
-  not @takes_count(needed) and @is_among(needed, @singular) and not @is_among(needed, used)
+  not @takes_count(needed) and @is_among(needed, @in_singular) and not @is_among(needed, used)
 }
 
 spec fn Original.is_count_dropped(self, used: [Placeholder]) -> Bool {
-  @count is some(count) and @is_among(count, @plural) and not @is_among(count, used)
+  @count is some(count) and @is_among(count, @in_plural) and not @is_among(count, used)
 }
 
 spec fn Original.has_no_foreign(self, used: [Placeholder]) -> Bool {
@@ -84,7 +41,7 @@ spec fn Original.has_no_foreign(self, used: [Placeholder]) -> Bool {
 }
 
 spec fn Original.has_none_dropped(self, used: [Placeholder]) -> Bool {
-  every needed in @plural { not @is_dropped(needed, used) }
+  every needed in @in_plural { not @is_dropped(needed, used) }
 }
 
 spec fn Original.is_matched_by(self, used: [Placeholder], is_shared: Bool) -> Bool {
@@ -117,14 +74,16 @@ pub spec fn Original.has_first(self, misfit: Misfit, translation: Str, is_shared
   match misfit {
     :other_sort(found, expected) => @is_first_foreign(found, used)
       and expected.argument == found.argument
-      and (@plural.has(expected) or (lacks_argument(@plural, found) and @singular.has(expected)))
+      and (@in_plural.has(expected)
+        or (lacks_argument(@in_plural, found) and @in_singular.has(expected)))
     :unknown(found) => @is_first_foreign(found, used)
-      and lacks_argument(@plural, found)
-      and lacks_argument(@singular, found)
+      and lacks_argument(@in_plural, found)
+      and lacks_argument(@in_singular, found)
     :left_out(needed) => @has_no_foreign(used)
       and @is_dropped(needed, used)
-      and any at, placeholder in @plural {
-        placeholder == needed and every before in 0..at { not @is_dropped(@plural[before], used) }
+      and any at, placeholder in @in_plural {
+        placeholder == needed
+          and every before in 0..at { not @is_dropped(@in_plural[before], used) }
       }
     :no_count(_) => @has_no_foreign(used) and @has_none_dropped(used) and @is_count_dropped(used)
     :stray_percent => @is_matched_by(used, is_shared) and @has_forbidden_percent(translation)
@@ -143,14 +102,14 @@ pub fn Original.misfit(self, translation: Str, pair: CountPair?) -> Misfit? {
     return :other_sort(found, expected)
   }
 
-  if @plural.first_where(other => @is_needed(other) and not @has_match(used, other))
+  if @in_plural.first_where(other => @is_needed(other) and not @has_match(used, other))
       is some(needed) {
     return :left_out(needed)
   }
 
   if @count is some(count)
       and pair is some(counts)
-      and @has_match(@plural, count)
+      and @has_match(@in_plural, count)
       and not @has_match(used, count) {
     return :no_count(counts)
   }
@@ -164,20 +123,18 @@ pub fn Original.misfit(self, translation: Str, pair: CountPair?) -> Misfit? {
 
 // Whether every form has to have this placeholder of the plural's.
 fn Original.is_needed(self, placeholder: Placeholder) -> Bool {
-  not @is_count(placeholder) and @has_match(@singular, placeholder)
+  not @is_count(placeholder) and @has_match(@in_singular, placeholder)
 }
 
 fn Original.provides(self, placeholder: Placeholder) -> Bool {
-  @is_count(placeholder) or @has_match(@plural, placeholder) or @has_match(@singular, placeholder)
+  @is_count(placeholder)
+    or @has_match(@in_plural, placeholder)
+    or @has_match(@in_singular, placeholder)
 }
 
 fn Original.first_taking(self, argument: placeholders.Argument) -> Placeholder? {
-  @plural.first_where(other => other.argument == argument)
-    else @singular.first_where(other => other.argument == argument)
-}
-
-fn Original.is_count(self, placeholder: Placeholder) -> Bool {
-  @count is some(count) and count.matches(placeholder, @syntax)
+  @in_plural.first_where(other => other.argument == argument)
+    else @in_singular.first_where(other => other.argument == argument)
 }
 
 fn Original.has_match(self, among: [Placeholder], placeholder: Placeholder) -> Bool {

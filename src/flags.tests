@@ -1,25 +1,25 @@
 // The flags that settle a message's syntax: Qt's, KDE's and the shell's.
 import server/scenarios
-import ./sentences { with_12 }
+import ./guess { with_12 }
 import ./testing/drawn { Flag }
 import ./testing/reader
 import ./testing/tool { check, expect_sheet, german_opening, po_header, with_tool }
 
 test "Qt's count goes into %n, even if the original has none" {
-  expect with_12("%1 file", "%1 files", "%n, %Ln, %1", :qt_plural) == "12, 12, %1"
+  expect with_12("%1 file", "%1 files", "%n, %Ln, %1", "qt-plural-format") == "12, 12, %1"
 }
 
 test "KDE's count goes into %1 only if the guess picks no other" {
-  expect with_12("One file in %1", "%2 files in %1", "%1 %2 %21", :kde) == "%1 12 %21"
-  expect with_12("%2: %1 left", "%2: %1 left", "%1 %2", :kde) == "12 %2"
-  expect with_12("file", "files", "%1", :kde) == "12"
-  expect with_12("%0 file", "%0 files", "%0 %1", :kde) == "%0 12"
+  expect with_12("One file in %1", "%2 files in %1", "%1 %2 %21", "kde-format") == "%1 12 %21"
+  expect with_12("%2: %1 left", "%2: %1 left", "%1 %2", "kde-format") == "12 %2"
+  expect with_12("file", "files", "%1", "kde-format") == "12"
+  expect with_12("%0 file", "%0 files", "%0 %1", "kde-format") == "%0 12"
 }
 
 test "the shell's count is only filled in where the guess picks a variable" {
-  expect with_12("$a: $b file", `$a: ${b} files`, "$a $b", :shell) == "$a 12"
-  expect with_12("%d file in $dir", "%d files in $dir", "%d $dir", :shell) == "no slot"
-  expect with_12("One $5 note", "$5 notes", "$5", :shell) == "no slot"
+  expect with_12("$a: $b file", `$a: ${b} files`, "$a $b", "sh-format") == "$a 12"
+  expect with_12("%d file in $dir", "%d files in $dir", "%d $dir", "sh-format") == "no slot"
+  expect with_12("One $5 note", "$5 notes", "$5", "sh-format") == "no slot"
 }
 
 test "without its flag, a syntax isn't guessed" {

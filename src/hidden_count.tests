@@ -1,7 +1,7 @@
 // Placeholders such as %.0s, which take the count and print nothing.
 import server/scenarios
-import ./fit { far_apart, verdict }
 import ./testing/tool { check, expect_sheet, judged, po_header, with_tool }
+import ./warnings { far_apart, verdict }
 
 test "a plural that hides the count doesn't show it" {
   expect verdict("File", "Files%.0s", each("Dateien", "Dateien%.0s"), pair: far_apart) == "fits"

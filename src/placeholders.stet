@@ -10,17 +10,6 @@ pub type Syntax =
   | kde             // "%1", but not "%0" or "%01"
   | shell           // "$count" or "${count}"
 
-// A message may be in any of these if no flag settles its syntax. Ruby's comes before plain braces,
-// which would also find its placeholders, so that it wins a tie.
-pub const unflagged_syntaxes: [Syntax] = [:printf, :percent_braces, :braces, :numbered]
-
-// Returns none if none of a message's flags settles its syntax.
-pub fn flagged_syntax(message_flags: [Text]) -> Syntax? {
-  if message_flags.has("qt-plural-format") { return :qt_plural }
-  if message_flags.has("kde-format") or message_flags.has("kde-kuit-format") { return :kde }
-  if message_flags.has("sh-format") { :shell } else { none }
-}
-
 pub type Piece = literal(Text) | placeholder(Placeholder)
 
 pub data Placeholder {

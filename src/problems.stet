@@ -1,6 +1,6 @@
 // Finds what's wrong with a catalog, and words it for the translator.
 import ./catalog { Catalog, Message }
-import ./fit { Misfit, Original }
+import ./original { Misfit }
 import ./placeholders
 import ./survey { Breakage, CountPair, Survey }
 
@@ -28,28 +28,25 @@ pub spec fn is_faultless(message: Message, survey: Survey) -> Bool {
 
 // Whether the form is there, isn't accepted, and doesn't fit its original.
 pub spec fn is_unfit(message: Message, form: Int, survey: Survey) -> Bool {
-  original = Original.of(message)
   message.has_text(form)
     and not message.accepted_forms.has(form)
     and message.translations.get(form) is some(text)
-    and not original.is_met_by(text, survey.is_shared(form))
+    and not message.original.is_met_by(text, survey.is_shared(form))
 }
 
 pub spec fn has_misfit(message: Message, form: Int, misfit: Misfit, survey: Survey) -> Bool {
-  original = Original.of(message)
   is_unfit(message, form, survey)
     and message.translations.get(form) is some(text)
-    and original.has_first(misfit, text, survey.is_shared(form))
+    and message.original.has_first(misfit, text, survey.is_shared(form))
     and if misfit is :no_count(pair) { survey.is_smallest_pair(pair, form) }
 }
 
 // Whether the plural shows the count, and the form either leaves it out or hides it.
 pub spec fn never_shows_count(message: Message, form: Int) -> Bool {
-  original = Original.of(message)
-  original.count is some(count)
-    and original.plural.has(count)
+  message.original.count is some(count)
+    and message.original.in_plural.has(count)
     and message.translations.get(form) is some(text)
-    and every found in placeholders.find_all(text, original.syntax) {
+    and every found in placeholders.find_all(text, message.original.syntax) {
       found.argument != count.argument or found.prints_nothing
     }
 }
@@ -205,13 +202,12 @@ fn of_message(message: Message, survey: Survey, pairs: [CountPair?]) -> List<Pro
   undeclared = message.undeclared_forms(survey.form_count)
   if not undeclared.is_empty() { problems.push(:undeclared_forms(message.line, undeclared)) }
 
-  original = Original.of(message)
   for form in 0..survey.form_count {
     invariant every problem in problems { problem.is_real_of(message, survey) }
 
     if message.accepted_forms.has(form) { continue }
     translation = message.translation(form) else continue
-    if original.misfit(translation, pairs[form]) is some(misfit) {
+    if message.original.misfit(translation, pairs[form]) is some(misfit) {
       problems.push(:misfit(message.line, form, misfit))
     }
   }

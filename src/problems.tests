@@ -1,9 +1,10 @@
 import server/scenarios { CommandResult }
 import ./evaluator { Answers }
+import ./original { Original }
 import ./testing/tool { check, english_pattern, expect_sheet, file_message, po_header, with_tool }
 
 fn message(line: Int, translations: [(Int, Text)]) -> Message {
-  Message { line, singular: "file", plural: "files", translations: Map.of_pairs(translations) }
+  Message { line, original: Original.of("file", "files"), translations: Map.of_pairs(translations) }
 }
 
 test "the rule's problems come first, and then each message's in order" {

@@ -1,4 +1,4 @@
-// Which sections --problems-only keeps. fit_model.tests also tries it on drawn catalogs.
+// Which sections --problems-only keeps. warnings_model.tests also tries it on drawn catalogs.
 import server/scenarios
 import ./testing/tool { check, expect_sheet, file_message, german_opening, po_header, with_tool }
 

@@ -4,9 +4,9 @@ import ./cycle { Cycle }
 import ./description
 import ./examples
 import ./layout { Contents, Row, Section }
+import ./original { Original }
 import ./pattern { Clause, Pattern }
 import ./problems
-import ./sentences { CountSlot }
 import ./survey { Form, Survey }
 
 pub data Sheet { text: Text, has_problems: Bool }
@@ -96,10 +96,9 @@ spec fn shows_form(rows: [Row], message: Message, form: Int, counts: [Int]) -> B
   rows.size == (if message.has_text(form) { max(counts.size, 1) } else { 1 })
     and every at, row in rows {
       count = counts.get(at)
-      slot = sentences.count_slot(message.singular, message.plural, message.flagged_syntax)
       row.lead.bytes == (if count is some(number) { signed_decimal(number) } else { "-" })
         and if message.has_text(form) and message.translations.get(form) is some(translation) {
-          row.text == sentence(translation, slot, count)
+          row.text == sentence(message.original, translation, count)
         } else {
           row.text == "(missing)"
         }
@@ -262,38 +261,40 @@ fn message_section(message: Message, counts_by_form: [List<Int>]) -> Section {
     }
   }
 
-  slot = sentences.count_slot(message.singular, message.plural, message.flagged_syntax)
   var rows_by_form = List<List<Row>>()
   for form, counts in counts_by_form {
-    rows_by_form.push(sentence_rows(message.translation(form), slot, counts))
+    rows_by_form.push(sentence_rows(message.original, message.translation(form), counts))
   }
 
   Section { title: message_title(message), rows_by_form }
 }
 
-fn sentence_rows(translation: Str?, slot: CountSlot?, counts: [Int]) -> List<Row> {
+fn sentence_rows(original: Original, translation: Str?, counts: [Int]) -> List<Row> {
   text = translation
     else return [Row { lead: counts.first().map(count => "{count}") else "-", text: "(missing)" }]
 
-  if counts.is_empty() { return [Row { lead: "-", text: sentence(text, slot, none) }] }
-  counts.map(count => Row { lead: "{count}", text: sentence(text, slot, count) })
+  if counts.is_empty() {
+    return [Row { lead: "-", text: sentence(original, text, none) }]
+  }
+
+  counts.map(count => Row { lead: "{count}", text: sentence(original, text, count) })
 }
 
-// With no count, or nowhere to put it, the translation is shown as it's written.
-fn sentence(translation: Str, slot: CountSlot?, count: Int?) -> Text {
-  claim if slot is some(found) and count is some(number) {
-    result == visible(found.fill(translation, number))
+// With no count, the translation is shown as it's written.
+fn sentence(original: Original, translation: Str, count: Int?) -> Text {
+  claim if count is some(number) {
+    result == visible(original.fill(translation, number))
   } else {
     result == visible(translation)
   }
 
-  found = slot else return visible(translation)
   number = count else return visible(translation)
-  visible(found.fill(translation, number))
+  visible(original.fill(translation, number))
 }
 
 fn message_title(message: Message) -> Text {
-  var title = "Line {message.line}: \"{message.singular}\" / \"{message.plural}\""
+  original = message.original
+  var title = "Line {message.line}: \"{original.singular}\" / \"{original.plural}\""
   if message.context is some(context) { title += " (context: {context})" }
   if message.is_fuzzy { title += " (fuzzy)" }
   visible(title)

@@ -93,7 +93,8 @@ test "no character leaves a row blank without being reported" {
     char = Char.of(code) else continue
     if not visible("{char}").is_blank() { continue }
     translations = Map<Int, Text>.of_pairs([(0, " {char}{char}")])
-    expect Message { line: 1, singular: "a", plural: "b", translations }.missing_forms(1) == [0]
+    expect Message { line: 1, original: Original.of("a", "b"), translations }.missing_forms(1)
+      == [0]
   }
 }
 

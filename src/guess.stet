@@ -1,33 +1,17 @@
-// Fills a count into a translation. A catalog seldom says which of a message's placeholders takes
-// the count, so that's mostly guessed from the original.
+// Guesses from a message's English which of its placeholders takes the count, since a catalog
+// seldom says.
 import ./placeholders { Argument, Piece, Placeholder, Syntax }
-
-pub data CountSlot { syntax: Syntax, placeholder: Placeholder }
 
 const count_names: [Str] = ["n", "num", "number", "count", "counter", "total"]
 const irregular_plurals: [Str] = ["people", "children"]
 const articles: [Str] = ["a", "an", "one"]
 const punctuation = ascii_set_where(c => not c.is_letter())
 
-const qt_count = Placeholder { spelling: "%n", argument: :name("n"), sort: :integer }
-const kde_first = Placeholder { spelling: "%1", argument: :position(0), sort: :anything }
-
-pub fn count_slot(singular: Str, plural: Str, flagged: Syntax?) -> CountSlot? {
-  syntax = flagged else return guess_slot(singular, plural, placeholders.unflagged_syntaxes)
-  if syntax == :qt_plural { return CountSlot { syntax, placeholder: qt_count } }
-  guessed = guess_slot(singular, plural, [syntax])
-  if syntax == :kde and guessed is none {
-    CountSlot { syntax, placeholder: kde_first }
-  } else {
-    guessed
-  }
-}
-
 // Prefers a number that comes before a plural word, as the second does in "%d of %d files". Then
 // any number will do, and then anything before a plural word, or a lone placeholder that the
 // singular does without, as in "One more". The first wins a tie.
-fn guess_slot(singular: Str, plural: Str, syntaxes: [Syntax]) -> CountSlot? {
-  var best: CountSlot? = none, best_score = 0
+pub fn count_in(singular: Str, plural: Str, syntaxes: [Syntax]) -> (Syntax, Placeholder)? {
+  var best: (Syntax, Placeholder)? = none, best_score = 0
   for syntax in syntaxes {
     pieces = placeholders.split(plural, syntax)
     singular_pieces = placeholders.split(singular, syntax)
@@ -43,7 +27,7 @@ fn guess_slot(singular: Str, plural: Str, syntaxes: [Syntax]) -> CountSlot? {
       var score = if is_number(placeholder) { 2 } else { 0 }
       if is_before_plural or is_lone { score += 1 }
       if score > best_score {
-        best = CountSlot { syntax, placeholder }
+        best = (syntax, placeholder)
         best_score = score
       }
     }
@@ -102,40 +86,4 @@ fn prose(text: Str) -> Text {
   }
 
   plain.lower_ascii().replace("&nbsp;", " ").replace("\u{a0}", " ")
-}
-
-// The other placeholders stay as they're written.
-pub fn CountSlot.fill(self, translation: Str, count: Int) -> Text {
-  claim result == placeholders.split(translation, @syntax).flat_map(piece => match piece {
-    :literal(text) => text.bytes
-    :placeholder(found) => if found.argument == @placeholder.argument and found.prints_nothing {
-      []
-    } else if @is_filled_by(found) {
-      signed_decimal(count)
-    } else {
-      found.spelling.bytes
-    }
-  })
-
-  var sentence = ""
-  for piece in placeholders.split(translation, @syntax) {
-    match piece {
-      :literal(text) => sentence.add(text)
-      :placeholder(found) if found.hides(@placeholder) => {}
-      :placeholder(found) if @is_filled_by(found) => sentence.add_int(count)
-      :placeholder(found) => sentence.add(found.spelling)
-    }
-  }
-
-  sentence
-}
-
-// If a translation drops or moves printf's "%d", a "%s" takes its position, but isn't the count.
-fn CountSlot.is_filled_by(self, found: Placeholder) -> Bool {
-  if found.argument != @placeholder.argument { return false }
-  if @syntax == :printf and found.argument is :position(_) {
-    return found.sort == @placeholder.sort
-  }
-
-  found.can_show_count()
 }

@@ -1,4 +1,7 @@
+// The warnings about sentences that don't fit, and the lines that accept them.
 import server/scenarios
+import ./original { Original }
+import ./survey { CountPair }
 import ./testing/languages
 import ./testing/reader
 import ./testing/tool { check, expect_sheet, german_opening, po_header, with_tool }
@@ -7,11 +10,10 @@ pub fn verdict(
   singular: Str,
   plural: Str,
   translation: Str,
-  flagged: Syntax? = none,
+  flag: Str = "",
   pair: CountPair? = none,
 ) -> Text {
-  message = Message { line: 1, flagged_syntax: flagged, singular, plural, translations: Map() }
-  Original.of(message).misfit(translation, pair)?.text() else "fits"
+  Original.of(singular, plural, [flag]).misfit(translation, pair)?.text() else "fits"
 }
 
 test "unnamed placeholders in printf's style match if they're of one sort, whatever their size" {
@@ -30,7 +32,7 @@ test "unnamed placeholders in printf's style match if they're of one sort, whate
 test "other placeholders match if they take the same argument" {
   (expected, found) = each(("%(n)d", "%(n)s"), (`{:d}`, `{0:x}`), (`%{n}`, `%{n:d}`), ("%1", "%01"))
   expect verdict("{expected} file", "{expected} files", found) == "fits"
-  expect verdict("$n file", "$n files", `${n}`, :shell) == "fits"
+  expect verdict("$n file", "$n files", `${n}`, "sh-format") == "fits"
   expect verdict("%(n)d file", "%(n)d files", "%d") == "has %d, which the original doesn't."
   expect verdict("%*d file", "%*d files", "%d") == "has %d, which the original doesn't."
 }
@@ -48,23 +50,23 @@ test "an original's placeholder is spelled as the plural's first, or else as the
 }
 
 test "Qt's and KDE's count may be shown though the original doesn't show it" {
-  expect verdict("file", "files", "%Ln %1 %d", :qt_plural) == "fits"
-  expect verdict("file", "files", "%1 %d", :kde) == "fits"
-  expect verdict("file", "files", "%1 %2", :kde) == "has %2, which the original doesn't."
+  expect verdict("file", "files", "%Ln %1 %d", "qt-plural-format") == "fits"
+  expect verdict("file", "files", "%1 %d", "kde-format") == "fits"
+  expect verdict("file", "files", "%1 %2", "kde-format") == "has %2, which the original doesn't."
 }
 
 test "the syntax is the flag's, or else the count's, or else the plural's first, or else printf's" {
-  (plural, flagged, found) = each(
-    (`%d files`, some(Syntax.shell), "$x"),
-    (`%s: {n} files`, none, `{x}`),
-    (`%1: {a}: %{b}: %s: files`, none, "%9$s"),
-    (`%1: {a}: %{b}: files`, none, `%{x}`),
-    (`%1: {a}: files`, none, `{x}`),
-    (`%1: files`, none, "%9"),
-    ("files", none, "%9$s"),
+  (plural, flag, found) = each(
+    (`%d files`, "sh-format", "$x"),
+    (`%s: {n} files`, "", `{x}`),
+    (`%1: {a}: %{b}: %s: files`, "", "%9$s"),
+    (`%1: {a}: %{b}: files`, "", `%{x}`),
+    (`%1: {a}: files`, "", `{x}`),
+    (`%1: files`, "", "%9"),
+    ("files", "", "%9$s"),
   )
 
-  expect verdict(plural.replace("files", "file"), plural, `$x {x} %{x} %9$s`, flagged)
+  expect verdict(plural.replace("files", "file"), plural, `$x {x} %{x} %9$s`, flag)
     == "has {found}, which the original doesn't."
 }
 
@@ -103,22 +105,22 @@ pub const far_apart = CountPair { first: 1, second: 1001 }
 const reads_the_same = "leaves out the count, so it reads the same for 1 and 1001."
 
 test "a form needs the count if two counts choose it and the plural shows it" {
-  (slot, flagged) = each(
-    ("%d", none),
-    ("%(n)s", none),
-    (`%{n}`, none),
-    (`{}`, none),
-    ("%1", none),
-    ("%Ln", some(Syntax.qt_plural)),
-    ("%1", some(Syntax.kde)),
-    ("$n", some(Syntax.shell)),
+  (slot, flag) = each(
+    ("%d", ""),
+    ("%(n)s", ""),
+    (`%{n}`, ""),
+    (`{}`, ""),
+    ("%1", ""),
+    ("%Ln", "qt-plural-format"),
+    ("%1", "kde-format"),
+    ("$n", "sh-format"),
   )
 
   singular = each("One file", "{slot} file")
-  expect verdict(singular, "{slot} files", "Datei", flagged, far_apart) == reads_the_same
-  expect verdict(singular, "{slot} files", "{slot} Datei", flagged, far_apart) == "fits"
-  expect verdict(singular, "{slot} files", "Datei", flagged) == "fits"
-  expect verdict(singular, "files", "Datei", flagged, far_apart) == "fits"
+  expect verdict(singular, "{slot} files", "Datei", flag, far_apart) == reads_the_same
+  expect verdict(singular, "{slot} files", "{slot} Datei", flag, far_apart) == "fits"
+  expect verdict(singular, "{slot} files", "Datei", flag) == "fits"
+  expect verdict(singular, "files", "Datei", flag, far_apart) == "fits"
 }
 
 test "an escape or another syntax doesn't show the count" {

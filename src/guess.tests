@@ -1,9 +1,10 @@
 import server/scenarios
+import ./original { Original }
 import ./testing/tool { check, expect_sheet, po_header, with_tool }
 
-pub fn with_12(singular: Str, plural: Str, translation: Str, flagged: Syntax? = none) -> Text {
-  slot = count_slot(singular, plural, flagged) else return "no slot"
-  slot.fill(translation, 12)
+pub fn with_12(singular: Str, plural: Str, translation: Str, flag: Str = "") -> Text {
+  english = Original.of(singular, plural, [flag])
+  if english.count is none { "no slot" } else { english.fill(translation, 12) }
 }
 
 test "the count is filled in, whatever the syntax" {
