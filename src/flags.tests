@@ -1,6 +1,6 @@
 // The flags that settle a message's syntax: Qt's, KDE's and the shell's.
 import server/scenarios
-import ./guess { with_12 }
+import ./original { with_12 }
 import ./testing/drawn { Flag }
 import ./testing/reader
 import ./testing/tool { check, expect_sheet, german_opening, po_header, with_tool }
