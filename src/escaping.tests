@@ -1,5 +1,10 @@
 // How the sheet shows line breaks, backslashes and control characters.
 import server/scenarios
+import ./catalog { Catalog, Message }
+import ./evaluator { Answers }
+import ./original { Original }
+import ./sheet
+import ./survey { Survey }
 import ./testing/reader
 import ./testing/tool { check, expect_sheet, file_message, german_opening, po_header, with_tool }
 
@@ -139,4 +144,21 @@ test "a direction mark is left out, and a direction override is escaped" with sc
     result = check(contents, "--up-to 100 --counts 1,12")
     expect_sheet(result, sections, problems, opening_for_1_and_12)
   })
+}
+
+test "no character leaves a row blank without being reported" {
+  for code in 0..u32(0x110000) {
+    char = Char.of(code) else continue
+    if not visible("{char}").is_blank() { continue }
+    translations = Map<Int, Text>.of_pairs([(0, " {char}{char}")])
+    message = Message { line: 1, original: Original.of("a", "b"), translations }
+    expect message.missing_forms(1) == [0]
+  }
+}
+
+test "the heading escapes the catalog's control characters" {
+  declared_rule = catalog.Rule { form_count: 1, expression: "0\t+\r0" }
+  odd = Catalog { language: "pl\x1b[2J", declared_rule, messages: [] }
+  expect sheet.write(odd, Survey.of(Answers { indexes: [0] }, 1)).text.lines()[..2]
+    == [`Language  pl\u001b[2J`, `Rule      nplurals=1; plural=0\t+\r0;`]
 }

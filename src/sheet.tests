@@ -81,23 +81,6 @@ test "a line with too many runs is true of those that it lists" {
   expect expect_true_pattern(indexes) > 0
 }
 
-test "the heading escapes the catalog's control characters" {
-  declared_rule = catalog.Rule { form_count: 1, expression: "0\t+\r0" }
-  odd = Catalog { language: "pl\x1b[2J", declared_rule, messages: [] }
-  expect write(odd, Survey.of(Answers { indexes: [0] }, 1)).text.lines()[..2]
-    == [`Language  pl\u001b[2J`, `Rule      nplurals=1; plural=0\t+\r0;`]
-}
-
-test "no character leaves a row blank without being reported" {
-  for code in 0..u32(0x110000) {
-    char = Char.of(code) else continue
-    if not visible("{char}").is_blank() { continue }
-    translations = Map<Int, Text>.of_pairs([(0, " {char}{char}")])
-    expect Message { line: 1, original: Original.of("a", "b"), translations }.missing_forms(1)
-      == [0]
-  }
-}
-
 // Returns each form's "such as" counts, and the heading's last line.
 fn with_requested(indexes: [Int?], requested: [Int]) -> (List<List<Int>>, Text) {
   sheet = write(no_messages, Survey.of(Answers { indexes }, 3), requested: requested).text
