@@ -1,5 +1,8 @@
 // What the sheet shows for --counts. Reading the list is in count_list.tests.
 import server/scenarios { CommandResult }
+import ./evaluator { Answers }
+import ./sheet { no_messages }
+import ./survey { Survey }
 import ./testing/drawn { DrawnMessages, Indexes, catalog_of, expected_rows }
 import ./testing/languages
 import ./testing/reader
@@ -325,4 +328,22 @@ test "a form that none of the --counts chooses keeps its smallest searched count
     """
 
   with_tool(() => expect_sheet(check(contents, "--up-to 100 --counts 12"), sections))
+}
+
+// Returns each form's "such as" counts, and the heading's last line.
+fn with_requested(indexes: [Int?], requested: [Int]) -> (List<List<Int>>, Text) {
+  surveyed = Survey.of(Answers { indexes }, 3)
+  text = sheet.write(no_messages, surveyed, choice: :requested(requested)).text
+  last_line = text.cut_text("\n\n").0.cut_last('\n').1 else panic("the heading has one line")
+  (List.filled_by(3, form => reader.examples(text, form)), last_line)
+}
+
+test "requested counts go under their forms, and one that breaks the rule is only in the heading" {
+  expect with_requested([0, 1, 2, none, 3, 2, 1, 0, 1], [3, 4, 5, 6, 7, 8])
+    == ([[7], [6, 8], [5]], "Counts    3, 4, 5, 6, 7, 8")
+}
+
+test "a form that no requested count chooses keeps its smallest count, if it has one" {
+  expect with_requested([none, 1, 1, 0, 1, 0], [5]) == ([[5], [1], []], "Counts    5")
+  expect with_requested([none, 1, 1, 0, 1, 0], [0]) == ([[3], [1], []], "Counts    0")
 }

@@ -8,6 +8,9 @@ import ./survey { Form, Survey }
 // This keeps the sheet small for an irregular rule.
 const max_examples_per_form = 24
 
+// Which counts are a sheet's examples. The requested ones are those of --counts.
+pub type Choice = usual | requested(List<Int>)
+
 // Whether this count is worth proofreading.
 pub spec fn is_telling(forms: [Form?], pattern: Pattern, count: Int) -> Bool {
   0 <= count <= 2 or is_telling_edge(forms, count) or is_exception_edge(forms, pattern, count)
@@ -110,8 +113,12 @@ pub spec fn is_rising(counts: [Int]) -> Bool {
 }
 
 // Whether the counts were all searched, and are in rising order.
-pub spec fn can_request(survey: Survey, requested: [Int]) -> Bool {
+spec fn can_request(survey: Survey, requested: [Int]) -> Bool {
   is_rising(requested) and every count in requested { 0 <= count < survey.forms.size }
+}
+
+pub spec fn Choice.suits(self, survey: Survey) -> Bool {
+  if self is :requested(counts) { can_request(survey, counts) } else { true }
 }
 
 // Whether the counts are the requested ones that choose the form. If there are none of those, they
@@ -130,19 +137,21 @@ pub spec fn answers_request(counts: [Int], survey: Survey, form: Int, requested:
   }
 }
 
-// Returns each declared form's examples, in rising order. If any counts were requested, they take
-// the place of the usual ones.
-pub fn for_sheet(survey: Survey, pattern: Pattern, requested: [Int]) -> List<List<Int>> {
-  proved require can_request(survey, requested)
+// Returns each declared form's examples, in rising order.
+pub fn for_sheet(survey: Survey, pattern: Pattern, choice: Choice) -> List<List<Int>> {
+  proved require choice.suits(survey)
   claim result.size == survey.form_count
-  claim if requested.is_empty() {
-    result == pick(survey, pattern)
-  } else {
-    every form, counts in result { answers_request(counts, survey, form, requested) }
+  claim match choice {
+    :usual => result == pick(survey, pattern)
+    :requested(requested) => every form, counts in result {
+      answers_request(counts, survey, form, requested)
+    }
   }
 
-  claim every count in requested {
-    if survey.forms[count] is some(form) { result[form].has(count) }
+  claim if choice is :requested(requested) {
+    every count in requested {
+      if survey.forms[count] is some(form) { result[form].has(count) }
+    }
   }
 
   // Whatever is requested, an example really chooses its form, and a form that's chosen has one.
@@ -156,7 +165,7 @@ pub fn for_sheet(survey: Survey, pattern: Pattern, requested: [Int]) -> List<Lis
     if chosen is some(form) { result[form].size > 0 }
   }
 
-  if requested.is_empty() { return pick(survey, pattern) }
+  :requested(requested) = choice else return pick(survey, pattern)
   var examples = List<List<Int>>()
   for form in 0..survey.form_count { examples.push(requested_for_form(survey, form, requested)) }
   examples

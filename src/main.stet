@@ -11,6 +11,7 @@ import ./charsets { Codecs }
 import ./count_list
 import ./errors
 import ./evaluator { SearchLimit }
+import ./examples { Choice }
 import ./problems
 import ./sheet { Sheet }
 import ./survey { Survey }
@@ -35,15 +36,18 @@ type Failure { message: Text }
 
 const counts_usage = "--counts takes a list such as 1,12,1022, with no spaces or leading zeros"
 
-// Returns no counts if the option wasn't given.
-fn requested_counts(list: Str?, limit: SearchLimit) -> List<Int> {
+fn chosen_examples(list: Str?, limit: SearchLimit) -> Choice {
   claim if succeeds {
-    every count in result { 0 <= count <= limit }
-      and if list is some(given) { count_list.spells(given, result) } else { result.is_empty() }
+    match result {
+      :usual => list is none
+      :requested(counts) => list is some(given)
+        and count_list.spells(given, counts)
+        and every count in counts { 0 <= count <= limit }
+    }
   }
 
-  written = list else return []
-  count_list.parse(written, limit) catch refusal {
+  written = list else return :usual
+  counts = count_list.parse(written, limit) catch refusal {
     fail Failure {
       message: match refusal {
         :malformed => counts_usage
@@ -52,6 +56,8 @@ fn requested_counts(list: Str?, limit: SearchLimit) -> List<Int> {
       },
     }
   }
+
+  :requested(counts)
 }
 
 // The shell splits `--counts 1, 12` and drops an empty list, so cli only sees that the number of
@@ -91,7 +97,7 @@ fn read_catalog(file: cli.File) -> Catalog {
 }
 
 fn make_sheet(options: Options) -> Sheet {
-  requested = requested_counts(options.counts, options.up_to)
+  choice = chosen_examples(options.counts, options.up_to)
   parsed = read_catalog(options.catalog)
   rule = parsed.rule()
   answers = evaluator.answers_up_to(rule.expression, options.up_to) catch e {
@@ -103,7 +109,7 @@ fn make_sheet(options: Options) -> Sheet {
     }
   }
 
-  sheet.write(parsed, Survey.of(answers, rule.form_count), options.problems_only, requested)
+  sheet.write(parsed, Survey.of(answers, rule.form_count), options.problems_only, choice)
 }
 
 // Says why the latest isolated call was stopped, and where if that's known.
@@ -127,10 +133,10 @@ fn run(options: Options) -> Bool {
           surveyed = Survey.of(answers, parsed.rule().form_count)
           rule == parsed.rule().expression
             and limit == options.up_to
-            and any requested_counts(list, _) returned counts {
+            and any chosen_examples(list, _) returned choice {
               list == options.counts
                 and io.printed()
-                  == sheet.write(parsed, surveyed, options.problems_only, counts).text.bytes
+                  == sheet.write(parsed, surveyed, options.problems_only, choice).text.bytes
             }
             and result == not problems.is_sound(parsed, surveyed)
         }

@@ -3,7 +3,7 @@ import ./catalog { Catalog, Message }
 import ./cycle { Cycle }
 import ./description
 import ./escaping { visible }
-import ./examples
+import ./examples { Choice }
 import ./layout { Contents, Row, Section }
 import ./original { Original }
 import ./pattern { Clause, Pattern }
@@ -12,18 +12,17 @@ import ./survey { Form, Survey }
 
 pub data Sheet { text: Text, has_problems: Bool }
 
-// `requested` has the user's own counts, smallest first, or is empty for the usual examples.
 pub fn write(
   catalog: Catalog,
   survey: Survey,
   problems_only: Bool = false,
-  requested: [Int] = [],
+  choice: Choice = :usual,
 ) -> Sheet {
-  proved require examples.can_request(survey, requested)
+  proved require choice.suits(survey)
   claim result.has_problems == not problems.is_sound(catalog, survey)
-  claim result.text == contents(catalog, survey, problems_only, requested).text()
+  claim result.text == contents(catalog, survey, problems_only, choice).text()
 
-  found = contents(catalog, survey, problems_only, requested)
+  found = contents(catalog, survey, problems_only, choice)
   Sheet { text: found.text(), has_problems: not found.problems.is_empty() }
 }
 
@@ -59,10 +58,9 @@ spec fn gives_cycle(rows: [List<Text>], found: Cycle?) -> Bool {
   }
 }
 
-spec fn gives_requested(rows: [List<Text>], requested: [Int]) -> Bool {
-  if requested.is_empty() {
-    return every row in rows { row is [name, _] and name != "Counts" }
-  }
+spec fn gives_requested(rows: [List<Text>], choice: Choice) -> Bool {
+  :requested(requested) = choice
+    else return every row in rows { row is [name, _] and name != "Counts" }
 
   rows is [.., last]
     and last is [name, value]
@@ -125,8 +123,8 @@ spec fn shows_count(section: Section, form: Int, count: Int) -> Bool {
     and any row in section.rows_by_form[form] { row.lead.bytes == signed_decimal(count) }
 }
 
-fn contents(catalog: Catalog, survey: Survey, problems_only: Bool, requested: [Int]) -> Contents {
-  proved require examples.can_request(survey, requested)
+fn contents(catalog: Catalog, survey: Survey, problems_only: Bool, choice: Choice) -> Contents {
+  proved require choice.suits(survey)
 
   // The problems that are listed are those that were found, whichever counts are requested.
   claim result.problems.size == problems.find(catalog, survey).size
@@ -141,11 +139,11 @@ fn contents(catalog: Catalog, survey: Survey, problems_only: Bool, requested: [I
   claim gives_range(result.heading, survey)
     and gives_cycle(result.heading, cycle.find(survey.forms))
 
-  claim gives_requested(result.heading, requested)
+  claim gives_requested(result.heading, choice)
 
   // Each form is described by its own clauses, which pattern.clauses_are_true says are true.
   claim result.description.rows_by_form.size == survey.form_count
-  claim every form, counts in examples.for_sheet(survey, Pattern.of(survey.forms), requested) {
+  claim every form, counts in examples.for_sheet(survey, Pattern.of(survey.forms), choice) {
     rows = result.description.rows_by_form[form]
     if problems.is_unseen(form, survey) {
       says_unchosen(rows)
@@ -163,7 +161,7 @@ fn contents(catalog: Catalog, survey: Survey, problems_only: Bool, requested: [I
     shows_message(
       result.messages[place],
       catalog.messages[at],
-      examples.for_sheet(survey, Pattern.of(survey.forms), requested),
+      examples.for_sheet(survey, Pattern.of(survey.forms), choice),
     )
   }
 
@@ -171,19 +169,21 @@ fn contents(catalog: Catalog, survey: Survey, problems_only: Bool, requested: [I
   claim every section in result.messages { has_true_counts(section, survey) }
 
   // No requested count is lost from a section that has the form which it chooses.
-  claim every place, at in positions {
-    every count in requested {
-      if survey.forms[count] is some(form) and catalog.messages[at].has_text(form) {
-        shows_count(result.messages[place], form, count)
+  claim if choice is :requested(requested) {
+    every place, at in positions {
+      every count in requested {
+        if survey.forms[count] is some(form) and catalog.messages[at].has_text(form) {
+          shows_count(result.messages[place], form, count)
+        }
       }
     }
   }
 
   pattern = Pattern.of(survey.forms)
-  counts_by_form = examples.for_sheet(survey, pattern, requested)
+  counts_by_form = examples.for_sheet(survey, pattern, choice)
   shown = shown_messages(catalog, survey, problems_only)
   Contents {
-    heading: heading(catalog, survey, pattern.cycle, requested),
+    heading: heading(catalog, survey, pattern.cycle, choice),
     description: form_section(pattern, counts_by_form),
     messages: shown.map(at => message_section(catalog.messages[at], counts_by_form)),
     left_out: catalog.messages.size - shown.size,
@@ -210,10 +210,10 @@ fn shown_messages(catalog: Catalog, survey: Survey, problems_only: Bool) -> List
   List.filled_by(catalog.messages.size, at => at)
 }
 
-fn heading(catalog: Catalog, survey: Survey, found: Cycle?, requested: [Int]) -> List<List<Text>> {
+fn heading(catalog: Catalog, survey: Survey, found: Cycle?, choice: Choice) -> List<List<Text>> {
   claim marks_default_rule(result, catalog)
   claim gives_range(result, survey) and gives_cycle(result, found)
-  claim gives_requested(result, requested)
+  claim gives_requested(result, choice)
 
   rule = catalog.rule()
   source = if catalog.declared_rule is none { " (gettext's default)" } else { "" }
@@ -222,7 +222,7 @@ fn heading(catalog: Catalog, survey: Survey, found: Cycle?, requested: [Int]) ->
   rows.push(["Rule", "nplurals={rule.form_count}; plural={visible(rule.expression)};{source}"])
   rows.push(["Searched", "every count from 0 to {survey.last_count().with_commas()}"])
   rows.push(["Pattern", cycle_summary(found)])
-  if not requested.is_empty() { rows.push(["Counts", listed(requested)]) }
+  if choice is :requested(counts) { rows.push(["Counts", listed(counts)]) }
   rows
 }
 

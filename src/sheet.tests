@@ -6,7 +6,7 @@ import ./testing/languages
 import ./testing/reader
 import ./testing/tool { check, expect_sheet, file_message, po_header, with_tool }
 
-const no_messages = Catalog {
+pub const no_messages = Catalog {
   language: none,
   declared_rule: catalog.Rule { form_count: 3, expression: "0" },
   messages: [],
@@ -79,23 +79,6 @@ test "the printed pattern is true of any rule" (
 test "a line with too many runs is true of those that it lists" {
   indexes = List<Int?>.filled_by(300, count => count * count / 307 % 3)
   expect expect_true_pattern(indexes) > 0
-}
-
-// Returns each form's "such as" counts, and the heading's last line.
-fn with_requested(indexes: [Int?], requested: [Int]) -> (List<List<Int>>, Text) {
-  sheet = write(no_messages, Survey.of(Answers { indexes }, 3), requested: requested).text
-  last_line = sheet.cut_text("\n\n").0.cut_last('\n').1 else panic("the heading has one line")
-  (List.filled_by(3, form => reader.examples(sheet, form)), last_line)
-}
-
-test "requested counts go under their forms, and one that breaks the rule is only in the heading" {
-  expect with_requested([0, 1, 2, none, 3, 2, 1, 0, 1], [3, 4, 5, 6, 7, 8])
-    == ([[7], [6, 8], [5]], "Counts    3, 4, 5, 6, 7, 8")
-}
-
-test "a form that no requested count chooses keeps its smallest count, if it has one" {
-  expect with_requested([none, 1, 1, 0, 1, 0], [5]) == ([[5], [1], []], "Counts    5")
-  expect with_requested([none, 1, 1, 0, 1, 0], [0]) == ([[3], [1], []], "Counts    0")
 }
 
 test "a missing form keeps its count, and an unseen form its text" with scenarios {
