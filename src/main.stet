@@ -4,12 +4,11 @@
 import cli
 import io
 import runtime
-import system
 import tasks
 import ./catalog { Catalog }
 import ./charsets { Codecs }
 import ./count_list
-import ./errors
+import ./errors { Failure }
 import ./evaluator { SearchLimit }
 import ./examples { Choice }
 import ./problems
@@ -31,11 +30,6 @@ Options is cli.Cli {
   problems_only as "--problems-only"
 }
 
-// Why there's no sheet, or only part of one.
-type Failure { message: Text }
-
-const counts_usage = "--counts takes a list such as 1,12,1022, with no spaces or leading zeros"
-
 fn chosen_examples(list: Str?, limit: SearchLimit) -> Choice {
   claim if succeeds {
     match result {
@@ -48,12 +42,9 @@ fn chosen_examples(list: Str?, limit: SearchLimit) -> Choice {
 
   written = list else return :usual
   counts = count_list.parse(written, limit) catch refusal {
-    fail Failure {
-      message: match refusal {
-        :malformed => counts_usage
-        :past_search(digits) =>
-          "--counts has {digits}, but the search ends at {limit} (see --up-to)"
-      },
+    match refusal {
+      :malformed => fail Failure.malformed_counts
+      :past_search(digits) => fail Failure.count_past_search(digits, limit)
     }
   }
 
@@ -79,20 +70,18 @@ fn is_due_to_counts(error: cli.Error) -> Bool {
 }
 
 fn read_catalog(file: cli.File) -> Catalog {
-  contents = io.read(file.path()) catch e { fail Failure { message: e.unquoted() } }
+  contents = io.read(file.path()) catch e { fail Failure.unreadable(e) }
   charset = charsets.declared(contents)
   text = Codecs.decode(contents, charset) catch e {
-    if e == :unknown_charset {
-      fail Failure { message: "{file.text()}: there's no charset named {charset}" }
-    }
+    if e == :unknown_charset { fail Failure.unknown_charset(file.text(), charset) }
 
     charsets.decode_with_strays(contents, charset) catch strays {
-      fail Failure { message: "{file.text()}:{strays.line}: it isn't a PO file in {charset}" }
+      fail Failure.invalid_catalog(file.text(), strays.line, "it isn't a PO file in {charset}")
     }
   }
 
   catalog.parse(text, charset) catch e {
-    fail Failure { message: "{file.text()}:{e.line}: {e.reason}" }
+    fail Failure.invalid_catalog(file.text(), e.line, e.reason)
   }
 }
 
@@ -101,25 +90,13 @@ fn make_sheet(options: Options) -> Sheet {
   parsed = read_catalog(options.catalog)
   rule = parsed.rule()
   answers = evaluator.answers_up_to(rule.expression, options.up_to) catch e {
-    fail Failure {
-      message: match e {
-        NoAnswer(_) => "Python didn't finish evaluating the rule"
-        tasks.StopReport(_) => "the rule couldn't be evaluated, because Python stopped"
-      },
+    match e {
+      NoAnswer(_) => fail Failure.search_unfinished
+      tasks.StopReport(_) => fail Failure.search_stopped
     }
   }
 
   sheet.write(parsed, Survey.of(answers, rule.form_count), options.problems_only, choice)
-}
-
-// Says why the latest isolated call was stopped, and where if that's known.
-fn stopped(report: tasks.StopReport) -> Failure {
-  var message = "the sheet couldn't be made: {report}"
-  if runtime.last_stop() is some(stop) and not stop.file.is_empty() {
-    message += " ({stop.kind} at {stop.file}:{stop.line})"
-  }
-
-  Failure { message }
 }
 
 // Returns whether the sheet lists any problems.
@@ -145,10 +122,10 @@ fn run(options: Options) -> Bool {
 
   // Python may also die as it decodes the catalog. That or any other panic is only reported here.
   written = tasks.isolated(() => make_sheet(options)) catch tasks.StopReport(report) {
-    fail stopped(report)
+    fail Failure.stopped(report, runtime.last_stop())
   }
 
-  io.write_stdout(written.text) catch e { fail Failure { message: "the sheet is incomplete: {e}" } }
+  io.write_stdout(written.text) catch e { fail Failure.unwritten(e) }
   written.has_problems
 }
 
@@ -164,17 +141,11 @@ fn main() -> u8 {
   }
 
   options = cli.read<Options>("plurals") catch e {
-    if is_due_to_counts(e) {
-      return io.report(2, "plurals: {system.unquoted_line(counts_usage)}")
-    }
-
+    if is_due_to_counts(e) { return errors.take_over().report(:malformed_counts) }
     return cli.report(e)
   }
 
   stderr = errors.take_over()
-  has_problems = run(options) catch failure {
-    return stderr.report(2, "plurals: {system.unquoted_line(failure.message)}")
-  }
-
+  has_problems = run(options) catch failure { return stderr.report(failure) }
   if has_problems { 1 } else { 0 }
 }
