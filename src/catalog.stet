@@ -1,5 +1,6 @@
 // Takes the plural rule and the plural messages from a PO file.
 import unicode
+import ./charsets
 import ./original { Original }
 import ./po
 import ./survey { FormCount }
@@ -18,7 +19,17 @@ pub data Message {
 
 pub data InvalidCatalog { line: Int, reason: Text }
 
-pub fn parse(text: Str, charset: Str = "UTF-8") -> Catalog {
+// Reads a PO file's bytes, in the charset that it declares.
+pub fn decode(contents: [u8]) -> Catalog {
+  charset = charsets.declared(contents)
+  text = charsets.decode(contents, charset) catch charsets.StrayBytes(strays) {
+    fail InvalidCatalog { line: strays.line, reason: "it isn't a PO file in {charset}" }
+  }
+
+  parse(text, charset)
+}
+
+fn parse(text: Str, charset: Str = "UTF-8") -> Catalog {
   entries = po.parse(text, charset) catch e {
     fail InvalidCatalog { line: e.line, reason: e.message }
   }

@@ -11,10 +11,21 @@ pub port Codecs {
   decode_around_strays(contents: [u8], charset: Str) readonly -> List<Text>
 }
 
+pub data UnknownCharset { name: Text }
 pub data StrayBytes { line: Int }
 
+// Most catalogs have no stray bytes, so the slower search for them only follows a failure.
+pub fn decode(contents: [u8], charset: Str) -> Text {
+  Codecs.decode(contents, charset) catch e {
+    match e {
+      :unknown_charset => fail UnknownCharset { name: charset }
+      :invalid_bytes => decode_with_strays(contents, charset)
+    }
+  }
+}
+
 // Decodes a catalog whose comments may have stray bytes, and fails at the first that are elsewhere.
-pub fn decode_with_strays(contents: [u8], charset: Str) -> Text {
+fn decode_with_strays(contents: [u8], charset: Str) -> Text {
   parts = Codecs.decode_around_strays(contents, charset)
   var place = Place.between_strings, line = 1
   for part in parts[..parts.size - 1] {

@@ -6,87 +6,27 @@ import io
 import runtime
 import tasks
 import ./catalog { Catalog }
-import ./charsets { Codecs }
-import ./count_list
+import ./charsets
+import ./command_line { Options }
 import ./errors { Failure }
-import ./evaluator { SearchLimit }
-import ./examples { Choice }
+import ./evaluator
 import ./problems
 import ./sheet { Sheet }
 import ./survey { Survey }
 
-// Shows which counts choose each plural form of a PO file, with sample sentences.
-data Options {
-  catalog: cli.File,
-  up_to: SearchLimit = 3_000_000,  // search the counts from 0 to N
-  counts: Text?,                   // show these counts as the examples, such as 1,12,1022
-  problems_only: Bool,             // leave out the messages that have no problems
-}
-
-Options is cli.Cli {
-  catalog as "CATALOG",
-  up_to as "--up-to N",
-  counts as "--counts LIST",
-  problems_only as "--problems-only"
-}
-
-fn chosen_examples(list: Str?, limit: SearchLimit) -> Choice {
-  claim if succeeds {
-    match result {
-      :usual => list is none
-      :requested(counts) => list is some(given)
-        and count_list.spells(given, counts)
-        and every count in counts { 0 <= count <= limit }
-    }
-  }
-
-  written = list else return :usual
-  counts = count_list.parse(written, limit) catch refusal {
-    match refusal {
-      :malformed => fail Failure.malformed_counts
-      :past_search(digits) => fail Failure.count_past_search(digits, limit)
-    }
-  }
-
-  :requested(counts)
-}
-
-// The shell splits `--counts 1, 12` and drops an empty list, so cli only sees that the number of
-// operands is wrong.
-fn is_due_to_counts(error: cli.Error) -> Bool {
-  if error.reason is not :too_many | :too_few { return false }
-  args = Env.args()
-  for at, arg in args {
-    list: Str? = if at > 0 and args[at - 1] == "--counts" {
-      arg
-    } else {
-      arg.strip_prefix("--counts=")
-    }
-
-    if list is some(written) and not count_list.is_well_formed(written) { return true }
-  }
-
-  false
-}
-
 fn read_catalog(file: cli.File) -> Catalog {
   contents = io.read(file.path()) catch e { fail Failure.unreadable(e) }
-  charset = charsets.declared(contents)
-  text = Codecs.decode(contents, charset) catch e {
-    if e == :unknown_charset { fail Failure.unknown_charset(file.text(), charset) }
-
-    charsets.decode_with_strays(contents, charset) catch strays {
-      fail Failure.invalid_catalog(file.text(), strays.line, "it isn't a PO file in {charset}")
+  catalog.decode(contents) catch e {
+    match e {
+      charsets.UnknownCharset(unknown) => fail Failure.unknown_charset(file.text(), unknown.name)
+      catalog.InvalidCatalog(invalid) =>
+        fail Failure.invalid_catalog(file.text(), invalid.line, invalid.reason)
     }
-  }
-
-  catalog.parse(text, charset) catch e {
-    fail Failure.invalid_catalog(file.text(), e.line, e.reason)
   }
 }
 
 fn make_sheet(options: Options) -> Sheet {
-  choice = chosen_examples(options.counts, options.up_to)
+  choice = command_line.chosen_examples(options.counts, options.up_to)
   parsed = read_catalog(options.catalog)
   rule = parsed.rule()
   answers = evaluator.answers_up_to(rule.expression, options.up_to) catch e {
@@ -110,7 +50,7 @@ fn run(options: Options) -> Bool {
           surveyed = Survey.of(answers, parsed.rule().form_count)
           rule == parsed.rule().expression
             and limit == options.up_to
-            and any chosen_examples(list, _) returned choice {
+            and any command_line.chosen_examples(list, _) returned choice {
               list == options.counts
                 and io.printed()
                   == sheet.write(parsed, surveyed, options.problems_only, choice).text.bytes
@@ -141,7 +81,7 @@ fn main() -> u8 {
   }
 
   options = cli.read<Options>("plurals") catch e {
-    if is_due_to_counts(e) { return errors.take_over().report(:malformed_counts) }
+    if command_line.is_due_to_counts(e) { return errors.take_over().report(:malformed_counts) }
     return cli.report(e)
   }
 
