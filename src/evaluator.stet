@@ -1,5 +1,4 @@
 // Has Python's gettext module evaluate a plural rule. evaluator.py answers the port.
-import tasks
 
 // What a rule gave for each of some consecutive counts. The indexes haven't been checked against
 // the number of forms.
@@ -12,6 +11,17 @@ pub port Gettext {
   // Evaluates the rule for each count in start..end.
   evaluate(rule: Str, start: Int, end: Int) readonly within 2m -> Answers
 }
+
+// If Python dies, a call to it panics. This outlives the panic, so that whoever catches it can tell
+// whether Python was evaluating a rule.
+pub shared port Evaluation = Progress { set_under_way, is_under_way }
+
+default Evaluation = Progress {}
+
+type Progress { is_waiting: Bool = false }
+
+fn Progress.set_under_way(edit self, is_waiting: Bool) { @is_waiting = is_waiting }
+fn Progress.is_under_way(self) -> Bool { @is_waiting }
 
 // The last count of a search, which always begins at 0. At the limit, a real rule takes seconds.
 pub type SearchLimit = Int where 0 <= it <= 10_000_000
@@ -59,8 +69,10 @@ pub fn answers_up_to(rule: Str, limit: SearchLimit) -> Answers {
     start = answers.indexes.size
     end = min(start + batch_size, limit + 1)
 
-    // If Python dies, the call panics, and `isolated` turns that into a failure.
-    :ok(batch) = tasks.isolated(() => Gettext.evaluate(rule, start, end)) else fail NoAnswer {}
+    Evaluation.set_under_way(true)
+    reply = Gettext.evaluate(rule, start, end)
+    Evaluation.set_under_way(false)
+    :ok(batch) = reply else fail NoAnswer {}
 
     // A batch of the wrong size would pair every later answer with the wrong count.
     if batch.indexes.size != end - start { fail NoAnswer {} }

@@ -9,7 +9,7 @@ import ./catalog { Catalog }
 import ./charsets
 import ./command_line { Options }
 import ./errors { Failure }
-import ./evaluator
+import ./evaluator { Evaluation }
 import ./problems
 import ./sheet { Sheet }
 import ./survey { Survey }
@@ -29,11 +29,8 @@ fn make_sheet(options: Options) -> Sheet {
   choice = command_line.chosen_examples(options.counts, options.up_to)
   parsed = read_catalog(options.catalog)
   rule = parsed.rule()
-  answers = evaluator.answers_up_to(rule.expression, options.up_to) catch e {
-    match e {
-      NoAnswer(_) => fail Failure.search_unfinished
-      tasks.StopReport(_) => fail Failure.search_stopped
-    }
+  answers = evaluator.answers_up_to(rule.expression, options.up_to) catch NoAnswer(_) {
+    fail Failure.search_unfinished
   }
 
   sheet.write(parsed, Survey.of(answers, rule.form_count), options.problems_only, choice)
@@ -60,8 +57,9 @@ fn run(options: Options) -> Bool {
     }
   }
 
-  // Python may also die as it decodes the catalog. That or any other panic is only reported here.
+  // Every stop is caught here: Python's death, running out of memory, or a bug's panic.
   written = tasks.isolated(() => make_sheet(options)) catch tasks.StopReport(report) {
+    if Evaluation.is_under_way() { fail Failure.search_stopped }
     fail Failure.stopped(report, runtime.last_stop())
   }
 
