@@ -96,4 +96,8 @@ test "the guess has the limits that README.md gives" {
   expect with_12("%s file in %d seconds", "%s files in %d seconds", "%s, %d") == "%s, 12"
   expect with_12("%1 day", "%1 days", "%1d, %1h, %1.") == "%1d, 12h, 12."
   expect with_12(`%d file`, `%d files`, `{size:%d} %d`) == `{size:%d} 12`
+
+  (date, filled) = each((`{1:yyyy-MM-dd}`, "12"), (`{1.day:%d}`, `{1.day:12}`))
+  plural = "\{0} files since {date}"
+  expect with_12(plural.replace("files", "file"), plural, plural) == "\{0} files since {filled}"
 }
