@@ -46,8 +46,8 @@ No problems found.
 Read a form's lines from the top, since each overrides those above it. In a message's section, a `-` in place of a count means that no searched count chose the form. A form is marked `(missing)` if it's absent, or has only spaces and invisible characters. A line break is shown as `\n`, and a backslash as `\\`.
 
 The sheet lists these problems:
-- The rule fails, or gives a form that the header doesn't declare.
-- No searched count chooses one of the declared forms.
+- The rule fails, or gives a form that the header doesn't declare. The sheet gives the smallest count that breaks it, what the rule did there, and how many counts break it.
+- No searched count chooses one of the declared forms. The sheet gives the range that was searched.
 - A message lacks a declared form, or has one that isn't declared.
 - The catalog has a plural message and no Plural-Forms. Whenever that field is missing, the Rule line ends with `(gettext's default)`.
 - A sentence doesn't fit its English original, as described below.
@@ -135,7 +135,7 @@ Where text can be read as either of two placeholders, the count never goes into 
 
 **The guess**
 - In "%s files in %d seconds", it takes the `%d` for the count. It can also take a .NET date, such as `{1:yyyy-MM-dd}`.
-- It picks no count in "{{count}} files", so a form that leaves the count out isn't warned of. Nor does it in "%s left" / "%s left", so a sound form "leaves out %s". With no count, `%.0s` isn't taken to hide one.
+- It picks no count in "{{count}} files", so a form that leaves the count out isn't warned of. It picks none in "%s left" / "%s left" either, so a sound form "leaves out %s". With no count, `%.0s` isn't taken to hide one.
 - The shorter of two readings may be the one that's meant. The `%d` of C's `{size:%d}` is neither filled nor compared. In a message of the `%1` style with no KDE flag, the `%1` of `%1d` or `%1x` is compared, but isn't filled.
 
 **The placeholders**
@@ -154,7 +154,7 @@ The proofs start from the catalog as it was read, with its placeholders and the 
 - Every form that a searched count chooses has an example, and every example chooses its form. With `--counts`, the examples are exactly those described above. Otherwise they include those that NOTES.md picks out, up to the limit of 24.
 - Every plural message has a section, in order, unless `--problems-only` rightly leaves it out. The section has every declared form, with its own translation or `(missing)`, and any count that's filled in is the one beside it.
 - A form's "chosen for", "and for" and "but not" lines cover exactly the searched counts that choose it, up to the limit of 12 runs. The heading's range and counts are right. A repeat that it gives holds to the end of the search, was seen twice in full, and covers at least the upper half of the search.
-- Each of the problems above is listed exactly when it applies, with the right form and line, and nothing else is. A broken rule comes with the smallest count that breaks it, and a form that's never chosen with the range searched. A sentence gets the first warning that applies, and the right two counts.
+- Each of the problems above is listed exactly when it applies, with the right line, form, counts and range, and nothing else is. A sentence gets the first warning that applies.
 - Once the command line is read, the exit code is as described above.
 
 ## What's only tested
